@@ -1,0 +1,14 @@
+# Notes
+
+## Open questions about the spec
+- **Which claim count?** The spec gives only an average, so the count is taken to be Poisson. That is the one member of Panjer's family that an average determines.
+- **Is 0.1 a tenth, or the double nearest to it?** The bounds hold for both readings of every number that's passed in.
+- **Must the table add up to 1?** No. It holds weights, and each is divided by their exact sum, so claim counts or percentages do as well as probabilities.
+- **"Exceeded only with a given chance"** is read as the smallest total `t` for which P(total > `t`) is at most that chance.
+
+## Rules that must always hold
+1. The true probability lies between the bounds that I'm given, and still does when they're printed or turned into doubles.
+2. A total that can happen never has a bound of zero, however large my portfolio is. One that can't happen has exactly zero.
+3. I'm given a single threshold only when the lower and the upper bounds agree on it. Otherwise I get a range, and the true threshold is in it.
+4. The bounds are close enough to use, even far out in the tail.
+5. Input that makes no sense is refused with the reason, and never answered.
