@@ -1,0 +1,47 @@
+// Exact fractions, which the tests compare the rounded numbers with.
+import big { Nat }
+import ./float { Float }
+
+pub data Fraction { top: Nat, bottom: Nat }
+
+pub fn whole(n: Int) -> Fraction { ratio(n, 1) }
+
+pub fn ratio(top: Int, bottom: Int) -> Fraction {
+  Fraction { top: Nat.from_u64(u64(top)), bottom: Nat.from_u64(u64(bottom)) }
+}
+
+pub fn of(x: Float) -> Fraction {
+  if x.mantissa == 0 { return whole(0) }
+  Fraction { top: Nat.from_u64(x.mantissa), bottom: Nat.from_u64(1) }.scaled(x.exponent)
+}
+
+pub fn Fraction.scaled(self, power: Int) -> Fraction {
+  Fraction { top: @top.shl(max(power, 0)), bottom: @bottom.shl(max(-power, 0)) }
+}
+
+pub fn Fraction.plus(self, other: Fraction) -> Fraction {
+  top = @top.mul(other.bottom).add(other.top.mul(@bottom))
+  Fraction { top, bottom: @bottom.mul(other.bottom) }
+}
+
+// Returns self - other, or zero if that would be negative.
+pub fn Fraction.excess_over(self, other: Fraction) -> Fraction {
+  top = @top.mul(other.bottom).checked_sub(other.top.mul(@bottom)) else Nat.zero()
+  Fraction { top, bottom: @bottom.mul(other.bottom) }
+}
+
+pub fn Fraction.times(self, other: Fraction) -> Fraction {
+  Fraction { top: @top.mul(other.top), bottom: @bottom.mul(other.bottom) }
+}
+
+pub fn Fraction.over(self, other: Fraction) -> Fraction {
+  Fraction { top: @top.mul(other.bottom), bottom: @bottom.mul(other.top) }
+}
+
+pub fn Fraction.is_at_most(self, other: Fraction) -> Bool {
+  @top.mul(other.bottom).compare(other.top.mul(@bottom)) <= 0
+}
+
+pub fn Fraction.equals(self, other: Fraction) -> Bool {
+  @is_at_most(other) and other.is_at_most(self)
+}

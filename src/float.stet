@@ -1,0 +1,122 @@
+// Software floats that are never negative, with a 64-bit mantissa and a 64-bit exponent. Every
+// operation is told which way to round.
+
+pub type Direction = down | up
+
+// The exponent's range leaves room in an Int to add two exponents and compare such sums. A result
+// outside it panics, and is never rounded to zero.
+pub const max_exponent = 1 << 59
+
+// This is so low that zero sorts first, and that a product with zero has a lower sum of exponents
+// than any other product.
+pub const zero_exponent = -(1 << 61)
+
+const top_bit: u64 = 1 << 63
+
+// The number mantissa * 2^exponent. Each number has just one form.
+pub type Float { pub readonly exponent: Int, pub readonly mantissa: u64 }
+  where if mantissa == 0 {
+    exponent == zero_exponent
+  } else {
+    mantissa >= top_bit and -max_exponent <= exponent <= max_exponent
+  }
+
+pub Float is Ordered
+
+pub const zero = Float { exponent: zero_exponent, mantissa: 0 }
+pub const one = Float { exponent: -63, mantissa: top_bit }
+
+pub fn Direction.opposite(self) -> Direction {
+  if self is :down { :up } else { :down }
+}
+
+// Returns n * 2^exponent, exactly.
+pub fn Float.of(n: u64, exponent: Int = 0) -> Float {
+  if n == 0 { return zero }
+  shift = n.leading_zeros()
+  Float { exponent: exponent - shift, mantissa: n << shift }
+}
+
+// Returns n * 2^exponent, rounded.
+pub fn Float.of_wide(n: i128, exponent: Int, direction: Direction) -> Float {
+  require n >= 0
+
+  high = u64(n >> 64)
+  if high == 0 { return Float.of(u64(n), exponent) }
+  shift = high.bit_width()
+  kept = n >> shift
+  rounded(u64(kept), exponent + shift, kept << shift != n, direction)
+}
+
+pub fn Float.is_zero(self) -> Bool { @mantissa == 0 }
+
+pub fn Float.times(self, other: Float, direction: Direction) -> Float {
+  if @is_zero() or other.is_zero() { return zero }
+  high = @mantissa.mul_high(other.mantissa)
+  low = @mantissa *% other.mantissa
+  exponent = @exponent + other.exponent
+  if high >= top_bit { return rounded(high, exponent + 64, low != 0, direction) }
+  rounded(high * 2 + low / top_bit, exponent + 63, low % top_bit != 0, direction)
+}
+
+pub fn Float.over(self, divisor: Float, direction: Direction) -> Float {
+  require not divisor.is_zero()
+
+  if @is_zero() { return zero }
+  exponent = @exponent - divisor.exponent
+  if @mantissa < divisor.mantissa {
+    (quotient, remainder) = @mantissa.div_wide(0, divisor.mantissa)
+    return rounded(quotient, exponent - 64, remainder != 0, direction)
+  }
+
+  (quotient, remainder) = (@mantissa / 2).div_wide(@mantissa % 2 * top_bit, divisor.mantissa)
+  rounded(quotient, exponent - 63, remainder != 0, direction)
+}
+
+pub fn Float.plus(self, other: Float, direction: Direction) -> Float {
+  (large, small) = if @exponent >= other.exponent { (self, other) } else { (other, self) }
+  if small.is_zero() { return large }
+  (part, is_inexact) = shifted(small.mantissa, large.exponent - small.exponent)
+  sum = i128(large.mantissa) + part
+  if sum <= u64.max_value() {
+    return rounded(u64(sum), large.exponent, is_inexact, direction)
+  }
+
+  rounded(u64(sum / 2), large.exponent + 1, is_inexact or sum % 2 != 0, direction)
+}
+
+// Returns self - other, or zero if that would be negative.
+pub fn Float.excess_over(self, other: Float, direction: Direction) -> Float {
+  if self <= other { return zero }
+  if other.is_zero() { return self }
+
+  // Leading bits can only cancel if the exponents are within 1, and then this difference is exact.
+  gap = @exponent - other.exponent
+  if gap == 0 { return Float.of(@mantissa - other.mantissa, @exponent) }
+  (part, is_inexact) = shifted(other.mantissa, gap - 1)
+  difference = i128(@mantissa) * 2 - part - Int(is_inexact and direction is :down)
+  Float.of_wide(difference, @exponent - 1, direction)
+}
+
+// Returns self * 2^power, exactly.
+pub fn Float.scaled(self, power: Int) -> Float {
+  if @is_zero() { zero } else { Float { exponent: @exponent + power, mantissa: @mantissa } }
+}
+
+// Rounds a number that is `mantissa` if it's exact, and otherwise between that and the next one.
+fn rounded(mantissa: u64, exponent: Int, is_inexact: Bool, direction: Direction) -> Float {
+  require mantissa >= top_bit
+
+  if direction is :down or not is_inexact { return Float { exponent, mantissa } }
+  if mantissa == u64.max_value() { return Float { exponent: exponent + 1, mantissa: top_bit } }
+  Float { exponent, mantissa: mantissa + 1 }
+}
+
+// Shifts right by any count, and says whether a set bit was lost.
+fn shifted(n: u64, count: Int) -> (u64, Bool) {
+  require count >= 0
+
+  if count >= 64 { return (0, n != 0) }
+  kept = n >> count
+  (kept, kept << count != n)
+}
