@@ -1,5 +1,6 @@
 // Exact fractions, which the tests compare the rounded numbers with.
 import big { Nat }
+import ./bounds { Bounds }
 import ./float { Float }
 
 pub data Fraction { top: Nat, bottom: Nat }
@@ -44,4 +45,19 @@ pub fn Fraction.is_at_most(self, other: Fraction) -> Bool {
 
 pub fn Fraction.equals(self, other: Fraction) -> Bool {
   @is_at_most(other) and other.is_at_most(self)
+}
+
+pub fn Fraction.is_within(self, bounds: Bounds) -> Bool {
+  of(bounds.low).is_at_most(self) and @is_at_most(of(bounds.high))
+}
+
+// Returns digits * 10^power.
+pub fn decimal(digits: Int, power: Int) -> Fraction {
+  ten = Nat.from_u64(10)
+  whole(digits).times(Fraction { top: ten.pow(max(power, 0)), bottom: ten.pow(max(-power, 0)) })
+}
+
+// Says whether the bounds agree to that many bits.
+pub fn is_narrow(bounds: Bounds, bits: Int) -> Bool {
+  bounds.high.excess_over(bounds.low, :up) <= bounds.low.scaled(-bits)
 }
