@@ -1,5 +1,7 @@
 // A number that's known to lie between two floats. Each operation rounds outward, so if its
 // operands hold their true values, its result holds the true result.
+part conversions
+
 import ./float { Direction, Float }
 
 pub data Bounds { low: Float, high: Float } where low <= high
