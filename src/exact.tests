@@ -61,3 +61,17 @@ pub fn decimal(digits: Int, power: Int) -> Fraction {
 pub fn is_narrow(bounds: Bounds, bits: Int) -> Bool {
   bounds.high.excess_over(bounds.low, :up) <= bounds.low.scaled(-bits)
 }
+
+// Returns two fractions on either side of e^-x, which agree to over 100 bits. It sums the plain
+// series for e^x, so x has to be small.
+pub fn exp_of_negative(x: Fraction) -> (Fraction, Fraction) {
+  require x.is_at_most(whole(16))
+
+  var low = whole(1), high = whole(2)
+  for n in reverse 1..100 {
+    low = whole(1).plus(low.times(x).over(whole(n)))
+    high = whole(1).plus(high.times(x).over(whole(n)))
+  }
+
+  (whole(1).over(high), whole(1).over(low))
+}
