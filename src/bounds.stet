@@ -8,6 +8,7 @@ pub data Bounds { low: Float, high: Float } where low <= high
 
 pub const zero = exactly(float.zero)
 pub const one = exactly(float.one)
+pub const any_chance = Bounds { low: float.zero, high: float.one }
 
 pub fn exactly(x: Float) -> Bounds { Bounds { low: x, high: x } }
 

@@ -1,0 +1,61 @@
+// The true distribution of a small portfolio, from its definition and without Panjer's recursion:
+// P(total) is the sum, over each count of claims, of that count's chance times the chance that so
+// many claims add up to the total.
+import big { Nat }
+import ./src/bounds { Bounds }
+import ./src/exact { Fraction }
+
+type Tenths = Int where 0 <= it <= 60
+type Weight = Int where 0 <= it <= 20
+
+// The average and the weights are in tenths, which most doubles can't hold exactly. Each weight is
+// for the amount that is its index.
+pub data Small { average: Tenths, weights: [Weight; 6] } where weights.any(weight => weight > 0)
+
+// Two fractions on either side of a true value, far closer together than any Bounds can be.
+pub data Truth { low: Fraction, high: Fraction }
+
+pub fn Truth.is_within(self, bounds: Bounds) -> Bool {
+  @low.is_within(bounds) and @high.is_within(bounds)
+}
+
+pub data Chances { probability: Truth, at_most: Truth }
+
+// Returns the chances of each total from 0 to `last`.
+pub fn Small.chances(self, last: Int) -> List<Chances> {
+  // Claims for nothing are left out, so that only counts up to `last` matter.
+  all = @weights.sum()
+  (low, high) = exact.exp_of_negative(exact.ratio(@average * (all - @weights[0]), 10 * all))
+  (numerators, bottom) = @sums_over_counts(last)
+  var so_far = Nat.zero()
+  numerators.map(top => {
+    so_far = so_far.add(top)
+    (one, sum) = (Fraction { top, bottom }, Fraction { top: so_far, bottom })
+    Chances {
+      probability: Truth { low: one.times(low), high: one.times(high) },
+      at_most: Truth { low: sum.times(low), high: sum.times(high) },
+    }
+  })
+}
+
+// Returns each total's probability divided by that of no claims, over a common denominator.
+fn Small.sums_over_counts(self, last: Int) -> (List<Nat>, Nat) {
+  var ways = List.filled_by(last + 1, total => Nat.from_u64(u64(Int(total == 0))))
+  var sums = copy ways, bottom = Nat.from_u64(1)
+  for count in 1..=last {
+    ways = List.filled_by(last + 1, total => {
+      var sum = Nat.zero()
+      for amount in 1..min(total + 1, @weights.size) {
+        sum = sum.add(ways[total - amount].mul(Nat.from_u64(u64(@average * @weights[amount]))))
+      }
+
+      sum
+    })
+
+    factor = Nat.from_u64(u64(10 * @weights.sum() * count))
+    bottom = bottom.mul(factor)
+    for total in 0..=last { sums[total] = sums[total].mul(factor).add(ways[total]) }
+  }
+
+  (sums, bottom)
+}
