@@ -4,6 +4,7 @@
 import big { Nat }
 import ./src/bounds { Bounds }
 import ./src/exact { Fraction }
+import ./src/rates { ClaimSize }
 
 type Tenths = Int where 0 <= it <= 60
 type Weight = Int where 0 <= it <= 20
@@ -11,6 +12,15 @@ type Weight = Int where 0 <= it <= 20
 // The average and the weights are in tenths, which most doubles can't hold exactly. Each weight is
 // for the amount that is its index.
 pub data Small { average: Tenths, weights: [Weight; 6] } where weights.any(weight => weight > 0)
+
+pub fn Small.average_claims(self) -> F64 { F64(@average) / 10.0 }
+
+pub fn Small.sizes(self) -> List<ClaimSize> {
+  List.filled_by(@weights.size, amount => ClaimSize {
+    amount,
+    weight: F64(@weights[amount]) / 10.0,
+  })
+}
 
 // Two fractions on either side of a true value, far closer together than any Bounds can be.
 pub data Truth { low: Fraction, high: Fraction }
@@ -20,6 +30,11 @@ pub fn Truth.is_within(self, bounds: Bounds) -> Bool {
 }
 
 pub data Chances { probability: Truth, at_most: Truth }
+
+pub fn Chances.above(self) -> Truth {
+  one = exact.whole(1)
+  Truth { low: one.excess_over(@at_most.high), high: one.excess_over(@at_most.low) }
+}
 
 // Returns the chances of each total from 0 to `last`.
 pub fn Small.chances(self, last: Int) -> List<Chances> {

@@ -5,10 +5,7 @@ fn portfolio(average: F64, sizes: [(Int, F64)]) -> Portfolio {
   Portfolio(average, sizes.map(((amount, weight)) => ClaimSize { amount, weight }))
 }
 
-fn portfolio_like(small: Small) -> Portfolio {
-  sizes = List.filled_by(small.weights.size, amount => (amount, F64(small.weights[amount]) / 10.0))
-  portfolio(F64(small.average) / 10.0, sizes)
-}
+fn portfolio_like(small: Small) -> Portfolio { Portfolio(small.average_claims(), small.sizes()) }
 
 type Early = Int where 0 <= it <= 24
 
@@ -19,10 +16,12 @@ test "the true chances lie between close bounds" (small: Small, a: Early, b: Ear
   for total in first..=last {
     expect truths[total].probability.is_within(totals.probability(total))
     expect truths[total].at_most.is_within(totals.at_most(total))
+    expect truths[total].above().is_within(totals.above(total))
 
     // A narrow pair of bounds is either positive or exactly zero.
     expect exact.is_narrow(totals.probability(total), 44)
     expect exact.is_narrow(totals.at_most(total), 44)
+    expect exact.is_narrow(totals.above(total), 44)
   }
 }
 
@@ -38,5 +37,19 @@ test "in a large portfolio, just the totals that can't happen have no chance" {
 test "a portfolio that never pays has a total of 0" {
   totals = portfolio(0.0, [(3, 1.0)]).distribution(0, 3)
   expect totals.probability(0) == bounds.one and totals.probability(3) == bounds.zero
-  expect totals.at_most(3) == bounds.one
+  expect totals.at_most(3) == bounds.one and totals.above(0) == bounds.zero
+}
+
+// These digits are from Python's decimal module.
+test "a tail that's too small for a double is still closely bounded" {
+  totals = portfolio(2.0, [(1, 1.0)]).distribution(0, 500)
+  expect totals.above(500).to_decimal(12) == "[1.45521211554e-987, 1.45521211555e-987]"
+}
+
+test "huge claims don't make the recursion go as far as their amounts" {
+  sizes = List.filled_by(60, power => (1 << power, if power == 0 { 1.0 } else { 1e-40 }))
+  totals = portfolio(1.0, sizes).distribution(100, 100)
+
+  // To 40 digits, the total is only above 100 if there's a claim of one of the 53 larger amounts.
+  expect totals.above(100).to_decimal(12) == "[5.29999999999e-39, 5.30000000001e-39]"
 }

@@ -24,6 +24,7 @@ pub type Float { pub readonly exponent: Int, pub readonly mantissa: u64 }
 pub Float is Ordered
 
 pub const zero = Float { exponent: zero_exponent, mantissa: 0 }
+pub const half = Float { exponent: -64, mantissa: top_bit }
 pub const one = Float { exponent: -63, mantissa: top_bit }
 
 pub fn Direction.opposite(self) -> Direction {

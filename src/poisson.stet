@@ -1,9 +1,6 @@
 // The chances that a Poisson count with a given average is zero, and that it isn't.
 import ./bounds { Bounds }
-import ./float { Float }
-
-// The series below is only used up to this number.
-const half = Float.of(1, -1)
+import ./float { Float, half }
 
 // With x at most a half, the last of this many terms is below x * 2^-64.
 const series_terms = 17

@@ -62,6 +62,9 @@ pub fn Rates.new(average_claims: F64, sizes: [ClaimSize]) -> Rates fails Invalid
   Rates { step, by_size, overall: average.over(bounds.one.plus(unpaid.over(paid))) }
 }
 
+// Returns 0 if no claim is ever paid.
+pub fn Rates.largest_size(self) -> Int { @by_size.last()?.size else 0 }
+
 // Adds up the rows that have the same amount, and leaves out those with no weight.
 fn weights_by_amount(sizes: [ClaimSize]) -> Map<Int, Bounds> fails InvalidPortfolio {
   var weights = Map<Int, Bounds>()

@@ -1,0 +1,88 @@
+// The chance that a total is exceeded. One minus the chance that it isn't would lose every digit
+// far out in the tail, so there the later totals are added up.
+//
+// A total n is exceeded if some claim is above n, which has a closed form, or if the smaller claims
+// add up to more than n. Keeping those apart means that a rare, huge claim costs no time.
+import ./bounds { Bounds }
+import ./float { Float }
+import ./poisson
+import ./recursion { Recursion, Row }
+
+// Later totals are added until all the rest are below 2^-this of the answer.
+const precision = 56
+
+// Returns the chance of exceeding each of the rows' totals, which are the latest that the recursion
+// has gone through.
+pub fn chances_above(rows: [Row], take recursion: Recursion) -> List<Bounds> {
+  var above = chance_above(recursion)
+  var chances = List.filled(rows.size, bounds.zero)
+  for at, row in reverse rows {
+    chances[at] = above.intersection(row.at_most.complement())
+    above = chances[at].plus(row.probability)
+  }
+
+  chances
+}
+
+// Bounds the chance of exceeding the recursion's total without going any further. The upper bound
+// shrinks toward 0 as the total grows, but the lower one may be 0.
+pub fn rough_chance_above(recursion: Recursion) -> Bounds {
+  large = chance_of_larger_claim(recursion)
+  either = Bounds { low: large.low, high: large.high.plus(bound_on_rest(recursion), :up) }
+  either.intersection(recursion.row.at_most.complement())
+}
+
+// Returns how many totals to go through between two looks at the tail, so that looking takes little
+// of the time and doesn't overshoot by much.
+pub fn stride(recursion: Recursion) -> Int { 4 + recursion.reach() / 4 }
+
+fn chance_above(take recursion: Recursion) -> Bounds {
+  rough = rough_chance_above(recursion)
+  if rough.low >= float.half { return rough }
+
+  var sum = chance_of_larger_claim(recursion)
+  recursion.exclude_larger_claims()
+  loop {
+    rest = bound_on_rest(recursion)
+    if rest <= sum.low.scaled(-precision) {
+      return sum.plus(Bounds { low: float.zero, high: rest }).intersection(rough)
+    }
+
+    for _ in 0..stride(recursion) {
+      recursion.advance()
+      sum = sum.plus(recursion.row.probability)
+    }
+  }
+}
+
+fn chance_of_larger_claim(recursion: Recursion) -> Bounds {
+  var rate = bounds.zero
+  for each in reverse recursion.rates.by_size {
+    if each.size <= recursion.total { break }
+    rate = rate.plus(each.rate)
+  }
+
+  poisson.chance_of_some(rate)
+}
+
+// Returns an upper bound on R, the chance that the total is above the current one, n, in a year
+// whose claims are all within the recursion's reach.
+//
+// Write a(size) for size * rate, and add up k * P(k) = the sum of a(size) * P(k - size) for every k
+// above n. The left side is at least (n + 1) * R. The right side is mean * R + crossing, where mean
+// is the sum of a(size), and crossing is the sum of a(size) * (the last `size` probabilities). So
+// R <= crossing / (n + 1 - mean), once that divisor is positive.
+fn bound_on_rest(recursion: Recursion) -> Float {
+  var mean = float.zero, crossing = float.zero, recent = float.zero, counted = 0
+  for each in recursion.rates.by_size {
+    if each.size > recursion.reach() { break }
+    for back in counted..each.size { recent = recent.plus(recursion.earlier_high(back), :up) }
+    counted = each.size
+    factor = each.rate.high.times(Float.of(u64(each.size)), :up)
+    mean = mean.plus(factor, :up)
+    crossing = crossing.plus(factor.times(recent, :up), :up)
+  }
+
+  divisor = Float.of(u64(recursion.total + 1)).excess_over(mean, :down)
+  if divisor.is_zero() { float.one } else { crossing.over(divisor, :up) }
+}
