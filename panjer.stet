@@ -7,6 +7,7 @@ import ./src/bounds
 import ./src/distribution
 import ./src/float
 import ./src/rates
+import ./src/threshold
 
 pub type Digits = bounds.Digits
 
@@ -14,6 +15,8 @@ pub type ClaimSize = rates.ClaimSize
 pub type InvalidPortfolio = rates.InvalidPortfolio
 pub type Total = distribution.Total
 pub type Distribution = distribution.Distribution
+pub type Threshold = threshold.Threshold
+pub type ThresholdError = threshold.ThresholdError
 pub type Bounds = bounds.Bounds
 pub type Float = float.Float
 pub type Direction = float.Direction
@@ -32,4 +35,10 @@ pub fn Portfolio.distribution(self, first: Total, last: Total) -> Distribution {
   require first <= last
 
   distribution.compute(@rates, first, last)
+}
+
+// Returns the smallest total that's exceeded with at most this chance. So 0.005 gives the 99.5%
+// value at risk. If the bounds can't tell which total that is, it returns the range of candidates.
+pub fn Portfolio.threshold(self, chance: F64) -> Threshold fails ThresholdError {
+  threshold.find(@rates, chance)
 }

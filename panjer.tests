@@ -53,3 +53,54 @@ test "huge claims don't make the recursion go as far as their amounts" {
   // To 40 digits, the total is only above 100 if there's a claim of one of the 53 larger amounts.
   expect totals.above(100).to_decimal(12) == "[5.29999999999e-39, 5.30000000001e-39]"
 }
+
+type Percent = Int where 1 <= it <= 100
+type Zeros = Int where 0 <= it <= 24
+
+test "the true threshold is given as one number" (small: Small, percent: Percent, zeros: Zeros) {
+  found = portfolio_like(small).threshold(F64.from_decimal(percent, -2 - zeros))
+  chance = exact.decimal(percent, -2 - zeros)
+  :exactly(total) = found else panic("{found} is a range, though there's no tie")
+  truths = small.chances(total)
+  expect truths[total].above().high.is_at_most(chance)
+  if total > 0 { expect not truths[total - 1].above().low.is_at_most(chance) }
+}
+
+test "a chance that's too close to call gives both candidates" (small: Small, at: Early) {
+  book = portfolio_like(small)
+  totals = book.distribution(0, at)
+  if totals.probability(at) == bounds.zero or totals.above(at) == bounds.zero { return }
+  (low, high) = totals.above(at).to_doubles() else panic("it's in range")
+  truths = small.chances(at + small.weights.size)
+  for double in [low, high, (low + high) / 2.0] {
+    (digits, power) = double.decimal_digits() else panic("it's finite")
+    chance = exact.decimal(digits, power)
+    truth = truths.find_where(chances => chances.above().high.is_at_most(chance))
+    match book.threshold(double) {
+      :exactly(total) => expect truth == total
+      :between(lowest, highest) => {
+        expect lowest == at and lowest < highest
+        expect truth == lowest or truth == highest
+      }
+    }
+  }
+}
+
+test "a tie's range runs to the next total that can happen" {
+  // The chance of any claim at all is 1e-30 - 5e-61.
+  expect portfolio(1e-30, [(300, 0.1), (700, 0.9)]).threshold(1e-30) == :between(0, 300)
+}
+
+test "thresholds at the ends of the range of chances" {
+  book = portfolio(2.0, [(1, 1.0)])
+  expect book.threshold(1.0) == :exactly(0)
+  expect book.threshold(5e-324) == :exactly(203)
+  expect portfolio(0.0, [(1, 1.0)]).threshold(5e-324) == :exactly(0)
+  expect book.threshold(each(0.0, -0.5, 1.5, F64.nan())) fails :bad_chance
+}
+
+test "a threshold that doesn't fit an Int is refused" {
+  book = portfolio(0.1, [(Int.max_value(), 1.0)])
+  expect book.threshold(0.01) == :exactly(Int.max_value())
+  expect book.threshold(0.001) fails :too_large
+}

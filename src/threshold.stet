@@ -1,0 +1,60 @@
+// Finds the smallest total that's exceeded with at most a given chance.
+import ./bounds { Bounds }
+import ./rates { Rates }
+import ./recursion { Recursion, Row }
+import ./tail
+
+// `between` gives the lowest and the highest candidate, and the true threshold may be either.
+pub type Threshold = exactly(Int) | between(Int, Int)
+
+pub type ThresholdError = bad_chance | too_large
+
+pub ThresholdError is Shown {
+  fn text(self) -> Text {
+    match self {
+      :bad_chance => "the chance has to be above 0 and at most 1"
+      :too_large => "the threshold may be too large for a 64-bit integer"
+    }
+  }
+}
+
+pub fn find(rates: Rates, given_chance: F64) -> Threshold fails ThresholdError {
+  if not (0.0 < given_chance <= 1.0) { fail :bad_chance }
+  chance = Bounds.of_double(given_chance) else panic("it's positive and finite")
+
+  // Totals that are surely exceeded too often aren't kept.
+  var recursion = Recursion.new(rates)
+  needed = chance.complement().low
+  while recursion.row.at_most.high < needed { recursion.advance() }
+  first = recursion.total
+
+  var rows: List<Row> = [recursion.row]
+  while tail.rough_chance_above(recursion).high > chance.low {
+    for _ in 0..tail.stride(recursion) {
+      recursion.advance()
+      rows.push(recursion.row)
+    }
+  }
+
+  // Unless the chance is tiny or nearly a tie, the first total that may do is sure to.
+  tails = if rows.size == 1 {
+    [tail.rough_chance_above(recursion)]
+  } else {
+    tail.chances_above(rows, recursion)
+  }
+
+  choose(tails, chance, first, rates.step)
+}
+
+// `tails` are the chances of exceeding `first` steps, `first` + 1 steps and so on. The last of them
+// has to be surely small enough.
+fn choose(tails: [Bounds], chance: Bounds, first: Int, step: Int) -> Threshold
+    fails ThresholdError {
+  require first >= 0, step > 0
+  require tails.size > 0 and tails[tails.size - 1].high <= chance.low
+
+  lowest = tails.find_where(above => above.low <= chance.high) else panic("the last one may do")
+  highest = tails.find_where(above => above.high <= chance.low) else panic("the last one does")
+  high = (first + highest).checked_mul(step) else fail :too_large
+  if lowest == highest { :exactly(high) } else { :between((first + lowest) * step, high) }
+}
