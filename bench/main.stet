@@ -3,7 +3,10 @@ import panjer { ClaimSize, Portfolio }
 
 // Returns `count` amounts that are `spacing` apart, with weights that fall off slowly.
 fn falling_table(count: Size, spacing: Int) -> List<ClaimSize> {
-  List.filled_by(count, i => ClaimSize { amount: 1 + i * spacing, weight: 1.0 / F64(i + 1).powi(2) })
+  List.filled_by(count, i => ClaimSize {
+    amount: 1 + i * spacing,
+    weight: 1.0 / F64(i + 1).powi(2),
+  })
 }
 
 fn time(name: Str, average_claims: F64, sizes: [ClaimSize]) {

@@ -1,0 +1,203 @@
+// The sum at the heart of Panjer's recursion, where nearly all of the time goes.
+//
+// Adding floats one by one would align and round after every term. This finds the largest product's
+// exponent first, and then adds all the products as integers on that one scale, with vector
+// instructions. Each product is cut short, so the sum is a lower bound as it stands, and an upper
+// bound once the most that could have been cut is added back.
+//
+// The wrapping operators here never wrap, and only spare the loops their overflow guards. A Float's
+// range makes the sums of exponents fit, and a u64 holds the sum of 2^32 halves of a term.
+import ./float { Direction, Float }
+
+const lanes = 16
+const lowest_sum = 2 * float.zero_exponent
+const low_half: u64 = 0xffff_ffff
+
+// A term is less than this many units below the product that it stands for.
+const max_loss = 3
+
+// Multiplying by this many zeros in a row is about as quick as starting another run.
+const max_gap = 4
+
+// A shorter run is quicker without vectors.
+const min_run = 12
+
+// A list of floats, with the mantissas and the exponents apart so that vectors can load them.
+pub type Column { mantissas: List<u64> = [], exponents: List<Int> = [] }
+  where mantissas.size == exponents.size
+
+pub fn Column.new() -> Column { Column {} }
+
+pub fn Column.size(self) -> Size { @mantissas.size }
+
+pub fn Column.push(edit self, x: Float) {
+  @mantissas.push(x.mantissa)
+  @exponents.push(x.exponent)
+}
+
+// Returns the float that's `back` places before the last one.
+pub fn Column.from_end(self, back: Int) -> Float {
+  require 0 <= back < @size()
+
+  at = @size() - 1 - back
+  Float.of(@mantissas[at], @exponents[at])
+}
+
+pub fn Column.keep_last(edit self, count: Int) {
+  require 0 <= count <= @size()
+
+  dropped = @size() - count
+  @mantissas.remove_range(0, dropped)
+  @exponents.remove_range(0, dropped)
+}
+
+pub data Factor { size: Int, value: Float } where size > 0
+
+// The sizes from `smallest` to `largest`. Their factors are stored largest first, which is the
+// order of the history that they multiply, and they end just before `end`.
+data Run { smallest: Int, largest: Int, end: Int }
+
+// A factor for each size. Sizes that are close together share a run, so a full table is one long
+// run. The others are loose, so a scattered table costs nothing for its gaps.
+pub type Factors { runs: List<Run>, values: Column, loose: List<Factor> }
+
+pub fn Factors.new(factors: [Factor]) -> Factors {
+  require every i in 1..factors.size { factors[i - 1].size < factors[i].size }
+
+  var all = Factors { runs: [], values: Column.new(), loose: [] }, start = 0
+  for end in 1..=factors.size {
+    if end < factors.size and factors[end].size - factors[end - 1].size <= max_gap { continue }
+    close = factors[start..end]
+    if close.size < min_run { all.loose.extend(close) } else { all.add_run(close) }
+    start = end
+  }
+
+  all
+}
+
+fn Factors.add_run(edit self, factors: [Factor]) {
+  require factors.size > 0
+
+  largest = factors[factors.size - 1].size
+  var previous = largest
+  for factor in reverse factors {
+    for _ in 1..previous - factor.size { @values.push(float.zero) }
+    @values.push(factor.value)
+    previous = factor.size
+  }
+
+  @runs.push(Run { smallest: previous, largest, end: @values.size() })
+}
+
+// Returns the sum, over the sizes up to `reach`, of the size's factor times the float that's that
+// many places from the history's end. Size 1 takes the last one.
+pub simd fn Factors.convolve(self, history: Column, reach: Int, direction: Direction) -> Float {
+  require 0 <= reach <= history.size()
+
+  top = @top_exponent(history, reach)
+
+  // Only a product with zero has an exponent this low.
+  if top < -2 * float.max_exponent { return float.zero }
+
+  var sum: i128 = 0, terms = 0
+  for run in @runs {
+    if run.smallest > reach { break }
+    (count, at, from) = run.overlap(history.size(), reach)
+    sum += sum_on_scale(
+      @values.mantissas[at..][..count],
+      @values.exponents[at..][..count],
+      history.mantissas[from..][..count],
+      history.exponents[from..][..count],
+      top,
+    )
+    terms += count
+  }
+
+  for factor in @loose {
+    if factor.size > reach { break }
+    from = history.size() - factor.size
+    product = factor.value.mantissa.mul_high(history.mantissas[from])
+    sum += on_scale(product, factor.value.exponent +% history.exponents[from], top)
+    terms += 1
+  }
+
+  if direction is :up { sum += max_loss * terms }
+  Float.of_wide(sum, top + 64, direction)
+}
+
+inline fn Factors.top_exponent(self, history: Column, reach: Int) -> Int {
+  require 0 <= reach <= history.size()
+
+  var top = lowest_sum
+  for run in @runs {
+    if run.smallest > reach { break }
+    (count, at, from) = run.overlap(history.size(), reach)
+    top = max(
+      top,
+      largest_sum(@values.exponents[at..][..count], history.exponents[from..][..count]),
+    )
+  }
+
+  for factor in @loose {
+    if factor.size > reach { break }
+    top = max(top, factor.value.exponent +% history.exponents[history.size() - factor.size])
+  }
+
+  top
+}
+
+// Returns how many of the run's sizes are within reach, and where they start among the factors and
+// in the history.
+inline fn Run.overlap(self, history_size: Int, reach: Int) -> (Int, Int, Int) {
+  largest = min(@largest, reach)
+  count = largest - @smallest + 1
+  (count, @end - count, history_size - largest)
+}
+
+inline fn largest_sum(a: [Int], b: [Int]) -> Int {
+  require a.size == b.size
+
+  // A single running maximum would make each comparison wait for the one before it.
+  var tops = [lowest_sum; lanes], at: Size = 0
+  while at + lanes <= a.size {
+    for k in 0..lanes { tops[k] = max(tops[k], a[at + k] +% b[at + k]) }
+    at += lanes
+  }
+
+  var top = lowest_sum
+  for k in 0..lanes { top = max(top, tops[k]) }
+  for i in at..a.size { top = max(top, a[i] +% b[i]) }
+  top
+}
+
+// Adds up the products, in units of 2^(top + 64).
+inline fn sum_on_scale(
+  a: [u64],
+  a_exponents: [Int],
+  b: [u64],
+  b_exponents: [Int],
+  top: Int,
+) -> i128 {
+  require a.size < 1 << 32, a_exponents.size == a.size, b.size == a.size, b_exponents.size == a.size
+
+  var highs: u64 = 0, lows: u64 = 0
+  for i in 0..a.size {
+    x = on_scale(rough_product(a[i], b[i]), a_exponents[i] +% b_exponents[i], top)
+    highs +%= x >> 32
+    lows +%= x & low_half
+  }
+
+  (i128(highs) << 32) + lows
+}
+
+// Returns a * b / 2^64, or less by under `max_loss`. Vectors can only multiply halves.
+inline fn rough_product(a: u64, b: u64) -> u64 {
+  (a_high, b_high) = (a >> 32, b >> 32)
+  middle = ((a_high * (b & low_half)) >> 32) + (((a & low_half) * b_high) >> 32)
+  a_high * b_high +% middle
+}
+
+inline fn on_scale(product: u64, exponent: Int, top: Int) -> u64 {
+  shift = u64.wrap(top -% exponent)
+  if shift < 64 { product >> Int(shift) } else { 0 }
+}

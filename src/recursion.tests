@@ -1,0 +1,34 @@
+import ./exact
+import ./rates { ClaimSize }
+
+// The plain version rounds term by term, and keeps every probability.
+fn plain_probabilities(rates: Rates, last: Int) -> List<Bounds> {
+  var all: List<Bounds> = [poisson.chance_of_none(rates.overall)]
+  for total in 1..=last {
+    var sum = bounds.zero
+    for each in rates.by_size {
+      if each.size > total { break }
+      sum = sum.plus(each.rate.times(bounds.whole(each.size)).times(all[total - each.size]))
+    }
+
+    all.push(sum.over(bounds.whole(total)))
+  }
+
+  all
+}
+
+test "the recursion agrees with the plain version after old totals are dropped" {
+  // This has two runs, one of them with gaps, and loose sizes before, between and after them.
+  amounts = [3, 45, 200] + List.filled_by(20, i => 10 + i) + List.filled_by(14, i => 60 + 3 * i)
+  sizes = amounts.map(amount => ClaimSize { amount, weight: 1.0 / F64(amount) })
+  rates = Rates.new(each(1e-200, 30.0, 5000.0), sizes)
+  var recursion = Recursion.new(rates)
+  for plain in plain_probabilities(rates, 3 * drop_batch) {
+    fast = recursion.row.probability
+    expect fast.low <= plain.high and plain.low <= fast.high
+    expect exact.is_narrow(fast, 40) and exact.is_narrow(plain, 40)
+    recursion.advance()
+  }
+
+  expect recursion.lower.history.size() <= 2 * 200 + drop_batch
+}
