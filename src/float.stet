@@ -33,6 +33,9 @@ pub fn Direction.opposite(self) -> Direction {
 
 // Returns n * 2^exponent, exactly.
 pub fn Float.of(n: u64, exponent: Int = 0) -> Float {
+  claim result.is_zero() == (n == 0)
+  claim every direction: Direction { result.bounds(n, exponent, direction) }
+
   if n == 0 { return zero }
   shift = n.leading_zeros()
   Float { exponent: exponent - shift, mantissa: n << shift }
@@ -41,6 +44,8 @@ pub fn Float.of(n: u64, exponent: Int = 0) -> Float {
 // Returns n * 2^exponent, rounded.
 pub fn Float.of_wide(n: i128, exponent: Int, direction: Direction) -> Float {
   require n >= 0
+  claim result.is_zero() == (n == 0)
+  claim result.bounds(n, exponent, direction)
 
   high = u64(n >> 64)
   if high == 0 { return Float.of(u64(n), exponent) }
@@ -52,6 +57,9 @@ pub fn Float.of_wide(n: i128, exponent: Int, direction: Direction) -> Float {
 pub fn Float.is_zero(self) -> Bool { @mantissa == 0 }
 
 pub fn Float.times(self, other: Float, direction: Direction) -> Float {
+  claim result.is_zero() == (@is_zero() or other.is_zero())
+  claim result.bounds(@mantissa * other.mantissa, @exponent + other.exponent, direction)
+
   if @is_zero() or other.is_zero() { return zero }
   high = @mantissa.mul_high(other.mantissa)
   low = @mantissa *% other.mantissa
@@ -62,6 +70,16 @@ pub fn Float.times(self, other: Float, direction: Direction) -> Float {
 
 pub fn Float.over(self, divisor: Float, direction: Direction) -> Float {
   require not divisor.is_zero()
+  claim result.is_zero() == @is_zero()
+
+  // The quotient times the divisor is on the right side of the dividend.
+  claim is_beyond(
+    result.mantissa * divisor.mantissa,
+    result.exponent + divisor.exponent,
+    @mantissa,
+    @exponent,
+    direction,
+  )
 
   if @is_zero() { return zero }
   exponent = @exponent - divisor.exponent
@@ -75,6 +93,11 @@ pub fn Float.over(self, divisor: Float, direction: Direction) -> Float {
 }
 
 pub fn Float.plus(self, other: Float, direction: Direction) -> Float {
+  spec unit = min(@exponent, other.exponent)
+
+  claim result.is_zero() == (@is_zero() and other.is_zero())
+  claim result.bounds(@in_units(unit) + other.in_units(unit), unit, direction)
+
   (large, small) = if @exponent >= other.exponent { (self, other) } else { (other, self) }
   if small.is_zero() { return large }
   (part, is_inexact) = shifted(small.mantissa, large.exponent - small.exponent)
@@ -88,6 +111,11 @@ pub fn Float.plus(self, other: Float, direction: Direction) -> Float {
 
 // Returns self - other, or zero if that would be negative.
 pub fn Float.excess_over(self, other: Float, direction: Direction) -> Float {
+  spec unit = min(@exponent, other.exponent)
+
+  claim result.is_zero() == (self <= other)
+  claim result.bounds(max(@in_units(unit) - other.in_units(unit), 0), unit, direction)
+
   if self <= other { return zero }
   if other.is_zero() { return self }
 
@@ -96,7 +124,17 @@ pub fn Float.excess_over(self, other: Float, direction: Direction) -> Float {
   if gap == 0 { return Float.of(@mantissa - other.mantissa, @exponent) }
   (part, is_inexact) = shifted(other.mantissa, gap - 1)
   difference = i128(@mantissa) * 2 - part - Int(is_inexact and direction is :down)
-  Float.of_wide(difference, @exponent - 1, direction)
+  excess = Float.of_wide(difference, @exponent - 1, direction)
+  proof shift_of_sum(1, gap - 1)
+  proof bounds_in_finer_units(
+    excess,
+    difference,
+    @exponent - 1,
+    @in_units(unit) - other.in_units(unit),
+    gap - 1,
+    direction,
+  )
+  excess
 }
 
 // Returns self * 2^power, exactly.
@@ -116,8 +154,63 @@ fn rounded(mantissa: u64, exponent: Int, is_inexact: Bool, direction: Direction)
 // Shifts right by any count, and says whether a set bit was lost.
 fn shifted(n: u64, count: Int) -> (u64, Bool) {
   require count >= 0
+  claim result.0 * (1 << count) <= n < (result.0 + 1) * (1 << count)
+  claim result.1 == (result.0 * (1 << count) != n)
 
-  if count >= 64 { return (0, n != 0) }
+  if count >= 64 {
+    proof shift_of_sum(64, count - 64)
+    return (0, n != 0)
+  }
+
   kept = n >> count
   (kept, kept << count != n)
+}
+
+// Says whether a * 2^a_exponent is at most b * 2^b_exponent for :down, or at least that for :up.
+spec fn is_beyond(a: Int, a_exponent: Int, b: Int, b_exponent: Int, direction: Direction) -> Bool {
+  left = if a_exponent > b_exponent { a * (1 << (a_exponent - b_exponent)) } else { a }
+  right = if b_exponent > a_exponent { b * (1 << (b_exponent - a_exponent)) } else { b }
+  if direction is :down { left <= right } else { left >= right }
+}
+
+// Says whether this is a lower bound on n * 2^exponent for :down, or an upper one for :up.
+spec fn Float.bounds(self, n: Int, exponent: Int, direction: Direction) -> Bool {
+  is_beyond(@mantissa, @exponent, n, exponent, direction)
+}
+
+// Returns this number as a multiple of 2^unit, which mustn't be above its own exponent.
+spec fn Float.in_units(self, unit: Int) -> Int { @mantissa * (1 << max(@exponent - unit, 0)) }
+
+// Comparing two floats compares the numbers that they stand for.
+pub proof fn order_is_by_value(a: Float, b: Float) {
+  claim (a <= b) == a.bounds(b.mantissa, b.exponent, :down)
+
+  if a.exponent > b.exponent { shift_of_sum(1, a.exponent - b.exponent - 1) }
+  if b.exponent > a.exponent { shift_of_sum(1, b.exponent - a.exponent - 1) }
+}
+
+proof fn bounds_in_finer_units(
+  x: Float,
+  coarse: Int,
+  exponent: Int,
+  fine: Int,
+  bits: Int,
+  direction: Direction,
+) {
+  require bits >= 0, x.bounds(coarse, exponent, direction)
+  require if direction is :down {
+    coarse * (1 << bits) <= fine
+  } else {
+    coarse * (1 << bits) >= fine
+  }
+
+  claim x.bounds(fine, exponent - bits, direction)
+
+  if x.exponent >= exponent {
+    shift_of_sum(x.exponent - exponent, bits)
+  } else if x.exponent >= exponent - bits {
+    shift_of_sum(exponent - x.exponent, x.exponent - exponent + bits)
+  } else {
+    shift_of_sum(exponent - bits - x.exponent, bits)
+  }
 }

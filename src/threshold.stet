@@ -53,8 +53,32 @@ fn choose(tails: [Bounds], chance: Bounds, first: Int, step: Int) -> Threshold
   require first >= 0, step > 0
   require tails.size > 0 and tails[tails.size - 1].high <= chance.low
 
+  // One number is only given if it surely does, and every total before it surely doesn't.
+  claim if succeeds and result is :exactly(total) {
+    are_candidates(tails, chance, total / step - first, total / step - first) and total % step == 0
+  }
+
+  claim if succeeds and result is :between(low, high) {
+    low < high
+      and low % step == 0
+      and high % step == 0
+      and are_candidates(tails, chance, low / step - first, high / step - first)
+  }
+
+  claim if fails { (first + tails.size - 1) * step > Int.max_value() }
+
   lowest = tails.find_where(above => above.low <= chance.high) else panic("the last one may do")
   highest = tails.find_where(above => above.high <= chance.low) else panic("the last one does")
   high = (first + highest).checked_mul(step) else fail :too_large
   if lowest == highest { :exactly(high) } else { :between((first + lowest) * step, high) }
+}
+
+// Says whether `lowest` is the first tail that may be within the chance, and `highest` is the first
+// that surely is.
+spec fn are_candidates(tails: [Bounds], chance: Bounds, lowest: Int, highest: Int) -> Bool {
+  0 <= lowest <= highest < tails.size
+    and tails[lowest].low <= chance.high
+    and tails[highest].high <= chance.low
+    and every i in 0..lowest { tails[i].low > chance.high }
+    and every i in 0..highest { tails[i].high > chance.low }
 }
