@@ -125,7 +125,6 @@ pub fn Float.excess_over(self, other: Float, direction: Direction) -> Float {
   (part, is_inexact) = shifted(other.mantissa, gap - 1)
   difference = i128(@mantissa) * 2 - part - Int(is_inexact and direction is :down)
   excess = Float.of_wide(difference, @exponent - 1, direction)
-  proof shift_of_sum(1, gap - 1)
   proof bounds_in_finer_units(
     excess,
     difference,
@@ -184,9 +183,6 @@ spec fn Float.in_units(self, unit: Int) -> Int { @mantissa * (1 << max(@exponent
 // Comparing two floats compares the numbers that they stand for.
 pub proof fn order_is_by_value(a: Float, b: Float) {
   claim (a <= b) == a.bounds(b.mantissa, b.exponent, :down)
-
-  if a.exponent > b.exponent { shift_of_sum(1, a.exponent - b.exponent - 1) }
-  if b.exponent > a.exponent { shift_of_sum(1, b.exponent - a.exponent - 1) }
 }
 
 proof fn bounds_in_finer_units(
