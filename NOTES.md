@@ -12,3 +12,10 @@
 3. I'm given a single threshold only when the lower and the upper bounds agree on it. Otherwise I get a range, and the true threshold is in it.
 4. The bounds are close enough to use, even far out in the tail.
 5. Input that makes no sense is refused with the reason, and never answered.
+
+## Other rules
+- Rows with the same amount add their weights, and a row with no weight is ignored.
+- A claim may have an amount of 0. It takes its share of the average count, and adds nothing to the total.
+- An average of 0, or a table whose amounts are all 0, gives a total of 0 for certain.
+- A threshold's range includes both of its ends.
+- A subnormal double, such as 5e-324, is far from the decimal that it prints as, so it gives wide bounds.
