@@ -27,10 +27,6 @@ pub const zero = Float { exponent: zero_exponent, mantissa: 0 }
 pub const half = Float { exponent: -64, mantissa: top_bit }
 pub const one = Float { exponent: -63, mantissa: top_bit }
 
-pub fn Direction.opposite(self) -> Direction {
-  if self is :down { :up } else { :down }
-}
-
 // Returns n * 2^exponent, exactly.
 pub fn Float.of(n: u64, exponent: Int = 0) -> Float {
   claim result.is_zero() == (n == 0)
