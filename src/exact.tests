@@ -1,7 +1,7 @@
 // Exact fractions, which the tests compare the rounded numbers with.
 import big { Nat }
 import ./bounds { Bounds }
-import ./float { Float }
+import ./float { Direction, Float }
 
 pub data Fraction { top: Nat, bottom: Nat }
 
@@ -49,6 +49,10 @@ pub fn Fraction.equals(self, other: Fraction) -> Bool {
 
 pub fn Fraction.is_within(self, bounds: Bounds) -> Bool {
   of(bounds.low).is_at_most(self) and @is_at_most(of(bounds.high))
+}
+
+pub fn Fraction.is_bounded_by(self, bound: Float, direction: Direction) -> Bool {
+  if direction is :down { of(bound).is_at_most(self) } else { @is_at_most(of(bound)) }
 }
 
 // Returns digits * 10^power.

@@ -22,13 +22,14 @@ pub fn chance_of_some(average: Bounds) -> Bounds {
   excess.over(bounds.one.plus(excess))
 }
 
-// Returns e^x - 1, as x * (1 + x/2 * (1 + x/3 * (…))). All of its terms are positive.
-fn exp_minus_one(x: Bounds) -> Bounds {
-  require x.high <= half
+// Returns e^x - 1, as x * (1 + x/2 * (1 + x/3 * (…))). All of its terms are positive, and
+// fewer of them only make the bounds wider.
+fn exp_minus_one(x: Bounds, terms: Int = series_terms) -> Bounds {
+  require x.high <= half, terms >= 1
 
   // The innermost bracket stands for the rest of the series, which is at most 1 + 1/2 + 1/4 + ….
   var bracket = Bounds { low: float.one, high: Float.of(2) }
-  for n in reverse 2..series_terms + 1 {
+  for n in reverse 2..terms + 1 {
     bracket = bounds.one.plus(x.times(bracket).over(bounds.whole(n)))
   }
 

@@ -15,6 +15,15 @@ test "both chances are closely bounded" (n: u64, halvings: Halvings) {
   expect exact.is_narrow(none_at_all, 54) and exact.is_narrow(at_least_one, 54)
 }
 
+// With all of the terms, the rest of the series is smaller than the rounding and can't be seen.
+test "a series that's cut short still holds the rest of its terms" {
+  x = Float.of(each(1, 11, 16), -5)
+  found = exp_minus_one(bounds.exactly(x), each(1..series_terms))
+  (low, high) = exact.exp_of_negative(exact.of(x))
+  one = exact.whole(1)
+  for truth in [low, high] { expect one.over(truth).excess_over(one).is_within(found) }
+}
+
 expect chance_of_none(bounds.zero) == bounds.one and chance_of_some(bounds.zero) == bounds.zero
 
 fn printed(average: Int, digits: Int) -> Text {

@@ -32,3 +32,30 @@ test "the recursion agrees with the plain version after old totals are dropped" 
 
   expect recursion.lower.history.size() <= 2 * 200 + drop_batch
 }
+
+// The start is exact here, since the width of e^-x would hide a step that rounds the wrong way.
+test "each step rounds its own way" {
+  direction = each(Direction.all)
+  rates = Rates.new(each(1.0, 3.0, 7.0), [ClaimSize { amount: 1, weight: 1.0 }])
+  var side = Side.new(rates, bounds.one, direction), truth = exact.whole(1)
+  for total in 1..=30 {
+    sum = side.factors.convolve(side.history, 1, direction)
+    found = side.next(total, 1)
+    truth = truth.times(exact.of(rates.overall.low)).over(exact.whole(total))
+    expect truth.is_bounded_by(found, direction)
+
+    // The sum's own margin may be more than the division loses, so that is checked by itself.
+    expect exact.of(sum).over(exact.whole(total)).is_bounded_by(found, direction)
+  }
+}
+
+test "the earlier upper bounds are the ones that were given at the time" {
+  sizes = [ClaimSize { amount: 1, weight: 0.7 }, ClaimSize { amount: 9, weight: 0.3 }]
+  rates = Rates.new(2.1, sizes)
+  var recursion = Recursion.new(rates), highs = List<Float>()
+  for total in 0..drop_batch + 40 {
+    highs.push(recursion.row.probability.high)
+    for back in 0..recursion.reach() { expect recursion.earlier_high(back) == highs[total - back] }
+    recursion.advance()
+  }
+}

@@ -1,5 +1,6 @@
 import /model { Small }
-import ./rates { Rates }
+import ./exact { Fraction }
+import ./rates { ClaimSize, Rates }
 
 // The refined bounds leave so little to the rough one that a slip in it wouldn't show there.
 test "the rough bounds hold the true tail at every total" (small: Small) {
@@ -10,4 +11,39 @@ test "the rough bounds hold the true tail at every total" (small: Small) {
     expect truths[total].above().is_within(rough_chance_above(recursion))
     recursion.advance()
   }
+}
+
+// The formula of `bound_on_rest`, with no rounding. `highs` bound each probability so far.
+fn exact_rest(rates: Rates, highs: [Float]) -> Fraction {
+  var mean = exact.whole(0), crossing = exact.whole(0)
+  for each in rates.by_size.filter(each => each.size < highs.size) {
+    factor = exact.of(each.rate.high).times(exact.whole(each.size))
+    mean = mean.plus(factor)
+    for high in highs.last_items(each.size) {
+      crossing = crossing.plus(factor.times(exact.of(high)))
+    }
+  }
+
+  next = exact.whole(highs.size)
+  if next.is_at_most(mean) { exact.whole(1) } else { crossing.over(next.excess_over(mean)) }
+}
+
+fn expect_rest_is_rounded_up(rates: Rates) {
+  var recursion = Recursion.new(rates), highs = List<Float>()
+  for _ in 0..16 {
+    highs.push(recursion.row.probability.high)
+    expect exact_rest(rates, highs).is_bounded_by(bound_on_rest(recursion), :up)
+    recursion.advance()
+  }
+}
+
+// The formula is well above the true tail, so only this comparison shows how it's rounded.
+test "the bound on the rest is never below its formula" (small: Small) {
+  expect_rest_is_rounded_up(Rates.new(small.average_claims(), small.sizes()))
+}
+
+test "nor is it where only the division rounds, or where the rates are wide" {
+  expect_rest_is_rounded_up(Rates.new(1.0, [ClaimSize { amount: 1, weight: 1.0 }]))
+  subnormal = [ClaimSize { amount: 1, weight: 5e-324 }, ClaimSize { amount: 3, weight: 5e-324 }]
+  expect_rest_is_rounded_up(Rates.new(1.0, subnormal))
 }
