@@ -26,7 +26,7 @@ pub fn compute(rates: Rates, first: Total, last: Total) -> Distribution {
     rows.push(recursion.row)
   }
 
-  tails = tail.chances_above(rows, recursion)
+  tails = tail.chances_above(rows, edit recursion)
   Distribution { first, last, step: rates.step, rows, tails }
 }
 

@@ -12,9 +12,9 @@ import ./recursion { Recursion, Row }
 const precision = 56
 
 // Returns the chance of exceeding each of the rows' totals, which are the latest that the recursion
-// has gone through.
-pub fn chances_above(rows: [Row], take recursion: Recursion) -> List<Bounds> {
-  var above = chance_above(recursion)
+// has gone through. This uses the recursion up.
+pub fn chances_above(rows: [Row], edit recursion: Recursion) -> List<Bounds> {
+  var above = chance_above(edit recursion)
   var chances = List.filled(rows.size, bounds.zero)
   for at, row in reverse rows {
     chances[at] = above.intersection(row.at_most.complement())
@@ -36,7 +36,7 @@ pub fn rough_chance_above(recursion: Recursion) -> Bounds {
 // of the time and doesn't overshoot by much.
 pub fn stride(recursion: Recursion) -> Int { 4 + recursion.reach() / 4 }
 
-fn chance_above(take recursion: Recursion) -> Bounds {
+fn chance_above(edit recursion: Recursion) -> Bounds {
   rough = rough_chance_above(recursion)
   if rough.low >= float.half { return rough }
 

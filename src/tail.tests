@@ -47,3 +47,31 @@ test "nor is it where only the division rounds, or where the rates are wide" {
   subnormal = [ClaimSize { amount: 1, weight: 5e-324 }, ClaimSize { amount: 3, weight: 5e-324 }]
   expect_rest_is_rounded_up(Rates.new(1.0, subnormal))
 }
+
+type Magnitude = Int where 0 <= it <= 18
+type Rarity = Int where 0 <= it <= 323
+type Early = Int where 0 <= it <= 200
+
+// A row whose amount and weight may be of any order of magnitude.
+data WildRow { digit: u8, magnitude: Magnitude, rarity: Rarity }
+
+fn WildRow.size(self) -> ClaimSize {
+  ClaimSize { amount: @digit + Int(10).pow(@magnitude), weight: F64.from_decimal(1, -@rarity) }
+}
+
+// 56 bits of a Poisson tail take up to 24 more claims, and the last stride may go 4 steps too far.
+fn expect_quick_tail(rates: Rates, total: Int) {
+  var recursion = Recursion.new(rates)
+  for _ in 0..total { recursion.advance() }
+  _ = chance_above(edit recursion)
+  expect recursion.total <= 24 * total + 4
+}
+
+test "a tail takes time in proportion to its total" (rows: [WildRow; 4], count: u8, total: Early) {
+  rates = Rates.new(F64(count) / each(1.0, 100.0, 1e200), rows.map(row => row.size()))
+  expect_quick_tail(rates, total)
+}
+
+test "so does the tail just past the median, which is the slowest" {
+  expect_quick_tail(Rates.new(1.61, [ClaimSize { amount: 1, weight: 1.0 }]), 1)
+}

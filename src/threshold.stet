@@ -21,9 +21,14 @@ pub ThresholdError is Shown {
 pub fn find(rates: Rates, given_chance: F64) -> Threshold fails ThresholdError {
   if not (0.0 < given_chance <= 1.0) { fail :bad_chance }
   chance = Bounds.of_double(given_chance) else panic("it's positive and finite")
+  var recursion = Recursion.new(rates)
+  search(edit recursion, chance)
+}
+
+fn search(edit recursion: Recursion, chance: Bounds) -> Threshold fails ThresholdError {
+  step = recursion.rates.step
 
   // Totals that are surely exceeded too often aren't kept.
-  var recursion = Recursion.new(rates)
   needed = chance.complement().low
   while recursion.row.at_most.high < needed { recursion.advance() }
   first = recursion.total
@@ -40,10 +45,10 @@ pub fn find(rates: Rates, given_chance: F64) -> Threshold fails ThresholdError {
   tails = if rows.size == 1 {
     [tail.rough_chance_above(recursion)]
   } else {
-    tail.chances_above(rows, recursion)
+    tail.chances_above(rows, edit recursion)
   }
 
-  choose(tails, chance, first, rates.step)
+  choose(tails, chance, first, step)
 }
 
 // `tails` are the chances of exceeding `first` steps, `first` + 1 steps and so on. The last of them

@@ -1,4 +1,6 @@
+import /model { Small }
 import ./float { Float }
+import ./rates { ClaimSize }
 
 fn span(low: u64, high: u64) -> Bounds {
   Bounds { low: Float.of(low, -8), high: Float.of(high, -8) }
@@ -11,4 +13,20 @@ test "a threshold is one number only if both bounds agree on it" {
   expect choose(tails, span(50, 50), 7, 10) == :between(70, 80)
   expect choose(tails, span(33, 33), 7, 10) == :between(80, 100)
   expect choose(tails, span(25, 29), 7, 10) == :between(90, 100)
+}
+
+// Returns the threshold, and how many steps the recursion took to find it.
+fn timed_search(rates: Rates, chance: F64) -> (Threshold, Int) {
+  var recursion = Recursion.new(rates)
+  found = search(edit recursion, Bounds.of_double(chance) else panic("it's a chance"))
+  (found, recursion.total)
+}
+
+type Zeros = Int where 0 <= it <= 323
+
+test "a search takes time in proportion to its answer" (small: Small, zeros: Zeros) {
+  rates = Rates.new(small.average_claims(), small.sizes())
+  (found, steps) = timed_search(rates, F64.from_decimal(1, -zeros))
+  (:exactly(total) | :between(total, _)) = found
+  expect steps <= 24 * (total / rates.step + 5)
 }
