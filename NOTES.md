@@ -5,6 +5,7 @@
 - **Is 0.1 a tenth, or the double nearest to it?** The bounds hold for both readings of every number that's passed in.
 - **Must the table add up to 1?** No. It holds weights, and each is divided by their exact sum, so claim counts or percentages do as well as probabilities.
 - **"Exceeded only with a given chance"** is read as the smallest total `t` for which P(total > `t`) is at most that chance.
+- **Should a call that would take hours be refused?** The spec sets no limit, so none is. A threshold that really is a trillion steps out takes a trillion steps.
 
 ## Rules that must always hold
 1. The true probability lies between the bounds that I'm given, and still does when they're printed or turned into doubles.
@@ -12,10 +13,12 @@
 3. I'm given a single threshold only when the lower and the upper bounds agree on it. Otherwise I get a range, and the true threshold is in it.
 4. The bounds are close enough to use, even far out in the tail.
 5. Input that makes no sense is refused with the reason, and never answered.
+6. A call's time follows the total that I ask about, or the lowest candidate that I'm given. A rare, huge claim beyond it doesn't make me wait.
 
 ## Other rules
 - Rows with the same amount add their weights, and a row with no weight is ignored.
 - A claim may have an amount of 0. It takes its share of the average count, and adds nothing to the total.
 - An average of 0, or a table whose amounts are all 0, gives a total of 0 for certain.
 - A threshold's range includes both of its ends.
+- If the chance that I ask about is too close to call against that of a huge claim, more than 65,536 steps on, the range ends a little past that claim's amount. That end surely does, but may not be the first total that surely does.
 - A subnormal double, such as 5e-324, is far from the decimal that it prints as, so it gives wide bounds.

@@ -91,6 +91,27 @@ test "a tie's range runs to the next total that can happen" {
   expect portfolio(1e-30, [(300, 0.1), (700, 0.9)]).threshold(1e-30) == :between(0, 300)
 }
 
+// By Python's decimal module, the true threshold is 46 for 1e-30, and 38 for the nearest double.
+test "a tie with a huge claim doesn't make the recursion go as far as its amount" {
+  book = portfolio(1.0, [(1, 1.0), (1_000_000_000_000, 1e-30)])
+  expect book.threshold(1e-30) == :between(38, 1_000_000_000_050)
+}
+
+test "a long tie's range ends after the smallest claim that breaks it" {
+  sizes = [(1, 1.0), (100_000, 1e-90), (1_000_000_000, 5e-31), (1_000_000_000_000, 5e-31)]
+  expect portfolio(1.0, sizes).threshold(1e-30) == :between(38, 1_000_000_050)
+}
+
+test "a tie that's quick to go through gets the closest range" {
+  book = portfolio(1.0, [(1, 1.0), (1000, 1e-30), (1_000_000_000_000, 1e-90)])
+  expect book.threshold(1e-30) == :between(38, 1000)
+}
+
+test "a huge claim that isn't a tie leaves the threshold as one number" {
+  expect portfolio(1.0, [(1, 1.0), (1_000_000_000_000, 9e-31)]).threshold(1e-30) == :exactly(28)
+  expect portfolio(1.0, [(1, 1.0), (70_000, 1.1e-30)]).threshold(1e-30) == :exactly(70_000)
+}
+
 test "thresholds at the ends of the range of chances" {
   book = portfolio(2.0, [(1, 1.0)])
   expect book.threshold(1.0) == :exactly(0)
@@ -103,4 +124,6 @@ test "a threshold that doesn't fit an Int is refused" {
   book = portfolio(0.1, [(Int.max_value(), 1.0)])
   expect book.threshold(0.01) == :exactly(Int.max_value())
   expect book.threshold(0.001) fails :too_large
+  tied = portfolio(1.0, [(each(1, 7), 1.0), (Int.max_value(), 1e-30)])
+  expect tied.threshold(1e-30) fails :too_large
 }

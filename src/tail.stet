@@ -7,6 +7,7 @@ import ./bounds { Bounds }
 import ./float { Float }
 import ./poisson
 import ./recursion { Recursion, Row }
+import ./rates { Rates }
 
 // Later totals are added until all the rest are below 2^-this of the answer.
 const precision = 56
@@ -35,6 +36,29 @@ pub fn rough_chance_above(recursion: Recursion) -> Bounds {
 // Returns how many totals to go through between two looks at the tail, so that looking takes little
 // of the time and doesn't overshoot by much.
 pub fn stride(recursion: Recursion) -> Int { 4 + recursion.reach() / 4 }
+
+// Says whether the smaller claims have so little part in the chance of exceeding the recursion's
+// total that going on can't lower it, until the total gets to a larger claim's size.
+pub fn is_level(recursion: Recursion) -> Bool {
+  bound_on_rest(recursion) <= chance_of_larger_claim(recursion).low.scaled(-64)
+}
+
+// `above` is the chance of exceeding `total`. Returns how many steps further a total is surely
+// exceeded with at most `chance`, if that can be told without the recursion.
+//
+// A year with just one claim above `total`, whose other claims add up to no more than `total`, is
+// within that claim's size of it. Its chance is the claim's rate times 1 - `above`.
+pub fn distance_to_chance(rates: Rates, total: Int, above: Bounds, chance: Bounds) -> Int? {
+  within = above.complement()
+  var rate = bounds.zero
+  for each in rates.by_size {
+    if each.size <= total { continue }
+    rate = rate.plus(each.rate)
+    if above.high.excess_over(rate.times(within).low, :up) <= chance.low { return each.size }
+  }
+
+  none
+}
 
 fn chance_above(edit recursion: Recursion) -> Bounds {
   rough = rough_chance_above(recursion)

@@ -75,3 +75,20 @@ test "a tail takes time in proportion to its total" (rows: [WildRow; 4], count: 
 test "so does the tail just past the median, which is the slowest" {
   expect_quick_tail(Rates.new(1.61, [ClaimSize { amount: 1, weight: 1.0 }]), 1)
 }
+
+type Percent = Int where 1 <= it <= 99
+
+test "a total at the distance given is within the chance" (small: Small, percent: Percent) {
+  rates = Rates.new(small.average_claims(), small.sizes())
+  var recursion = Recursion.new(rates)
+  truths = small.chances(2 * small.weights.size)
+  for total in 0..rates.largest_size() {
+    above = rough_chance_above(recursion)
+    chance = above.times(bounds.whole(percent).over(bounds.whole(100)))
+    if distance_to_chance(rates, total, above, chance) is some(distance) {
+      expect truths[(total + distance) * rates.step].above().high.is_bounded_by(chance.low, :up)
+    }
+
+    recursion.advance()
+  }
+}

@@ -4,6 +4,9 @@ import ./rates { Rates }
 import ./recursion { Recursion, Row }
 import ./tail
 
+// Going through a tie of up to this many steps is quick, and gives the closest range.
+const longest_tie = 1 << 16
+
 // `between` gives the lowest and the highest candidate, and the true threshold may be either.
 pub type Threshold = exactly(Int) | between(Int, Int)
 
@@ -34,21 +37,43 @@ fn search(edit recursion: Recursion, chance: Bounds) -> Threshold fails Threshol
   first = recursion.total
 
   var rows: List<Row> = [recursion.row]
-  while tail.rough_chance_above(recursion).high > chance.low {
+  var above = tail.rough_chance_above(recursion)
+  while above.high > chance.low {
+    if length_of_long_tie(recursion, above, chance) is some(length) {
+      highest = recursion.total.checked_add(length) else fail :too_large
+      tails = tail.chances_above(rows, edit recursion)
+      return choose_in_tie(tails, chance, first, highest, step)
+    }
+
     for _ in 0..tail.stride(recursion) {
       recursion.advance()
       rows.push(recursion.row)
     }
+
+    above = tail.rough_chance_above(recursion)
   }
 
   // Unless the chance is tiny or nearly a tie, the first total that may do is sure to.
-  tails = if rows.size == 1 {
-    [tail.rough_chance_above(recursion)]
-  } else {
-    tail.chances_above(rows, edit recursion)
-  }
-
+  tails = if rows.size == 1 { [above] } else { tail.chances_above(rows, edit recursion) }
   choose(tails, chance, first, step)
+}
+
+// If the chance of a rare, huge claim is too close to `chance` to call, so is every total up to
+// that claim's size. Returns how many steps are enough to get past such a tie.
+fn length_of_long_tie(recursion: Recursion, above: Bounds, chance: Bounds) -> Int? {
+  if recursion.rates.largest_size() <= longest_tie or above.low > chance.high { return none }
+  length = try tail.distance_to_chance(recursion.rates, recursion.total, above, chance)
+  if length > longest_tie and tail.is_level(recursion) { length } else { none }
+}
+
+// Returns the range from the first total that may do to `highest` steps, which surely does.
+fn choose_in_tie(tails: [Bounds], chance: Bounds, first: Int, highest: Int, step: Int) -> Threshold
+    fails ThresholdError {
+  require first >= 0, step > 0, first + tails.size < highest
+
+  lowest = first + (tails.find_where(above => above.low <= chance.high) else tails.size)
+  high = highest.checked_mul(step) else fail :too_large
+  :between(lowest * step, high)
 }
 
 // `tails` are the chances of exceeding `first` steps, `first` + 1 steps and so on. The last of them

@@ -1,5 +1,6 @@
 import /model { Small }
 import ./float { Float }
+import ./poisson
 import ./rates { ClaimSize }
 
 fn span(low: u64, high: u64) -> Bounds {
@@ -29,4 +30,22 @@ test "a search takes time in proportion to its answer" (small: Small, zeros: Zer
   (found, steps) = timed_search(rates, F64.from_decimal(1, -zeros))
   (:exactly(total) | :between(total, _)) = found
   expect steps <= 24 * (total / rates.step + 5)
+}
+
+type Magnitude = Int where 6 <= it <= 18
+type Rarity = Int where -1 <= it <= 323
+
+test "a tie with a huge claim is left early" (small: Small, magnitude: Magnitude, rarity: Rarity) {
+  huge = Int(10).pow(magnitude) + 1
+  rare = ClaimSize { amount: huge, weight: F64.from_decimal(1, -rarity) }
+  rates = Rates.new(small.average_claims() + 0.1, small.sizes() + [rare])
+  largest = rates.by_size.last() else panic("it pays")
+  if largest.size <= longest_tie { return }
+  var recursion = Recursion.new(rates)
+  found = search(edit recursion, poisson.chance_of_some(largest.rate))
+  :between(lowest, highest) = found else panic("{found} is one number, though it's a tie")
+
+  // The chance that the small claims add up to this much is below any double.
+  most = 2500
+  expect lowest <= most and huge <= highest <= huge + most and recursion.total <= 2 * most
 }
