@@ -8,6 +8,9 @@ import ./src/distribution
 import ./src/float
 import ./src/rates
 import ./src/threshold
+import ./src/ratio
+
+pub type Ratio = ratio.Ratio
 
 pub type Digits = bounds.Digits
 

@@ -1,7 +1,14 @@
 // Software floats that are never negative, with a 64-bit mantissa and a 64-bit exponent. Every
 // operation is told which way to round.
+part proofs/float
+
+import ./ratio { Ratio }
 
 pub type Direction = down | up
+
+pub spec fn Direction.opposite(self) -> Direction {
+  if self is :down { :up } else { :down }
+}
 
 // The exponent's range leaves room in an Int to add two exponents and compare such sums. A result
 // outside it panics, and is never rounded to zero.
@@ -23,6 +30,13 @@ pub type Float { pub readonly exponent: Int, pub readonly mantissa: u64 }
 
 pub Float is Ordered
 
+pub spec fn Float.value(self) -> Ratio { ratio.binary(@mantissa, @exponent) }
+
+// Says whether this is at most x for :down, or at least x for :up.
+pub spec fn Float.is_bound(self, x: Ratio, direction: Direction) -> Bool {
+  if direction is :down { @value().is_at_most(x) } else { x.is_at_most(@value()) }
+}
+
 pub const zero = Float { exponent: zero_exponent, mantissa: 0 }
 pub const half = Float { exponent: -64, mantissa: top_bit }
 pub const one = Float { exponent: -63, mantissa: top_bit }
@@ -31,6 +45,10 @@ pub const one = Float { exponent: -63, mantissa: top_bit }
 pub fn Float.of(n: u64, exponent: Int = 0) -> Float {
   claim result.is_zero() == (n == 0)
   claim every direction: Direction { result.bounds(n, exponent, direction) }
+  claim result.value().equals(ratio.binary(n, exponent)) by {
+    prove result.bounds(n, exponent, :down) and result.bounds(n, exponent, :up)
+    beyond_is_by_value(result.mantissa, result.exponent, n, exponent)
+  }
 
   if n == 0 { return zero }
   shift = n.leading_zeros()
@@ -42,6 +60,9 @@ pub fn Float.of_wide(n: i128, exponent: Int, direction: Direction) -> Float {
   require n >= 0
   claim result.is_zero() == (n == 0)
   claim result.bounds(n, exponent, direction)
+  claim result.is_bound(ratio.binary(n, exponent), direction) by {
+    beyond_is_by_value(result.mantissa, result.exponent, n, exponent)
+  }
 
   high = u64(n >> 64)
   if high == 0 { return Float.of(u64(n), exponent) }
@@ -55,6 +76,13 @@ pub fn Float.is_zero(self) -> Bool { @mantissa == 0 }
 pub fn Float.times(self, other: Float, direction: Direction) -> Float {
   claim result.is_zero() == (@is_zero() or other.is_zero())
   claim result.bounds(@mantissa * other.mantissa, @exponent + other.exponent, direction)
+  claim every x: Ratio, y: Ratio {
+    if @is_bound(x, direction) and other.is_bound(y, direction) {
+      result.is_bound(x.times(y), direction)
+    }
+  } by {
+    product_is_bound(self, other, result, x, y, direction)
+  }
 
   if @is_zero() or other.is_zero() { return zero }
   high = @mantissa.mul_high(other.mantissa)
@@ -77,6 +105,14 @@ pub fn Float.over(self, divisor: Float, direction: Direction) -> Float {
     direction,
   )
 
+  claim every x: Ratio, y: Ratio {
+    if @is_bound(x, direction) and divisor.is_bound(y, direction.opposite()) and not y.is_zero() {
+      result.is_bound(x.over(y), direction)
+    }
+  } by {
+    quotient_is_bound(self, divisor, result, x, y, direction)
+  }
+
   if @is_zero() { return zero }
   exponent = @exponent - divisor.exponent
   if @mantissa < divisor.mantissa {
@@ -93,6 +129,13 @@ pub fn Float.plus(self, other: Float, direction: Direction) -> Float {
 
   claim result.is_zero() == (@is_zero() and other.is_zero())
   claim result.bounds(@in_units(unit) + other.in_units(unit), unit, direction)
+  claim every x: Ratio, y: Ratio {
+    if @is_bound(x, direction) and other.is_bound(y, direction) {
+      result.is_bound(x.plus(y), direction)
+    }
+  } by {
+    sum_is_bound(self, other, result, x, y, direction)
+  }
 
   (large, small) = if @exponent >= other.exponent { (self, other) } else { (other, self) }
   if small.is_zero() { return large }
@@ -111,6 +154,13 @@ pub fn Float.excess_over(self, other: Float, direction: Direction) -> Float {
 
   claim result.is_zero() == (self <= other)
   claim result.bounds(max(@in_units(unit) - other.in_units(unit), 0), unit, direction)
+  claim every x: Ratio, y: Ratio {
+    if @is_bound(x, direction) and other.is_bound(y, direction.opposite()) {
+      result.is_bound(x.excess_over(y), direction)
+    }
+  } by {
+    excess_is_bound(self, other, result, x, y, direction)
+  }
 
   if self <= other { return zero }
   if other.is_zero() { return self }
@@ -179,30 +229,7 @@ spec fn Float.in_units(self, unit: Int) -> Int { @mantissa * (1 << max(@exponent
 // Comparing two floats compares the numbers that they stand for.
 pub proof fn order_is_by_value(a: Float, b: Float) {
   claim (a <= b) == a.bounds(b.mantissa, b.exponent, :down)
-}
-
-proof fn bounds_in_finer_units(
-  x: Float,
-  coarse: Int,
-  exponent: Int,
-  fine: Int,
-  bits: Int,
-  direction: Direction,
-) {
-  require bits >= 0, x.bounds(coarse, exponent, direction)
-  require if direction is :down {
-    coarse * (1 << bits) <= fine
-  } else {
-    coarse * (1 << bits) >= fine
-  }
-
-  claim x.bounds(fine, exponent - bits, direction)
-
-  if x.exponent >= exponent {
-    shift_of_sum(x.exponent - exponent, bits)
-  } else if x.exponent >= exponent - bits {
-    shift_of_sum(exponent - x.exponent, x.exponent - exponent + bits)
-  } else {
-    shift_of_sum(exponent - bits - x.exponent, bits)
+  claim (a <= b) == a.value().is_at_most(b.value()) by {
+    beyond_is_by_value(a.mantissa, a.exponent, b.mantissa, b.exponent)
   }
 }

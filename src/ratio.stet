@@ -1,0 +1,143 @@
+// Exact fractions of any size, which the claims compare the rounded numbers with. None of this is
+// built into a program.
+
+pub spec data Ratio { top: Int, bottom: Int } where top >= 0 and bottom > 0
+
+pub spec fn whole(n: Int) -> Ratio { Ratio { top: max(n, 0), bottom: 1 } }
+
+// Returns n * 2^exponent.
+pub spec fn binary(n: Int, exponent: Int) -> Ratio {
+  opaque
+  Ratio { top: max(n, 0) * two_to(exponent), bottom: two_to(-exponent) }
+}
+
+// Returns 2^power, or 1 if the power is negative.
+pub spec fn two_to(power: Int) -> Int {
+  opaque
+
+  claim result > 0
+
+  1 << max(power, 0)
+}
+
+pub spec fn Ratio.is_zero(self) -> Bool { @top == 0 }
+
+pub spec fn Ratio.is_at_most(self, other: Ratio) -> Bool {
+  opaque
+  @top * other.bottom <= other.top * @bottom
+}
+
+pub spec fn Ratio.equals(self, other: Ratio) -> Bool {
+  @is_at_most(other) and other.is_at_most(self)
+}
+
+pub spec fn Ratio.plus(self, other: Ratio) -> Ratio {
+  opaque
+  Ratio { top: @top * other.bottom + other.top * @bottom, bottom: @bottom * other.bottom }
+}
+
+// Returns self - other, or zero if that would be negative.
+pub spec fn Ratio.excess_over(self, other: Ratio) -> Ratio {
+  opaque
+  Ratio { top: max(@top * other.bottom - other.top * @bottom, 0), bottom: @bottom * other.bottom }
+}
+
+pub spec fn Ratio.times(self, other: Ratio) -> Ratio {
+  opaque
+  Ratio { top: @top * other.top, bottom: @bottom * other.bottom }
+}
+
+// No claim is about a divisor of zero, for which this only has to return something.
+pub spec fn Ratio.over(self, divisor: Ratio) -> Ratio {
+  opaque
+  Ratio { top: @top * divisor.bottom, bottom: @bottom * max(divisor.top, 1) }
+}
+
+pub proof fn in_order(a: Ratio, b: Ratio, c: Ratio) {
+  about a.is_at_most(b), b.is_at_most(c)
+  claim if a.is_at_most(b) and b.is_at_most(c) { a.is_at_most(c) }
+}
+
+pub proof fn sum_grows(a: Ratio, b: Ratio, x: Ratio, y: Ratio) {
+  claim if a.is_at_most(x) and b.is_at_most(y) { a.plus(b).is_at_most(x.plus(y)) }
+}
+
+pub proof fn excess_grows(a: Ratio, b: Ratio, x: Ratio, y: Ratio) {
+  claim if a.is_at_most(x) and y.is_at_most(b) { a.excess_over(b).is_at_most(x.excess_over(y)) }
+
+  if a.is_at_most(x) and y.is_at_most(b) {
+    prove a.top * x.bottom * (b.bottom * y.bottom) <= x.top * a.bottom * (b.bottom * y.bottom)
+    prove y.top * b.bottom * (a.bottom * x.bottom) <= b.top * y.bottom * (a.bottom * x.bottom)
+    prove (a.top * b.bottom - b.top * a.bottom) * (x.bottom * y.bottom)
+      <= (x.top * y.bottom - y.top * x.bottom) * (a.bottom * b.bottom)
+    unfold a.excess_over(b)
+    unfold x.excess_over(y)
+    cases a.top * b.bottom <= b.top * a.bottom, x.top * y.bottom <= y.top * x.bottom
+  }
+}
+
+pub proof fn product_grows(a: Ratio, b: Ratio, x: Ratio, y: Ratio) {
+  claim if a.is_at_most(x) and b.is_at_most(y) { a.times(b).is_at_most(x.times(y)) }
+}
+
+pub proof fn quotient_grows(a: Ratio, b: Ratio, x: Ratio, y: Ratio) {
+  claim if a.is_at_most(x) and y.is_at_most(b) and not y.is_zero() {
+    a.over(b).is_at_most(x.over(y))
+  }
+}
+
+pub proof fn two_to_sum(a: Int, b: Int) {
+  require a >= 0, b >= 0
+  claim two_to(a + b) == two_to(a) * two_to(b)
+
+  shift_of_sum(a, b)
+}
+
+pub proof fn binary_in_units(n: Int, exponent: Int, unit: Int) {
+  require n >= 0, unit <= exponent, unit <= 0
+  claim binary(n, exponent)
+    .equals(Ratio { top: n * two_to(exponent - unit), bottom: two_to(-unit) })
+
+  if exponent >= 0 { two_to_sum(exponent, -unit) } else { two_to_sum(exponent - unit, -exponent) }
+}
+
+pub proof fn binary_product(a: Int, a_exponent: Int, b: Int, b_exponent: Int) {
+  require a >= 0, b >= 0
+  claim binary(a * b, a_exponent + b_exponent)
+    .equals(binary(a, a_exponent).times(binary(b, b_exponent)))
+
+  exponents_add(a_exponent, b_exponent)
+}
+
+proof fn exponents_add(a: Int, b: Int) {
+  claim two_to(a + b) * two_to(-a) * two_to(-b) == two_to(-a - b) * two_to(a) * two_to(b)
+
+  two_to_sum(max(a + b, 0), max(-a, 0))
+  two_to_sum(max(a + b, 0) + max(-a, 0), max(-b, 0))
+  two_to_sum(max(-a - b, 0), max(a, 0))
+  two_to_sum(max(-a - b, 0) + max(a, 0), max(b, 0))
+}
+
+pub proof fn binary_in_finer_units(n: Int, exponent: Int, unit: Int) {
+  require n >= 0, unit <= exponent
+  claim binary(n, exponent).equals(binary(n * (1 << (exponent - unit)), unit))
+
+  exponents_add(unit, exponent - unit)
+  prove two_to(unit - exponent) == 1 and two_to(exponent - unit) == 1 << (exponent - unit)
+}
+
+pub proof fn with_one_exponent(a: Int, b: Int, exponent: Int) {
+  require a >= 0, b >= 0
+
+  spec x = binary(a, exponent)
+  spec y = binary(b, exponent)
+  claim x.is_at_most(y) == (a <= b)
+  claim binary(a + b, exponent).equals(x.plus(y))
+  claim binary(max(a - b, 0), exponent).equals(x.excess_over(y))
+}
+
+pub proof fn division_undoes(dividend: Ratio, divisor: Ratio, x: Ratio) {
+  require not divisor.is_zero()
+  claim x.times(divisor).is_at_most(dividend) == x.is_at_most(dividend.over(divisor))
+  claim dividend.is_at_most(x.times(divisor)) == dividend.over(divisor).is_at_most(x)
+}
