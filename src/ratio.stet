@@ -53,6 +53,12 @@ pub spec fn Ratio.over(self, divisor: Ratio) -> Ratio {
   Ratio { top: @top * divisor.bottom, bottom: @bottom * max(divisor.top, 1) }
 }
 
+pub spec fn Ratio.times_power_of_ten(self, power: Int) -> Ratio {
+  if power < 0 { @over(ten_to(-power)) } else { @times(ten_to(power)) }
+}
+
+pub spec fn ten_to(power: Int) -> Ratio { whole(Int(10).power(power)) }
+
 pub proof fn in_order(a: Ratio, b: Ratio, c: Ratio) {
   about a.is_at_most(b), b.is_at_most(c)
   claim if a.is_at_most(b) and b.is_at_most(c) { a.is_at_most(c) }
@@ -140,4 +146,11 @@ pub proof fn division_undoes(dividend: Ratio, divisor: Ratio, x: Ratio) {
   require not divisor.is_zero()
   claim x.times(divisor).is_at_most(dividend) == x.is_at_most(dividend.over(divisor))
   claim dividend.is_at_most(x.times(divisor)) == dividend.over(divisor).is_at_most(x)
+}
+
+pub proof fn ten_to_sum(a: Int, b: Int) {
+  require a >= 0, b >= 0
+  claim ten_to(a + b) == ten_to(a).times(ten_to(b))
+
+  power_of_sum(10, a, b)
 }

@@ -152,3 +152,19 @@ proof fn value_in_units(x: Float, unit: Int) {
 
   ratio.binary_in_finer_units(x.mantissa, x.exponent, unit)
 }
+
+pub proof fn constants_are_exact() {
+  claim zero.value().equals(ratio.whole(0))
+  claim half.value().equals(Ratio { top: 1, bottom: 2 })
+  claim one.value().equals(ratio.whole(1))
+}
+
+pub proof fn bound_on_zero(bound: Float, x: Ratio) {
+  claim if bound.is_zero() {
+    bound.is_bound(x, :down) and bound.is_bound(x, :up) == x.is_zero()
+  }
+
+  claim if x.is_zero() {
+    bound.is_bound(x, :up) and bound.is_bound(x, :down) == bound.is_zero()
+  }
+}
