@@ -10,6 +10,11 @@ pub spec fn Direction.opposite(self) -> Direction {
   if self is :down { :up } else { :down }
 }
 
+// Says whether `bound` is at most x for :down, or at least x for :up.
+pub spec fn Direction.is_beyond(self, bound: Ratio, x: Ratio) -> Bool {
+  if self is :down { bound.is_at_most(x) } else { x.is_at_most(bound) }
+}
+
 // The exponent's range leaves room in an Int to add two exponents and compare such sums. A result
 // outside it panics, and is never rounded to zero.
 pub const max_exponent = 1 << 59
@@ -32,9 +37,8 @@ pub Float is Ordered
 
 pub spec fn Float.value(self) -> Ratio { ratio.binary(@mantissa, @exponent) }
 
-// Says whether this is at most x for :down, or at least x for :up.
 pub spec fn Float.is_bound(self, x: Ratio, direction: Direction) -> Bool {
-  if direction is :down { @value().is_at_most(x) } else { x.is_at_most(@value()) }
+  direction.is_beyond(@value(), x)
 }
 
 pub const zero = Float { exponent: zero_exponent, mantissa: 0 }

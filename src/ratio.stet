@@ -11,6 +11,9 @@ pub spec fn binary(n: Int, exponent: Int) -> Ratio {
   Ratio { top: max(n, 0) * two_to(exponent), bottom: two_to(-exponent) }
 }
 
+// Returns digits * 10^power.
+pub spec fn decimal(digits: Int, power: Int) -> Ratio { whole(digits).times_power_of_ten(power) }
+
 // Returns 2^power, or 1 if the power is negative.
 pub spec fn two_to(power: Int) -> Int {
   opaque
@@ -153,4 +156,23 @@ pub proof fn ten_to_sum(a: Int, b: Int) {
   claim ten_to(a + b) == ten_to(a).times(ten_to(b))
 
   power_of_sum(10, a, b)
+}
+
+pub proof fn power_of_ten_undoes(x: Ratio, y: Ratio, power: Int) {
+  claim y.is_at_most(x.times_power_of_ten(-power)) == y.times_power_of_ten(power).is_at_most(x)
+  claim x.times_power_of_ten(-power).is_at_most(y) == x.is_at_most(y.times_power_of_ten(power))
+
+  prove Int(10).power(power.abs()) > 0
+
+  division_undoes(x, ten_to(power.abs()), y)
+  division_undoes(y, ten_to(power.abs()), x)
+}
+
+pub proof fn next_power_of_ten(tens: Int, ones: Int, power: Int) {
+  require tens >= 0, ones >= 0
+  claim decimal(tens, power + 1).is_at_most(decimal(ones, power)) == (tens * 10 <= ones)
+  claim decimal(ones, power).is_at_most(decimal(tens, power + 1)) == (ones <= tens * 10)
+
+  if power >= 0 { power_of_sum(10, power, 1) } else { power_of_sum(10, -power - 1, 1) }
+  prove Int(10).power(power.abs()) > 0
 }
