@@ -71,7 +71,7 @@ pub fn Bounds.over(self, divisor: Bounds) -> Bounds {
 // For a probability, returns the probability of the opposite event.
 pub fn Bounds.complement(self) -> Bounds {
   claim every x: Ratio {
-    if @holds(x) { result.holds(ratio.whole(1).excess_over(x)) }
+    if @holds(x) { result.holds(x.complement()) }
   }
 
   claim result.is_positive() == (@high < float.one)

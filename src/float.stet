@@ -188,6 +188,13 @@ pub fn Float.excess_over(self, other: Float, direction: Direction) -> Float {
 
 // Returns self * 2^power, exactly.
 pub fn Float.scaled(self, power: Int) -> Float {
+  claim result.is_zero() == @is_zero()
+  claim every x: Ratio, direction: Direction {
+    if @is_bound(x, direction) { result.is_bound(x.scaled(power), direction) }
+  } by {
+    scaled_is_bound(self, power, result, x, direction)
+  }
+
   if @is_zero() { zero } else { Float { exponent: @exponent + power, mantissa: @mantissa } }
 }
 

@@ -56,11 +56,21 @@ pub spec fn Ratio.over(self, divisor: Ratio) -> Ratio {
   Ratio { top: @top * divisor.bottom, bottom: @bottom * max(divisor.top, 1) }
 }
 
+// Returns self * 2^power.
+pub spec fn Ratio.scaled(self, power: Int) -> Ratio { @times(binary(1, power)) }
+
+pub spec fn Ratio.complement(self) -> Ratio { whole(1).excess_over(self) }
+
 pub spec fn Ratio.times_power_of_ten(self, power: Int) -> Ratio {
   if power < 0 { @over(ten_to(-power)) } else { @times(ten_to(power)) }
 }
 
 pub spec fn ten_to(power: Int) -> Ratio { whole(Int(10).power(power)) }
+
+pub proof fn is_itself(a: Ratio) {
+  about a.is_at_most(a)
+  claim a.is_at_most(a)
+}
 
 pub proof fn in_order(a: Ratio, b: Ratio, c: Ratio) {
   about a.is_at_most(b), b.is_at_most(c)

@@ -168,3 +168,14 @@ pub proof fn bound_on_zero(bound: Float, x: Ratio) {
     bound.is_bound(x, :up) and bound.is_bound(x, :down) == bound.is_zero()
   }
 }
+
+proof fn scaled_is_bound(a: Float, power: Int, scaled: Float, x: Ratio, direction: Direction) {
+  require scaled.mantissa == a.mantissa, a.is_zero() or scaled.exponent == a.exponent + power
+  claim if a.is_bound(x, direction) { scaled.is_bound(x.scaled(power), direction) }
+
+  factor = ratio.binary(1, power)
+  ratio.binary_product(a.mantissa, a.exponent, 1, power)
+  beyond_is_by_value(scaled.mantissa, scaled.exponent, a.mantissa, a.exponent + power)
+  ratio.product_grows(a.value(), factor, x, factor)
+  ratio.product_grows(x, factor, a.value(), factor)
+}
