@@ -7,7 +7,10 @@
 //
 // The wrapping operators here never wrap, and only spare the loops their overflow guards. A Float's
 // range makes the sums of exponents fit, and a u64 holds the sum of 2^32 halves of a term.
+part proofs/convolution
+
 import ./float { Direction, Float }
+import ./ratio { Ratio }
 
 const lanes = 16
 const lowest_sum = 2 * float.zero_exponent
@@ -23,21 +26,36 @@ const max_gap = 4
 const min_run = 12
 
 // A list of floats, with the mantissas and the exponents apart so that vectors can load them.
-pub type Column { mantissas: List<u64> = [], exponents: List<Int> = [] }
-  where mantissas.size == exponents.size
+pub type Column {
+  mantissas: List<u64> = [],
+  exponents: List<Int> = [],
+  pub readonly floats: ProofOnly<List<Float>> = proof_only([]),
+} where mantissas.size == exponents.size
+  claim @floats.size == @mantissas.size
+  claim every i in 0..@floats.size {
+    @floats[i].mantissa == @mantissas[i] and @floats[i].exponent == @exponents[i]
+  }
 
-pub fn Column.new() -> Column { Column {} }
+pub fn Column.new() -> Column {
+  claim result.floats.size == 0
+
+  Column {}
+}
 
 pub fn Column.size(self) -> Size { @mantissas.size }
 
 pub fn Column.push(edit self, x: Float) {
+  claim @floats == old @floats + [x]
+
   @mantissas.push(x.mantissa)
   @exponents.push(x.exponent)
+  @floats = proof_only(@floats + [x])
 }
 
 // Returns the float that's `back` places before the last one.
 pub fn Column.from_end(self, back: Int) -> Float {
   require 0 <= back < @size()
+  claim result == @floats[@floats.size - 1 - back]
 
   at = @size() - 1 - back
   Float.of(@mantissas[at], @exponents[at])
@@ -45,48 +63,137 @@ pub fn Column.from_end(self, back: Int) -> Float {
 
 pub fn Column.keep_last(edit self, count: Int) {
   require 0 <= count <= @size()
+  claim @floats == (old @floats)[old @floats.size - count..]
 
   dropped = @size() - count
   @mantissas.remove_range(0, dropped)
   @exponents.remove_range(0, dropped)
+  @floats = proof_only(@floats[dropped..])
 }
 
 pub data Factor { size: Int, value: Float } where size > 0
 
+// The history that the factors multiply, as far back as `reach`.
+pub spec data Past { floats: List<Float>, reach: Int }
+
+pub spec fn Past.at(self, size: Int) -> Float {
+  if 1 <= size <= min(@reach, @floats.size) { @floats[@floats.size - size] } else { float.zero }
+}
+
+// The sum with no rounding, of which `float.units_in_one()` squared make one.
+pub spec fn exact_sum(factors: [Factor], past: Past) -> Int {
+  factors.sum(factor => exact_term(factor, past))
+}
+
+pub spec fn exact_term(factor: Factor, past: Past) -> Int {
+  opaque
+
+  claim result >= 0
+  claim if factor.size > past.reach or factor.value.is_zero() { result == 0 }
+
+  factor.value.units() * past.at(factor.size).units()
+}
+
+pub spec fn in_products(n: Int) -> Ratio {
+  Ratio { top: max(n, 0), bottom: float.units_in_one() * float.units_in_one() }
+}
+
 // The sizes from `smallest` to `largest`. Their factors are stored largest first, which is the
 // order of the history that they multiply, and they end just before `end`.
-data Run { smallest: Int, largest: Int, end: Int }
+data Run { smallest: Int, largest: Int, end: Int, factors: ProofOnly<List<Factor>> }
 
 // A factor for each size. Sizes that are close together share a run, so a full table is one long
 // run. The others are loose, so a scattered table costs nothing for its gaps.
-pub type Factors { runs: List<Run>, values: Column, loose: List<Factor> }
+pub type Factors {
+  runs: List<Run>,
+  values: Column,
+  loose: List<Factor>,
+  pub readonly given: ProofOnly<List<Factor>>,
+}
+  // The runs and the loose factors add up as the given ones do.
+  claim every past: Past {
+    exact_sum(@given, past) == sum_of_runs(@runs, past) + exact_sum(@loose, past)
+  }
+  claim every run in @runs { run.is_stored_in(@values.floats) }
+  claim @runs.sum(run => run.factors.size) == @values.floats.size
+  claim every j in 0..@runs.size {
+    every i in 0..j { @runs[i].smallest <= @runs[j].smallest }
+  }
+  claim in_order(@loose)
 
 pub fn Factors.new(factors: [Factor]) -> Factors {
   require every i in 1..factors.size { factors[i - 1].size < factors[i].size }
+  claim result.given == factors
 
-  var all = Factors { runs: [], values: Column.new(), loose: [] }, start = 0
-  for end in 1..=factors.size {
+  proof neighbors_in_order(factors)
+  var all = Factors { runs: [], values: Column.new(), loose: [], given: proof_only([]) }, start = 0
+  for end in 1..factors.size + 1 {
+    invariant 0 <= start < end and all.given == factors[..start]
+    invariant end <= factors.size or start == factors.size
+    invariant start == factors.size or all.is_below(factors[start].size)
+
     if end < factors.size and factors[end].size - factors[end - 1].size <= max_gap { continue }
     close = factors[start..end]
-    if close.size < min_run { all.loose.extend(close) } else { all.add_run(close) }
+    if close.size < min_run { all.add_loose(close) } else { all.add_run(close) }
     start = end
   }
 
   all
 }
 
+fn Factors.add_loose(edit self, factors: [Factor]) {
+  proved require factors.size > 0 and in_order(factors) and @is_below(factors[0].size)
+  claim @given == old @given + factors and @is_below(factors[factors.size - 1].size + 1)
+
+  @loose.extend(factors)
+  @given = proof_only(@given + factors)
+}
+
 fn Factors.add_run(edit self, factors: [Factor]) {
   require factors.size > 0
+  proved require in_order(factors) and @is_below(factors[0].size)
+  claim @given == old @given + factors and @is_below(factors[factors.size - 1].size + 1)
+
+  run = store_run(edit @values, factors)
+  @runs.push(run)
+  @given = proof_only(@given + factors)
+}
+
+// Adds the factors to `values`, with a zero for each size that's missing between them.
+fn store_run(edit values: Column, factors: [Factor]) -> Run {
+  require factors.size > 0
+  proved require in_order(factors)
+  claim result.smallest == factors[0].size and result.is_stored_in(values.floats)
+  claim (old values.floats).is_prefix_of(values.floats)
+  claim values.floats.size == old values.floats.size + result.factors.size
+  claim every past: Past { exact_sum(result.factors, past) == exact_sum(factors, past) }
 
   largest = factors[factors.size - 1].size
   var previous = largest
-  for factor in reverse factors {
-    for _ in 1..previous - factor.size { @values.push(float.zero) }
-    @values.push(factor.value)
+  spec before = values.floats
+  spec var stored = List<Factor>()
+  for at, factor in reverse factors {
+    invariant previous == factors[min(at, factors.size - 1)].size
+    invariant stored.size == if at == factors.size { 0 } else { largest - previous + 1 }
+    invariant is_stored_after(before, stored, largest, values.floats)
+    invariant every past: Past { exact_sum(stored, past) == exact_sum(factors[at..], past) }
+
+    spec earlier = stored
+    for gap in 1..previous - factor.size {
+      invariant stored.size == earlier.size + gap - 1
+      invariant is_stored_after(before, stored, largest, values.floats)
+      invariant every past: Past { exact_sum(stored, past) == exact_sum(earlier, past) }
+
+      values.push(float.zero)
+      spec stored = stored + [Factor { size: previous - gap, value: float.zero }]
+    }
+
+    values.push(factor.value)
+    spec stored = stored + [factor]
     previous = factor.size
   }
 
-  @runs.push(Run { smallest: previous, largest, end: @values.size() })
+  Run { smallest: previous, largest, end: values.size(), factors: proof_only(stored) }
 }
 
 // Returns the sum, over the sizes up to `reach`, of the size's factor times the float that's that

@@ -11,7 +11,7 @@ type Gap = Int where 1 <= it <= 7
 const scale = 400
 
 // The plain version, with no rounding at all.
-fn exact_sum(factors: [Factor], history: [Float], reach: Int) -> Fraction {
+fn plain_sum(factors: [Factor], history: [Float], reach: Int) -> Fraction {
   var top = Nat.zero()
   for factor in factors.filter(factor => factor.size <= reach) {
     (a, b) = (factor.value, history[history.size - factor.size])
@@ -28,7 +28,7 @@ fn expect_close_bounds(factors: [Factor], history: [Float], reach: Int) {
   for x in history { column.push(x) }
   all = Factors.new(factors)
   sum = Bounds { low: all.convolve(column, reach, :down), high: all.convolve(column, reach, :up) }
-  expect exact_sum(factors, history, reach).is_within(sum) and exact.is_narrow(sum, 51)
+  expect plain_sum(factors, history, reach).is_within(sum) and exact.is_narrow(sum, 51)
 }
 
 fn random_float(edit rng: random.Rng, spread: Spread) -> Float {

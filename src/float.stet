@@ -37,6 +37,12 @@ pub Float is Ordered
 
 pub spec fn Float.value(self) -> Ratio { ratio.binary(@mantissa, @exponent) }
 
+// Every float is a whole number of units, of which this many make one. That turns sums of floats
+// into sums of integers.
+pub spec fn units_in_one() -> Int { ratio.two_to(-zero_exponent) }
+
+pub spec fn Float.units(self) -> Int { @mantissa * ratio.two_to(@exponent - zero_exponent) }
+
 pub spec fn Float.is_bound(self, x: Ratio, direction: Direction) -> Bool {
   direction.is_beyond(@value(), x)
 }
