@@ -200,16 +200,36 @@ fn store_run(edit values: Column, factors: [Factor]) -> Run {
 // many places from the history's end. Size 1 takes the last one.
 pub simd fn Factors.convolve(self, history: Column, reach: Int, direction: Direction) -> Float {
   require 0 <= reach <= history.size()
+  spec past = Past { floats: history.floats, reach }
+  claim result.is_bound(in_products(exact_sum(@given, past)), direction)
+  claim result.is_zero() == (exact_sum(@given, past) == 0)
 
   top = @top_exponent(history, reach)
 
   // Only a product with zero has an exponent this low.
-  if top < -2 * float.max_exponent { return float.zero }
+  if top < -2 * float.max_exponent {
+    prove every run in @runs { exact_sum(run.factors, past) == 0 } by {
+      all_zero(run.factors, past, top)
+    }
+
+    proof all_zero(@loose, past, top)
+    prove exact_sum(@given, past) == 0
+    proof float.bound_on_zero(float.zero, in_products(0))
+    return float.zero
+  }
 
   var sum: i128 = 0, terms = 0
-  for run in @runs {
-    if run.smallest > reach { break }
+  for done, run in @runs {
+    invariant is_close(sum, terms, top, sum_of_runs(@runs[..done], past))
+    invariant terms <= @runs[..done].sum(each => each.factors.size)
+
+    if run.smallest > reach {
+      proof runs_out_of_reach(@runs, done, past)
+      break
+    }
+
     (count, at, from) = run.overlap(history.size(), reach)
+    proof run_in_columns(run, @values, history, reach, top)
     sum += sum_on_scale(
       @values.mantissas[at..][..count],
       @values.exponents[at..][..count],
@@ -220,33 +240,70 @@ pub simd fn Factors.convolve(self, history: Column, reach: Int, direction: Direc
     terms += count
   }
 
-  for factor in @loose {
-    if factor.size > reach { break }
+  prove is_close(sum, terms, top, sum_of_runs(@runs, past)) and terms <= @values.size()
+  for done, factor in @loose {
+    invariant is_close(sum, terms, top, sum_of_runs(@runs, past) + exact_sum(@loose[..done], past))
+    invariant terms <= @values.size() + done
+
+    if factor.size > reach {
+      proof factors_out_of_reach(@loose, done, past)
+      break
+    }
+
     from = history.size() - factor.size
     product = factor.value.mantissa.mul_high(history.mantissas[from])
-    sum += on_scale(product, factor.value.exponent +% history.exponents[from], top)
+    term = on_scale(product, factor.value.exponent +% history.exponents[from], top)
+    proof term_is_product(factor, past)
+    proof term_is_close(
+      factor.value.mantissa,
+      history.mantissas[from],
+      factor.value.exponent + history.exponents[from],
+      product,
+      term,
+      top,
+    )
+    sum += term
     terms += 1
   }
 
+  prove is_close(sum, terms, top, exact_sum(@given, past))
+  prove sum > 0 and exact_sum(@given, past) > 0 by {
+    top_term_is_kept(sum, terms, top, exact_sum(@given, past))
+  }
+
   if direction is :up { sum += max_loss * terms }
+  proof scale_is_binary(sum, top, exact_sum(@given, past))
   Float.of_wide(sum, top + 64, direction)
 }
 
 inline fn Factors.top_exponent(self, history: Column, reach: Int) -> Int {
   require 0 <= reach <= history.size()
+  spec past = Past { floats: history.floats, reach }
+  claim is_top(result, @loose, past) and every run in @runs { is_top(result, run.factors, past) }
+  claim is_reached(result, exact_sum(@given, past))
 
   var top = lowest_sum
-  for run in @runs {
+  for done, run in @runs {
+    invariant every i in 0..done { is_top(top, @runs[i].factors, past) }
+    invariant is_reached(top, exact_sum(@given, past))
+
     if run.smallest > reach { break }
     (count, at, from) = run.overlap(history.size(), reach)
-    top = max(
-      top,
-      largest_sum(@values.exponents[at..][..count], history.exponents[from..][..count]),
-    )
+    largest = largest_sum(@values.exponents[at..][..count], history.exponents[from..][..count])
+    proof top_of_run(run, @values, history, reach, largest)
+    proof run_is_part(@runs, @loose, done, past)
+    top = max(top, largest)
   }
 
-  for factor in @loose {
+  prove every run in @runs { is_top(top, run.factors, past) }
+  for done, factor in @loose {
+    invariant is_top(top, @loose[..done], past)
+      and every run in @runs { is_top(top, run.factors, past) }
+    invariant is_reached(top, exact_sum(@given, past))
+
     if factor.size > reach { break }
+    proof term_reaches(@loose, done, past)
+    prove sum_of_runs(@runs, past) >= 0
     top = max(top, factor.value.exponent +% history.exponents[history.size() - factor.size])
   }
 
@@ -263,17 +320,39 @@ inline fn Run.overlap(self, history_size: Int, reach: Int) -> (Int, Int, Int) {
 
 inline fn largest_sum(a: [Int], b: [Int]) -> Int {
   require a.size == b.size
+  claim every i in 0..a.size { a[i] +% b[i] <= result }
+  claim is_a_sum(result, a, b)
 
   // A single running maximum would make each comparison wait for the one before it.
   var tops = [lowest_sum; lanes], at: Size = 0
   while at + lanes <= a.size {
-    for k in 0..lanes { tops[k] = max(tops[k], a[at + k] +% b[at + k]) }
+    invariant at % lanes == 0 and at <= a.size
+    invariant every i in 0..at { a[i] +% b[i] <= tops[i % lanes] }
+    invariant every k in 0..lanes { is_a_sum(tops[k], a, b) }
+
+    for k in 0..lanes {
+      invariant every i in 0..at + k { a[i] +% b[i] <= tops[i % lanes] }
+      invariant every j in 0..lanes { is_a_sum(tops[j], a, b) }
+
+      tops[k] = max(tops[k], a[at + k] +% b[at + k])
+    }
+
     at += lanes
   }
 
   var top = lowest_sum
-  for k in 0..lanes { top = max(top, tops[k]) }
-  for i in at..a.size { top = max(top, a[i] +% b[i]) }
+  for k in 0..lanes {
+    invariant is_a_sum(top, a, b) and every j in 0..k { tops[j] <= top }
+
+    top = max(top, tops[k])
+  }
+
+  for i in at..a.size {
+    invariant is_a_sum(top, a, b) and every j in 0..i { a[j] +% b[j] <= top }
+
+    top = max(top, a[i] +% b[i])
+  }
+
   top
 }
 
@@ -286,10 +365,23 @@ inline fn sum_on_scale(
   top: Int,
 ) -> i128 {
   require a.size < 1 << 32, a_exponents.size == a.size, b.size == a.size, b_exponents.size == a.size
+  proved require top <= 2 * float.max_exponent
+  proved require every i in 0..a.size { lowest_sum <= a_exponents[i] + b_exponents[i] <= top }
+  claim is_close(result, a.size, top, sum_of_products(a, a_exponents, b, b_exponents, a.size))
 
   var highs: u64 = 0, lows: u64 = 0
   for i in 0..a.size {
-    x = on_scale(rough_product(a[i], b[i]), a_exponents[i] +% b_exponents[i], top)
+    invariant highs <= i * low_half and lows <= i * low_half
+    invariant is_close(
+      (highs << 32) + lows,
+      i,
+      top,
+      sum_of_products(a, a_exponents, b, b_exponents, i),
+    )
+
+    product = rough_product(a[i], b[i])
+    x = on_scale(product, a_exponents[i] +% b_exponents[i], top)
+    proof term_is_close(a[i], b[i], a_exponents[i] + b_exponents[i], product, x, top)
     highs +%= x >> 32
     lows +%= x & low_half
   }
@@ -299,12 +391,19 @@ inline fn sum_on_scale(
 
 // Returns a * b / 2^64, or less by under `max_loss`. Vectors can only multiply halves.
 inline fn rough_product(a: u64, b: u64) -> u64 {
+  claim result << 64 <= a * b < (result + max_loss) << 64
+
   (a_high, b_high) = (a >> 32, b >> 32)
   middle = ((a_high * (b & low_half)) >> 32) + (((a & low_half) * b_high) >> 32)
+  prove a * b == ((a_high << 32) + (a & low_half)) * ((b_high << 32) + (b & low_half))
   a_high * b_high +% middle
 }
 
 inline fn on_scale(product: u64, exponent: Int, top: Int) -> u64 {
+  proved require lowest_sum <= exponent <= top <= 2 * float.max_exponent
+  claim result * (1 << (top - exponent)) <= product < (result + 1) * (1 << (top - exponent))
+
   shift = u64.wrap(top -% exponent)
+  proof if top - exponent >= 64 { shift_of_sum(64, top - exponent - 64) }
   if shift < 64 { product >> Int(shift) } else { 0 }
 }

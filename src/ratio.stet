@@ -186,3 +186,10 @@ pub proof fn next_power_of_ten(tens: Int, ones: Int, power: Int) {
   if power >= 0 { power_of_sum(10, power, 1) } else { power_of_sum(10, -power - 1, 1) }
   prove Int(10).power(power.abs()) > 0
 }
+
+pub proof fn with_one_bottom(a: Ratio, b: Ratio) {
+  require a.bottom == b.bottom
+  claim a.is_at_most(b) == (a.top <= b.top) and b.is_at_most(a) == (b.top <= a.top)
+  claim a.plus(b).equals(Ratio { top: a.top + b.top, bottom: a.bottom })
+  claim a.excess_over(b).equals(Ratio { top: max(a.top - b.top, 0), bottom: a.bottom })
+}

@@ -37,3 +37,202 @@ proof fn neighbors_in_order(factors: [Factor]) {
   require every i in 1..factors.size { factors[i - 1].size < factors[i].size }
   claim in_order(factors)
 }
+
+// Returns n * 2^exponent in the units of `exact_sum`.
+spec fn scaled_up(n: Int, exponent: Int) -> Int { n * ratio.two_to(exponent - lowest_sum) }
+
+// Says whether `sum` is what's left of `exact` on the scale of `top`, after that many terms'
+// losses.
+spec fn is_close(sum: Int, terms: Int, top: Int, exact: Int) -> Bool {
+  sum >= 0
+    and terms >= 0
+    and scaled_up(sum, top + 64) <= exact <= scaled_up(sum + max_loss * terms, top + 64)
+}
+
+// Says whether no product within reach has a larger sum of exponents than `top`.
+spec fn is_top(top: Int, factors: [Factor], past: Past) -> Bool {
+  every factor in factors {
+    factor.size > past.reach or factor.value.exponent + past.at(factor.size).exponent <= top
+  }
+}
+
+// Says whether `exact` is at least the smallest product with this sum of exponents.
+spec fn is_reached(top: Int, exact: Int) -> Bool {
+  top <= 2 * float.max_exponent
+    and (top < -2 * float.max_exponent or scaled_up(1 << 126, top) <= exact)
+}
+
+spec fn is_a_sum(n: Int, a: [Int], b: [Int]) -> Bool {
+  n == lowest_sum or any i in 0..min(a.size, b.size) { a[i] +% b[i] == n }
+}
+
+spec fn sum_of_products(
+  a: [u64],
+  a_exponents: [Int],
+  b: [u64],
+  b_exponents: [Int],
+  count: Int,
+) -> Int {
+  require count <= a.size, count <= a_exponents.size, count <= b.size, count <= b_exponents.size
+
+  if count <= 0 { return 0 }
+  i = count - 1
+  sum_of_products(a, a_exponents, b, b_exponents, i)
+    + scaled_up(a[i] * b[i], a_exponents[i] + b_exponents[i])
+}
+
+proof fn term_is_product(factor: Factor, past: Past) {
+  spec a = factor.value
+  spec b = past.at(factor.size)
+  claim exact_term(factor, past) == scaled_up(a.mantissa * b.mantissa, a.exponent + b.exponent)
+
+  ratio.two_to_sum(a.exponent - float.zero_exponent, b.exponent - float.zero_exponent)
+}
+
+proof fn term_is_close(a: Int, b: Int, exponent: Int, product: Int, term: Int, top: Int) {
+  require lowest_sum <= exponent <= top, term >= 0
+  require product << 64 <= a * b < (product + max_loss) << 64
+  require term * (1 << (top - exponent)) <= product < (term + 1) * (1 << (top - exponent))
+  claim is_close(term, 1, top, scaled_up(a * b, exponent))
+
+  ratio.two_to_sum(top - exponent, exponent - lowest_sum)
+  ratio.two_to_sum(64, top - lowest_sum)
+  gap = ratio.two_to(top - exponent)
+  prove gap == 1 << (top - exponent) and ratio.two_to(64) == 1 << 64
+  prove (term * gap) << 64 <= a * b <= ((term + max_loss) * gap) << 64
+}
+
+proof fn all_zero(factors: [Factor], past: Past, top: Int) {
+  require is_top(top, factors, past), top < -2 * float.max_exponent
+  claim exact_sum(factors, past) == 0
+
+  prove every factor in factors { exact_term(factor, past) == 0 } by {
+    term_is_product(factor, past)
+  }
+}
+
+proof fn factors_out_of_reach(factors: [Factor], count: Int, past: Past) {
+  require 0 <= count < factors.size, in_order(factors), factors[count].size > past.reach
+  claim exact_sum(factors, past) == exact_sum(factors[..count], past)
+
+  prove exact_sum(factors[count..], past) == 0
+}
+
+proof fn runs_out_of_reach(runs: [Run], count: Int, past: Past) {
+  require 0 <= count < runs.size
+  require every run in runs[count..] {
+    every factor in run.factors { factor.size > past.reach }
+  }
+
+  claim sum_of_runs(runs, past) == sum_of_runs(runs[..count], past)
+
+  prove every run in runs[count..] { exact_sum(run.factors, past) == 0 }
+  prove sum_of_runs(runs[count..], past) == 0
+}
+
+proof fn run_is_part(runs: [Run], loose: [Factor], at: Int, past: Past) {
+  require 0 <= at < runs.size
+  claim exact_sum(runs[at].factors, past) <= sum_of_runs(runs, past) + exact_sum(loose, past)
+
+  prove every run in runs { exact_sum(run.factors, past) >= 0 }
+}
+
+proof fn term_reaches(factors: [Factor], at: Int, past: Past) {
+  require 0 <= at < factors.size
+
+  spec a = factors[at].value
+  spec b = past.at(factors[at].size)
+  claim is_reached(a.exponent + b.exponent, exact_sum(factors, past))
+
+  term_is_product(factors[at], past)
+  prove exact_term(factors[at], past) <= exact_sum(factors, past)
+  prove a.is_zero() or b.is_zero() or a.mantissa * b.mantissa >= 1 << 126
+}
+
+proof fn top_of_run(run: Run, values: Column, history: Column, reach: Int, top: Int) {
+  spec past = Past { floats: history.floats, reach }
+  spec count = min(run.largest, reach) - run.smallest + 1
+  spec at = run.end - count
+  spec from = history.floats.size - min(run.largest, reach)
+
+  require run.is_stored_in(values.floats), run.smallest <= reach <= history.floats.size
+
+  spec a = values.exponents[at..][..count]
+  spec b = history.exponents[from..][..count]
+
+  require is_a_sum(top, a, b), every i in 0..count { a[i] +% b[i] <= top }
+
+  claim is_top(top, run.factors, past) and is_reached(top, exact_sum(run.factors, past))
+
+  skipped = run.factors.size - count
+  prove every i in skipped..run.factors.size {
+    run.factors[i].value.exponent + past.at(run.factors[i].size).exponent
+      == a[i - skipped] +% b[i - skipped]
+  }
+
+  prove every i in 0..count { is_reached(a[i] +% b[i], exact_sum(run.factors, past)) } by {
+    term_reaches(run.factors, skipped + i, past)
+  }
+}
+
+proof fn run_in_columns(run: Run, values: Column, history: Column, reach: Int, top: Int) {
+  spec past = Past { floats: history.floats, reach }
+  spec count = min(run.largest, reach) - run.smallest + 1
+  spec at = run.end - count
+  spec from = history.floats.size - min(run.largest, reach)
+
+  require run.is_stored_in(values.floats), run.smallest <= reach <= history.floats.size
+  require is_top(top, run.factors, past)
+
+  spec a = values.mantissas[at..][..count]
+  spec a_exponents = values.exponents[at..][..count]
+  spec b = history.mantissas[from..][..count]
+  spec b_exponents = history.exponents[from..][..count]
+  claim every i in 0..count { lowest_sum <= a_exponents[i] + b_exponents[i] <= top }
+  claim exact_sum(run.factors, past) == sum_of_products(a, a_exponents, b, b_exponents, count)
+
+  skipped = run.factors.size - count
+  prove every i in 0..count {
+    run.factors[skipped + i].value == values.floats[at + i]
+      and past.at(run.factors[skipped + i].size) == history.floats[from + i]
+  }
+
+  prove every i in 0..count {
+    exact_term(run.factors[skipped + i], past)
+      == scaled_up(a[i] * b[i], a_exponents[i] + b_exponents[i])
+  } by {
+    term_is_product(run.factors[skipped + i], past)
+  }
+
+  prove exact_sum(run.factors[..skipped], past) == 0
+  prove every n in 0..count + 1 {
+    exact_sum(run.factors[..skipped + n], past)
+      == sum_of_products(a, a_exponents, b, b_exponents, n)
+  }
+}
+
+// The largest product is at least 2^62 on its own scale, which is more than all the terms can lose.
+proof fn top_term_is_kept(sum: Int, terms: Int, top: Int, exact: Int) {
+  require top >= -2 * float.max_exponent, terms < 1 << 60
+  require is_close(sum, terms, top, exact), is_reached(top, exact)
+  claim sum > 0 and exact > 0
+
+  ratio.two_to_sum(64, top - lowest_sum)
+  prove ratio.two_to(64) == 1 << 64
+}
+
+proof fn scale_is_binary(sum: Int, top: Int, exact: Int) {
+  require sum >= 0, exact >= 0, top >= lowest_sum
+  claim if scaled_up(sum, top + 64) <= exact {
+    ratio.binary(sum, top + 64).is_at_most(in_products(exact))
+  }
+
+  claim if scaled_up(sum, top + 64) >= exact {
+    in_products(exact).is_at_most(ratio.binary(sum, top + 64))
+  }
+
+  ratio.binary_in_units(sum, top + 64, lowest_sum)
+  ratio.two_to_sum(-float.zero_exponent, -float.zero_exponent)
+  prove ratio.binary(sum, top + 64).equals(in_products(scaled_up(sum, top + 64)))
+  ratio.with_one_bottom(in_products(exact), in_products(scaled_up(sum, top + 64)))
+}
