@@ -11,6 +11,11 @@ pub spec fn Bounds.holds(self, x: Ratio) -> Bool {
   @low.is_bound(x, :down) and @high.is_bound(x, :up)
 }
 
+// Says whether these hold x, and are both positive if it is and both zero if it isn't.
+pub spec fn Bounds.are_faithful(self, x: Ratio) -> Bool {
+  @low.is_faithful(x, :down) and @high.is_faithful(x, :up)
+}
+
 pub spec fn Bounds.is_positive(self) -> Bool { not @low.is_zero() }
 
 pub spec fn Bounds.is_zero(self) -> Bool { @high.is_zero() }
@@ -115,4 +120,11 @@ pub fn Bounds.times_power_of_ten(self, power: Int) -> Bounds {
   }
 
   if power < 0 { @over(factor) } else { @times(factor) }
+}
+
+pub proof fn is_a_chance(x: Ratio) {
+  claim any_chance.holds(x) == (x.top <= x.bottom)
+
+  float.constants_are_exact()
+  float.bound_on_zero(float.zero, x)
 }

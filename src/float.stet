@@ -47,6 +47,11 @@ pub spec fn Float.is_bound(self, x: Ratio, direction: Direction) -> Bool {
   direction.is_beyond(@value(), x)
 }
 
+// Says whether this bounds x, and is zero only if x is.
+pub spec fn Float.is_faithful(self, x: Ratio, direction: Direction) -> Bool {
+  @is_bound(x, direction) and @is_zero() == x.is_zero()
+}
+
 pub const zero = Float { exponent: zero_exponent, mantissa: 0 }
 pub const half = Float { exponent: -64, mantissa: top_bit }
 pub const one = Float { exponent: -63, mantissa: top_bit }

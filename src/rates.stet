@@ -1,5 +1,6 @@
 // Checks what an actuary gives, and turns it into the average yearly count of each size of claim.
 import ./bounds { Bounds }
+import ./theory { Truth }
 
 // The chance of no claims is about 2^(-1.44 * average), which has to fit a float's exponent.
 pub const max_average = 1e17
@@ -23,16 +24,27 @@ pub InvalidPortfolio is Shown {
 }
 
 // Claims of `size` steps come `rate` times a year, on average.
-pub data Rate { size: Int, rate: Bounds } where size > 0
+pub data Rate { size: Int, rate: Bounds } where size > 0 and not rate.low.is_zero()
 
 pub type Rates {
   // Every total is a multiple of this amount. Sizes and totals are counted in such steps.
   pub readonly step: Int,
-  // These are in order of size, with no size twice and no rate of zero.
   pub readonly by_size: List<Rate>,
   // The sum of the rates. A claim for nothing changes no total, so it's in neither.
   pub readonly overall: Bounds,
-} where step > 0
+} where step > 0 and every i in 1..by_size.size { by_size[i - 1].size < by_size[i].size }
+
+// Says whether that's the distribution for rates that lie between these bounds.
+pub spec fn Rates.allow(self, truth: Truth) -> Bool {
+  truth.is_compound_poisson()
+    and truth.step == @step
+    and @overall.holds(truth.fraction(truth.rate_above(0)))
+    and truth.rates.size == @by_size.size
+    and every i in 0..@by_size.size {
+      truth.rates[i].size == @by_size[i].size
+        and @by_size[i].rate.holds(truth.fraction(truth.rates[i].rate))
+    }
+}
 
 pub fn Rates.new(average_claims: F64, sizes: [ClaimSize]) -> Rates fails InvalidPortfolio {
   average = Bounds.of_double(average_claims) else fail :bad_average

@@ -5,11 +5,15 @@
 //
 // Nothing in it is subtracted, so rounding every operation down gives a lower bound, and rounding
 // every one up gives an upper bound.
+part proofs/recursion
+
 import ./bounds { Bounds }
-import ./convolution { Column, Factor, Factors }
+import ./convolution { Column, Factor, Factors, Past }
 import ./float { Direction, Float }
 import ./poisson
-import ./rates { Rates }
+import ./rates { Rate, Rates }
+import ./ratio { Ratio }
+import ./theory { Truth }
 
 // Old probabilities are dropped at least this many at a time.
 const drop_batch = 1024
@@ -17,18 +21,44 @@ const drop_batch = 1024
 // A total's probability, and the chance of that total or less.
 pub data Row { probability: Bounds, at_most: Bounds }
 
+// Says whether these are the total's chances, in a year with no claim above `limit`.
+pub spec fn Row.is_true(self, truth: Truth, limit: Int, total: Int) -> Bool {
+  @probability.are_faithful(truth.fraction(truth.chance(limit, total)))
+    and @at_most.are_faithful(truth.fraction(truth.up_to(limit, total)))
+}
+
 pub type Recursion {
   pub readonly rates: read Rates,
   lower: Side,
   upper: Side,
-  size_limit: Int,
+  pub readonly size_limit: Int,
   // The total that has been reached, and its chances.
   pub readonly total: Int = 0,
   pub readonly row: Row,
 }
+  claim @total >= 0 and 0 <= @size_limit <= @rates.largest_size()
+  claim @lower.direction is :down and @upper.direction is :up
+  claim every truth: Truth {
+    if @rates.allow(truth) {
+      @row.is_true(truth, @size_limit, @total)
+        and @lower.follows(truth, @size_limit, @total)
+        and @upper.follows(truth, @size_limit, @total)
+    }
+  }
 
 pub fn Recursion.new(rates: Rates) -> Recursion {
+  claim identical(result.rates, rates)
+    and result.total == 0
+    and result.size_limit == rates.largest_size()
+
   start = poisson.chance_of_none(rates.overall)
+  prove every truth: Truth {
+    if rates.allow(truth) { start.are_faithful(truth.fraction(truth.probability(0))) }
+  } by {
+    prove truth.is_right_within(truth.largest())
+    float.bound_on_zero(start.low, truth.fraction(truth.probability(0)))
+  }
+
   row = Row { probability: start, at_most: start }
   lower = Side.new(rates, start, :down)
   upper = Side.new(rates, start, :up)
@@ -37,18 +67,48 @@ pub fn Recursion.new(rates: Rates) -> Recursion {
 
 // Moves on to the next total.
 pub fn Recursion.advance(edit self) {
+  claim @total == old @total + 1
+    and @size_limit == old @size_limit
+    and identical(@rates, old @rates)
+
   @total += 1
-  reach = @reach()
+  reach = min(@total, @size_limit)
   probability = Bounds { low: @lower.next(@total, reach), high: @upper.next(@total, reach) }
-  @row = Row {
-    probability,
-    at_most: @row.at_most.plus(probability).intersection(bounds.any_chance),
+  at_most = @row.at_most.plus(probability).intersection(bounds.any_chance)
+  prove every truth: Truth {
+    if @rates.allow(truth) {
+      at_most.are_faithful(truth.fraction(truth.up_to(@size_limit, @total)))
+    }
+  } by {
+    theory.facts_at(truth, @size_limit, @total)
+    before = truth.fraction(truth.up_to(@size_limit, @total - 1))
+    now = truth.fraction(truth.chance(@size_limit, @total))
+    prove probability.are_faithful(now)
+    ratio.with_one_bottom(before, now)
+    bounds.is_a_chance(truth.fraction(truth.up_to(@size_limit, @total)))
   }
+
+  @row = Row { probability, at_most }
 }
 
 // From here on, each probability only counts the years with no claim above the current total. That
 // was already so of the earlier ones.
-pub fn Recursion.exclude_larger_claims(edit self) { @size_limit = @reach() }
+pub fn Recursion.exclude_larger_claims(edit self) {
+  claim @size_limit == (old self).reach() and @total == old @total and identical(@rates, old @rates)
+
+  prove every truth: Truth {
+    if @rates.allow(truth) {
+      truth.up_to(@reach(), @total) == truth.up_to(@size_limit, @total)
+        and every total in 0..=@total {
+          truth.chance(@reach(), total) == truth.chance(@size_limit, total)
+        }
+    }
+  } by {
+    theory.same_within_reach(truth, @size_limit, @total)
+  }
+
+  @size_limit = @reach()
+}
 
 // No claim that's larger than this has a part in the current total.
 pub fn Recursion.reach(self) -> Int { min(@total, @size_limit) }
@@ -56,6 +116,13 @@ pub fn Recursion.reach(self) -> Int { min(@total, @size_limit) }
 // Returns the upper bound on the probability of the total that's `back` steps before this one.
 pub fn Recursion.earlier_high(self, back: Int) -> Float {
   require 0 <= back < @reach()
+  claim every truth: Truth {
+    if @rates.allow(truth) {
+      result.is_bound(truth.fraction(truth.chance(@reach(), @total - back)), :up)
+    }
+  } by {
+    theory.same_within_reach(truth, @size_limit, @total)
+  }
 
   @upper.history.from_end(back)
 }
@@ -64,9 +131,14 @@ pub fn Recursion.earlier_high(self, back: Int) -> Float {
 type Side { direction: Direction, factors: Factors, history: Column }
 
 fn Side.new(rates: Rates, start: Bounds, direction: Direction) -> Side {
-  factors = rates.by_size.map(each => {
-    Factor { size: each.size, value: each.rate.times(bounds.whole(each.size)).end(direction) }
-  })
+  claim result.direction == direction
+  claim every truth: Truth {
+    if rates.allow(truth) and start.are_faithful(truth.fraction(truth.probability(0))) {
+      result.follows(truth, truth.largest(), 0)
+    }
+  }
+
+  factors = rates.by_size.map(each => factor_for(each, direction))
 
   var history = Column.new()
   history.push(start.end(direction))
@@ -75,9 +147,38 @@ fn Side.new(rates: Rates, start: Bounds, direction: Direction) -> Side {
   Side { direction, factors: Factors.new(factors), history }
 }
 
+fn factor_for(each: Rate, direction: Direction) -> Factor {
+  claim result.size == each.size
+  claim every rate: Ratio {
+    if each.rate.holds(rate) {
+      result.value.is_bound(rate.times(ratio.whole(each.size)), direction)
+    }
+  }
+
+  claim not result.value.is_zero()
+
+  Factor { size: each.size, value: each.rate.times(bounds.whole(each.size)).end(direction) }
+}
+
 fn Side.next(edit self, total: Int, reach: Int) -> Float {
+  claim @direction == old @direction
+  claim every truth: Truth, limit: Int {
+    if is_step(truth, limit, total, reach) and (old self).follows(truth, limit, total - 1) {
+      result.is_faithful(truth.fraction(truth.chance(limit, total)), @direction)
+        and @follows(truth, limit, total)
+    }
+  }
+
   sum = @factors.convolve(@history, reach, @direction)
   probability = sum.over(Float.of(u64(total)), @direction)
+  prove every truth: Truth, limit: Int {
+    if is_step(truth, limit, total, reach) and @follows(truth, limit, total - 1) {
+      probability.is_faithful(truth.fraction(truth.chance(limit, total)), @direction)
+    }
+  } by {
+    sum_is_inflow(self, sum, truth, limit, total)
+    inflow_over_total(truth, limit, total)
+  }
 
   // The history only gets this far ahead of the reach once the reach has stopped growing.
   if @history.size() >= 2 * reach + drop_batch { @history.keep_last(reach) }

@@ -179,3 +179,14 @@ proof fn scaled_is_bound(a: Float, power: Int, scaled: Float, x: Ratio, directio
   ratio.product_grows(a.value(), factor, x, factor)
   ratio.product_grows(x, factor, a.value(), factor)
 }
+
+pub proof fn bound_in_units(bound: Float, x: Ratio) {
+  claim bound.units() >= 0 and (bound.units() == 0) == bound.is_zero()
+  claim bound.is_bound(x, :down) == (bound.units() * x.bottom <= x.top * units_in_one())
+  claim bound.is_bound(x, :up) == (bound.units() * x.bottom >= x.top * units_in_one())
+
+  ratio.binary_in_units(bound.mantissa, bound.exponent, zero_exponent)
+  same = Ratio { top: bound.units(), bottom: units_in_one() }
+  unfold same.is_at_most(x)
+  unfold x.is_at_most(same)
+}

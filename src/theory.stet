@@ -1,0 +1,116 @@
+// What the claims mean by the true probabilities. None of this is built into a program.
+//
+// They aren't fractions, and there's no end to them, so a Truth stands in for them: a table of
+// fractions that ends at a horizon, past every total that an Int can hold. To get one, run Panjer's
+// recursion exactly, from the start that makes the table add up to 1. As the horizon grows, such
+// tables close in on the true probabilities, and meet `is_compound_poisson` from some point on. So
+// bounds that hold every Truth hold the true probabilities too.
+import ./exponential { is_decay }
+import ./ratio { Ratio }
+
+// Claims of `size` steps come `rate` times a year, on average.
+pub spec data TrueRate { size: Int, rate: Int } where size > 0 and rate > 0
+
+// Each rate and chance is a whole number, of which `scale` make one.
+pub spec data Truth {
+  scale: Int,
+  step: Int,
+  rates: List<TrueRate>,
+  horizon: Int,
+  chances: List<List<Int>>,
+} where scale > 0 and step > 0 and horizon >= Int.max_value()
+
+pub spec fn Truth.is_compound_poisson(self) -> Bool {
+  opaque
+  @up_to(@largest(), @horizon) == @scale
+    and every limit in 0..=@largest() { @is_right_within(limit) }
+}
+
+pub spec fn Truth.is_right_within(self, limit: Int) -> Bool {
+  // A total of 0 means no claim at all.
+  is_decay(@fraction(@chance(limit, 0)), @fraction(@rate_above(0)))
+    // Panjer's equation gives each later total.
+    and (every total in 1..=@horizon {
+      total * @scale * @chance(limit, total) == @inflow(limit, total)
+    })
+    // The limit makes no difference to a total that's within it.
+    and (every total in 0..=limit { @chance(limit, total) == @probability(total) })
+    // The totals add up to the chance of no claim above the limit.
+    and is_decay(@fraction(@up_to(limit, @horizon)), @fraction(@rate_above(limit)))
+    and @up_to(limit, @horizon) <= @scale
+}
+
+// The chance of this many steps, in a year with no claim above `limit` steps.
+pub spec fn Truth.chance(self, limit: Int, total: Int) -> Int {
+  opaque
+
+  claim result >= 0 and (total >= 0 or result == 0)
+
+  row = @chances.get(limit) else return 0
+  max(row.get(total) else 0, 0)
+}
+
+// The chance of this many steps or fewer, in such a year.
+pub spec fn Truth.up_to(self, limit: Int, total: Int) -> Int {
+  claim result >= @chance(limit, total)
+  decreases max(total + 1, 0)
+
+  if total < 0 { 0 } else { @up_to(limit, total - 1) + @chance(limit, total) }
+}
+
+pub spec fn Truth.inflow(self, limit: Int, total: Int) -> Int {
+  @rates.sum(each => each.flow(limit) * @chance(limit, total - each.size))
+}
+
+pub spec fn TrueRate.flow(self, limit: Int) -> Int {
+  if @size <= limit { @size * @rate } else { 0 }
+}
+
+pub spec fn Truth.rate_above(self, limit: Int) -> Int {
+  @rates.sum(each => if each.size > limit { each.rate } else { 0 })
+}
+
+pub spec fn Truth.largest(self) -> Int { @rates.last()?.size else 0 }
+
+pub spec fn Truth.fraction(self, n: Int) -> Ratio { Ratio { top: max(n, 0), bottom: @scale } }
+
+pub spec fn Truth.probability(self, total: Int) -> Int { @chance(@largest(), total) }
+
+pub spec fn Truth.at_most(self, total: Int) -> Int { @up_to(@largest(), total) }
+
+pub spec fn Truth.above(self, total: Int) -> Int { @scale - @at_most(total) }
+
+pub proof fn up_to_grows(truth: Truth, limit: Int, first: Int, last: Int) {
+  require first <= last
+  claim truth.up_to(limit, first) <= truth.up_to(limit, last)
+}
+
+// What `is_compound_poisson` says of one limit and one total.
+pub proof fn facts_at(truth: Truth, limit: Int, total: Int) {
+  require truth.is_compound_poisson(), 0 <= limit <= truth.largest(), 0 <= total <= truth.horizon
+  claim total == 0 or total * truth.scale * truth.chance(limit, total) == truth.inflow(limit, total)
+  claim truth.up_to(limit, total) <= truth.up_to(limit, truth.horizon) <= truth.scale
+  claim if total <= limit {
+    truth.chance(limit, total) == truth.probability(total)
+      and truth.up_to(limit, total) == truth.at_most(total)
+  }
+
+  prove truth.is_right_within(limit)
+
+  up_to_grows(truth, limit, total, truth.horizon)
+  prove every n in 0..limit + 1 { truth.up_to(limit, n) == truth.at_most(n) }
+}
+
+pub proof fn same_within_reach(truth: Truth, limit: Int, total: Int) {
+  require truth.is_compound_poisson(), 0 <= limit <= truth.largest(), 0 <= total <= truth.horizon
+
+  spec reach = min(total, limit)
+  claim truth.up_to(reach, total) == truth.up_to(limit, total)
+  claim every n in 0..=total { truth.chance(reach, n) == truth.chance(limit, n) } by {
+    facts_at(truth, limit, n)
+    facts_at(truth, reach, n)
+  }
+
+  facts_at(truth, limit, total)
+  facts_at(truth, reach, total)
+}
