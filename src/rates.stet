@@ -90,3 +90,9 @@ fn weights_by_amount(sizes: [ClaimSize]) -> Map<Int, Bounds> fails InvalidPortfo
 
   weights
 }
+
+pub proof fn sizes_rise(rates: Rates) {
+  claim every j in 0..rates.by_size.size {
+    every i in 0..j { rates.by_size[i].size < rates.by_size[j].size }
+  }
+}

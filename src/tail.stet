@@ -3,10 +3,14 @@
 //
 // A total n is exceeded if some claim is above n, which has a closed form, or if the smaller claims
 // add up to more than n. Keeping those apart means that a rare, huge claim costs no time.
+part proofs/tail
+
 import ./bounds { Bounds }
 import ./float { Float }
 import ./poisson
 import ./recursion { Recursion, Row }
+import ./ratio { Ratio }
+import ./theory { Truth }
 import ./rates { Rates }
 
 // Later totals are added until all the rest are below 2^-this of the answer.
@@ -97,16 +101,79 @@ fn chance_of_larger_claim(recursion: Recursion) -> Bounds {
 // is the sum of a(size), and crossing is the sum of a(size) * (the last `size` probabilities). So
 // R <= crossing / (n + 1 - mean), once that divisor is positive.
 fn bound_on_rest(recursion: Recursion) -> Float {
+  spec reach = recursion.reach()
+  spec total = recursion.total
+  claim every truth: Truth {
+    if recursion.rates.allow(truth) {
+      result.is_bound(truth.fraction(rest_of(truth, reach, total)), :up)
+    }
+  }
+
   var mean = float.zero, crossing = float.zero, recent = float.zero, counted = 0
-  for each in recursion.rates.by_size {
+  spec var done = 0
+  prove every truth: Truth {
+    float.zero.is_bound(truth.fraction(0), :up) and float.zero.is_bound(truth.product(0), :up)
+  }
+
+  for at, each in recursion.rates.by_size {
+    invariant done == at and 0 <= counted <= reach
+    invariant counted == if at == 0 { 0 } else { recursion.rates.by_size[at - 1].size }
+    invariant every truth: Truth {
+      if recursion.rates.allow(truth) {
+        recent.is_bound(truth.fraction(latest(truth, reach, total, counted)), :up)
+          and mean.is_bound(truth.fraction(mean_of(truth, reach, at)), :up)
+          and crossing.is_bound(truth.product(crossing_of(truth, reach, total, at)), :up)
+      }
+    }
+
     if each.size > recursion.reach() { break }
-    for back in counted..each.size { recent = recent.plus(recursion.earlier_high(back), :up) }
+    for back in counted..each.size {
+      invariant every truth: Truth {
+        if recursion.rates.allow(truth) {
+          recent.is_bound(truth.fraction(latest(truth, reach, total, back)), :up)
+        }
+      }
+
+      prove every truth: Truth { is_next_latest(truth, reach, total, back) } by {
+        next_latest(truth, reach, total, back)
+      }
+
+      recent = recent.plus(recursion.earlier_high(back), :up)
+    }
+
     counted = each.size
     factor = each.rate.high.times(Float.of(u64(each.size)), :up)
+    prove every truth: Truth {
+      if recursion.rates.allow(truth) {
+        factor.is_bound(truth.fraction(truth.rates[at].flow(reach)), :up)
+          and is_next_size(truth, reach, total, at)
+      }
+    } by {
+      prove ratio.binary(each.size, 0) == ratio.whole(each.size)
+      prove truth.fraction(truth.rates[at].rate).times(ratio.whole(each.size))
+        == truth.fraction(truth.rates[at].flow(reach))
+      next_size(truth, reach, total, at)
+    }
+
     mean = mean.plus(factor, :up)
     crossing = crossing.plus(factor.times(recent, :up), :up)
+    spec done += 1
   }
 
   divisor = Float.of(u64(recursion.total + 1)).excess_over(mean, :down)
-  if divisor.is_zero() { float.one } else { crossing.over(divisor, :up) }
+  rest = if divisor.is_zero() { float.one } else { crossing.over(divisor, :up) }
+  prove every truth: Truth {
+    if recursion.rates.allow(truth) {
+      rest.is_bound(truth.fraction(rest_of(truth, reach, total)), :up)
+    }
+  } by {
+    rates.sizes_rise(recursion.rates)
+    exact = ratio.binary(total + 1, 0).excess_over(truth.fraction(mean_of(truth, reach, done)))
+    prove divisor.is_bound(exact, :down)
+    float.bound_on_zero(divisor, exact)
+    bounds.is_a_chance(truth.fraction(rest_of(truth, reach, total)))
+    rest_is_bounded(truth, reach, total, done)
+  }
+
+  rest
 }

@@ -74,6 +74,11 @@ pub spec fn Truth.largest(self) -> Int { @rates.last()?.size else 0 }
 
 pub spec fn Truth.fraction(self, n: Int) -> Ratio { Ratio { top: max(n, 0), bottom: @scale } }
 
+// The same, for a rate times a chance.
+pub spec fn Truth.product(self, n: Int) -> Ratio {
+  Ratio { top: max(n, 0), bottom: @scale * @scale }
+}
+
 pub spec fn Truth.probability(self, total: Int) -> Int { @chance(@largest(), total) }
 
 pub spec fn Truth.at_most(self, total: Int) -> Int { @up_to(@largest(), total) }

@@ -41,7 +41,7 @@ spec fn is_faithful_sum(sum: Int, truth: Truth, inflow: Int, direction: Directio
 }
 
 spec fn inflow_of(truth: Truth, limit: Int, total: Int) -> Ratio {
-  Ratio { top: max(truth.inflow(limit, total), 0), bottom: truth.scale * truth.scale }
+  truth.product(truth.inflow(limit, total))
 }
 
 proof fn term_is_faithful(side: Side, truth: Truth, limit: Int, total: Int, at: Int) {

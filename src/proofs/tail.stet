@@ -1,0 +1,167 @@
+// Terms and lemmas for the proofs about the tail.
+part of tail
+
+// The chance of exceeding `total`, in a year with no claim above `limit`.
+spec fn rest_of(truth: Truth, limit: Int, total: Int) -> Int {
+  truth.up_to(limit, truth.horizon) - truth.up_to(limit, total)
+}
+
+// The sum of the last `count` probabilities up to `total`.
+spec fn latest(truth: Truth, limit: Int, total: Int, count: Int) -> Int {
+  truth.up_to(limit, total) - truth.up_to(limit, total - count)
+}
+
+// These three are sums over the first `count` sizes.
+spec fn mean_of(truth: Truth, limit: Int, count: Int) -> Int {
+  claim result >= 0
+
+  if not (0 < count <= truth.rates.size) { return 0 }
+  mean_of(truth, limit, count - 1) + truth.rates[count - 1].flow(limit)
+}
+
+spec fn crossing_of(truth: Truth, limit: Int, total: Int, count: Int) -> Int {
+  if not (0 < count <= truth.rates.size) { return 0 }
+  each = truth.rates[count - 1]
+  crossing_of(truth, limit, total, count - 1)
+    + each.flow(limit) * latest(truth, limit, total, each.size)
+}
+
+spec fn inflow_of(truth: Truth, limit: Int, total: Int, count: Int) -> Int {
+  if not (0 < count <= truth.rates.size) { return 0 }
+  each = truth.rates[count - 1]
+  inflow_of(truth, limit, total, count - 1)
+    + each.flow(limit) * truth.chance(limit, total - each.size)
+}
+
+spec fn is_next_latest(truth: Truth, limit: Int, total: Int, back: Int) -> Bool {
+  before = truth.fraction(latest(truth, limit, total, back))
+  truth.fraction(latest(truth, limit, total, back + 1))
+    .is_at_most(before.plus(truth.fraction(truth.chance(limit, total - back))))
+}
+
+proof fn next_latest(truth: Truth, limit: Int, total: Int, back: Int) {
+  require back >= 0
+  claim is_next_latest(truth, limit, total, back)
+
+  theory.up_to_grows(truth, limit, total - back, total)
+  ratio.with_one_bottom(
+    truth.fraction(latest(truth, limit, total, back)),
+    truth.fraction(truth.chance(limit, total - back)),
+  )
+}
+
+spec fn is_next_size(truth: Truth, limit: Int, total: Int, at: Int) -> Bool {
+  each = truth.rates.get(at) else return false
+  flow = truth.fraction(each.flow(limit))
+  term = flow.times(truth.fraction(latest(truth, limit, total, each.size)))
+  truth.fraction(mean_of(truth, limit, at + 1))
+      .is_at_most(truth.fraction(mean_of(truth, limit, at)).plus(flow))
+    and truth.product(crossing_of(truth, limit, total, at + 1))
+      .is_at_most(truth.product(crossing_of(truth, limit, total, at)).plus(term))
+}
+
+proof fn next_size(truth: Truth, limit: Int, total: Int, at: Int) {
+  require 0 <= at < truth.rates.size
+  claim is_next_size(truth, limit, total, at)
+
+  each = truth.rates[at]
+  flow = truth.fraction(each.flow(limit))
+  recent = latest(truth, limit, total, each.size)
+  theory.up_to_grows(truth, limit, total - each.size, total)
+  crossing_is_positive(truth, limit, total, at)
+  prove flow.times(truth.fraction(recent)) == truth.product(each.flow(limit) * recent)
+  ratio.with_one_bottom(truth.fraction(mean_of(truth, limit, at)), flow)
+  ratio.with_one_bottom(
+    truth.product(crossing_of(truth, limit, total, at)),
+    truth.product(each.flow(limit) * recent),
+  )
+}
+
+proof fn crossing_is_positive(truth: Truth, limit: Int, total: Int, count: Int) {
+  claim crossing_of(truth, limit, total, count) >= 0
+
+  if 0 < count <= truth.rates.size {
+    crossing_is_positive(truth, limit, total, count - 1)
+    theory.up_to_grows(truth, limit, total - truth.rates[count - 1].size, total)
+  }
+}
+
+// Each total adds to the crossing as its chance enters the latest ones, and the inflow is what
+// leaves.
+proof fn crossing_moves(truth: Truth, limit: Int, total: Int, count: Int) {
+  require total >= 1
+  claim crossing_of(truth, limit, total, count) + inflow_of(truth, limit, total, count)
+    == crossing_of(truth, limit, total - 1, count)
+      + mean_of(truth, limit, count) * truth.chance(limit, total)
+
+  if 0 < count <= truth.rates.size {
+    crossing_moves(truth, limit, total, count - 1)
+    size = truth.rates[count - 1].size
+    prove latest(truth, limit, total, size) + truth.chance(limit, total - size)
+      == latest(truth, limit, total - 1, size) + truth.chance(limit, total)
+  }
+}
+
+// Says whether the first `count` sizes include all that are within the limit.
+spec fn are_all_within(truth: Truth, limit: Int, count: Int) -> Bool {
+  0 <= count <= truth.rates.size
+    and every i in count..truth.rates.size { truth.rates[i].size > limit }
+}
+
+proof fn whole_inflow(truth: Truth, limit: Int, total: Int, count: Int) {
+  require are_all_within(truth, limit, count)
+  claim inflow_of(truth, limit, total, count) == truth.inflow(limit, total)
+
+  prove every n in 0..truth.rates.size + 1 {
+    inflow_of(truth, limit, total, min(n, count))
+      == truth.rates[..n].sum(each => each.flow(limit) * truth.chance(limit, total - each.size))
+  }
+}
+
+// This is the argument in the comment on `bound_on_rest`, for the totals up to `last`.
+proof fn later_totals_add_up(truth: Truth, limit: Int, total: Int, last: Int, count: Int) {
+  require truth.is_compound_poisson(),
+    0 <= limit <= truth.largest(),
+    are_all_within(truth, limit, count)
+  require 0 <= total <= last <= truth.horizon
+  decreases last
+
+  spec later = truth.up_to(limit, last) - truth.up_to(limit, total)
+  claim ((total + 1) * truth.scale - mean_of(truth, limit, count)) * later
+    <= crossing_of(truth, limit, total, count) - crossing_of(truth, limit, last, count)
+
+  if last > total {
+    later_totals_add_up(truth, limit, total, last - 1, count)
+    theory.facts_at(truth, limit, last)
+    whole_inflow(truth, limit, last, count)
+    crossing_moves(truth, limit, last, count)
+    prove (total + 1) * truth.scale * truth.chance(limit, last) <= truth.inflow(limit, last)
+  }
+}
+
+proof fn rest_is_bounded(truth: Truth, limit: Int, total: Int, count: Int) {
+  require truth.is_compound_poisson(),
+    0 <= limit <= truth.largest(),
+    are_all_within(truth, limit, count)
+  require 0 <= total <= truth.horizon
+
+  spec rest = truth.fraction(rest_of(truth, limit, total))
+  spec divisor =
+    ratio.binary(total + 1, 0).excess_over(truth.fraction(mean_of(truth, limit, count)))
+  claim rest.top <= rest.bottom
+  claim divisor.is_zero()
+    or rest.is_at_most(truth.product(crossing_of(truth, limit, total, count)).over(divisor))
+
+  theory.facts_at(truth, limit, total)
+  later_totals_add_up(truth, limit, total, truth.horizon, count)
+  crossing_is_positive(truth, limit, truth.horizon, count)
+  prove ratio.binary(total + 1, 0) == ratio.whole(total + 1)
+  gap = (total + 1) * truth.scale - mean_of(truth, limit, count)
+  prove divisor == truth.fraction(gap)
+  if gap > 0 {
+    crossing = truth.product(crossing_of(truth, limit, total, count))
+    prove rest.times(divisor) == truth.product(rest.top * gap)
+    ratio.with_one_bottom(rest.times(divisor), crossing)
+    ratio.division_undoes(crossing, divisor, rest)
+  }
+}
