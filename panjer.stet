@@ -7,10 +7,9 @@ import ./src/bounds
 import ./src/distribution
 import ./src/float
 import ./src/rates
-import ./src/threshold
 import ./src/ratio
-
-pub type Ratio = ratio.Ratio
+import ./src/theory
+import ./src/threshold
 
 pub type Digits = bounds.Digits
 
@@ -24,7 +23,15 @@ pub type Bounds = bounds.Bounds
 pub type Float = float.Float
 pub type Direction = float.Direction
 
+// Only claims use these. src/theory.stet says how a Truth stands for the true probabilities.
+pub type Ratio = ratio.Ratio
+pub type Truth = theory.Truth
+pub type TrueRate = theory.TrueRate
+
 pub type Portfolio { rates: rates.Rates }
+
+// Says whether those may be this portfolio's true probabilities.
+pub spec fn Portfolio.allows(self, truth: Truth) -> Bool { @rates.allow(truth) }
 
 // The amounts are whole numbers in a unit of your choice, and totals are in the same unit. They may
 // be in any order, and may repeat.
@@ -36,6 +43,8 @@ pub fn Portfolio.new(average_claims: F64, sizes: [ClaimSize]) -> Portfolio fails
 // always starts at 0, so ask once for all that you need. A later `first` only saves memory.
 pub fn Portfolio.distribution(self, first: Total, last: Total) -> Distribution {
   require first <= last
+  claim result.first == first and result.last == last
+  claim every truth: Truth { result.allows(truth) == @allows(truth) }
 
   distribution.compute(@rates, first, last)
 }

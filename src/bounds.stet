@@ -122,6 +122,13 @@ pub fn Bounds.times_power_of_ten(self, power: Int) -> Bounds {
   if power < 0 { @over(factor) } else { @times(factor) }
 }
 
+pub proof fn faithful_if_decided(bounds: Bounds, x: Ratio) {
+  claim bounds.are_faithful(x) == (bounds.holds(x) and (bounds.is_positive() or bounds.is_zero()))
+
+  float.bound_on_zero(bounds.low, x)
+  float.bound_on_zero(bounds.high, x)
+}
+
 pub proof fn is_a_chance(x: Ratio) {
   claim any_chance.holds(x) == (x.top <= x.bottom)
 

@@ -1,8 +1,9 @@
 // The bounded probabilities of a range of totals.
 import ./bounds { Bounds }
 import ./rates { Rates }
-import ./recursion { Recursion, Row }
+import ./recursion { Recursion, Row, are_true }
 import ./tail
+import ./theory { Truth }
 
 pub type Total = Int where it >= 0
 
@@ -13,26 +14,48 @@ pub type Distribution {
   pub readonly step: Int,
   rows: List<Row>,
   tails: List<Bounds>,
+  rates: ProofOnly<Rates>,
 } where step > 0
+  claim @step == @rates.step and @tails.size == @rows.size
+  claim every truth: Truth {
+    if @rates.allow(truth) {
+      are_true(@rows, truth, @first / @step) and tail.are_tails(@tails, truth, @first / @step)
+    }
+  }
+
+// Says whether those may be the true probabilities of the portfolio that this came from.
+pub spec fn Distribution.allows(self, truth: Truth) -> Bool { @rates.allow(truth) }
 
 pub fn compute(rates: Rates, first: Total, last: Total) -> Distribution {
   require first <= last
+  claim result.first == first and result.last == last
+  claim every truth: Truth { result.allows(truth) == rates.allow(truth) }
 
   var recursion = Recursion.new(rates)
-  for _ in 0..first / rates.step { recursion.advance() }
+  for total in 0..first / rates.step {
+    invariant recursion.is_at(rates, total)
+
+    recursion.advance()
+  }
+
   var rows: List<Row> = [recursion.row]
-  for _ in first / rates.step..last / rates.step {
+  for total in first / rates.step..last / rates.step {
+    invariant recursion.is_at(rates, total) and recursion.has_given(rows, first / rates.step)
+
     recursion.advance()
     rows.push(recursion.row)
   }
 
   tails = tail.chances_above(rows, edit recursion)
-  Distribution { first, last, step: rates.step, rows, tails }
+  Distribution { first, last, step: rates.step, rows, tails, rates: proof_only(rates) }
 }
 
 // Returns the chance that the year's claims add up to exactly this total.
 pub fn Distribution.probability(self, total: Int) -> Bounds {
   require @first <= total <= @last
+  claim every truth: Truth {
+    if @allows(truth) { result.are_faithful(truth.chance_of_exactly(total)) }
+  }
 
   if total % @step == 0 { @rows[@index(total)].probability } else { bounds.zero }
 }
@@ -40,6 +63,9 @@ pub fn Distribution.probability(self, total: Int) -> Bounds {
 // Returns the chance that they add up to this total or less.
 pub fn Distribution.at_most(self, total: Int) -> Bounds {
   require @first <= total <= @last
+  claim every truth: Truth {
+    if @allows(truth) { result.are_faithful(truth.chance_of_at_most(total)) }
+  }
 
   @rows[@index(total)].at_most
 }
@@ -47,6 +73,9 @@ pub fn Distribution.at_most(self, total: Int) -> Bounds {
 // Returns the chance that they add up to more than this total.
 pub fn Distribution.above(self, total: Int) -> Bounds {
   require @first <= total <= @last
+  claim every truth: Truth {
+    if @allows(truth) { result.are_faithful(truth.chance_of_more_than(total)) }
+  }
 
   @tails[@index(total)]
 }

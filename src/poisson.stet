@@ -47,7 +47,15 @@ pub fn chance_of_some(average: Bounds) -> Bounds {
     if average.holds(x) and is_decay(p, x) { result.holds(p.complement()) }
   }
 
-  if average.high > half { return chance_of_none(average).complement() }
+  claim if average.is_positive() { result.is_positive() }
+  claim if average.is_zero() { result.is_zero() }
+
+  if average.high > half {
+    likely = chance_of_none(average).complement()
+    if likely.low.is_zero() { panic("the bounds on an average are never this far apart") }
+    return likely
+  }
+
   excess = exp_minus_one(average)
   chance = excess.over(bounds.one.plus(excess))
   proof float.constants_are_exact()
@@ -78,7 +86,7 @@ fn exp_minus_one(x: Bounds, terms: Int = series_terms) -> Bounds {
     }
   }
 
-  claim result.is_positive() == x.is_positive()
+  claim result.is_positive() == x.is_positive(), result.is_zero() == x.is_zero()
 
   // The innermost bracket stands for the rest of the series, which is at most 1 + 1/2 + 1/4 + ….
   var bracket = Bounds { low: float.one, high: Float.of(2) }

@@ -1,5 +1,6 @@
 // Checks what an actuary gives, and turns it into the average yearly count of each size of claim.
 import ./bounds { Bounds }
+import ./ratio
 import ./theory { Truth }
 
 // The chance of no claims is about 2^(-1.44 * average), which has to fit a float's exponent.
@@ -76,6 +77,48 @@ pub fn Rates.new(average_claims: F64, sizes: [ClaimSize]) -> Rates fails Invalid
 
 // Returns 0 if no claim is ever paid.
 pub fn Rates.largest_size(self) -> Int { @by_size.last()?.size else 0 }
+
+// Returns how many claims a year are above this size, on average.
+pub fn Rates.sum_above(self, size: Int) -> Bounds {
+  claim every truth: Truth {
+    if @allow(truth) { result.holds(truth.fraction(truth.rate_above(size))) }
+  }
+
+  claim result.is_positive() or result.is_zero()
+
+  var sum = bounds.zero
+  prove every truth: Truth { sum.holds(truth.fraction(0)) }
+  for at, each in reverse @by_size {
+    invariant sum.is_positive() or sum.is_zero()
+    invariant every truth: Truth {
+      if @allow(truth) { sum.holds(truth.fraction(truth.rate_from(at, size))) }
+    }
+
+    if each.size <= size {
+      proof sizes_rise(self)
+      prove every truth: Truth {
+        if @allow(truth) { truth.rate_from(at + 1, size) == truth.rate_above(size) }
+      } by {
+        theory.none_above(truth, at + 1, size)
+      }
+
+      break
+    }
+
+    sum = sum.plus(each.rate)
+    prove every truth: Truth {
+      if @allow(truth) { sum.holds(truth.fraction(truth.rate_from(at, size))) }
+    } by {
+      prove truth.rate_from(at, size) == truth.rate_from(at + 1, size) + truth.rates[at].rate
+      ratio.with_one_bottom(
+        truth.fraction(truth.rate_from(at + 1, size)),
+        truth.fraction(truth.rates[at].rate),
+      )
+    }
+  }
+
+  sum
+}
 
 // Adds up the rows that have the same amount, and leaves out those with no weight.
 fn weights_by_amount(sizes: [ClaimSize]) -> Map<Int, Bounds> fails InvalidPortfolio {

@@ -27,6 +27,11 @@ pub spec fn Row.is_true(self, truth: Truth, limit: Int, total: Int) -> Bool {
     and @at_most.are_faithful(truth.fraction(truth.up_to(limit, total)))
 }
 
+// Says whether these are the rows of `first` steps, `first` + 1 steps and so on.
+pub spec fn are_true(rows: [Row], truth: Truth, first: Int) -> Bool {
+  first >= 0 and every i in 0..rows.size { rows[i].is_true(truth, truth.largest(), first + i) }
+}
+
 pub type Recursion {
   pub readonly rates: read Rates,
   lower: Side,
@@ -108,6 +113,19 @@ pub fn Recursion.exclude_larger_claims(edit self) {
   }
 
   @size_limit = @reach()
+}
+
+pub spec fn Recursion.has_all_claims(self) -> Bool { @size_limit == @rates.largest_size() }
+
+pub spec fn Recursion.is_at(self, rates: Rates, total: Int) -> Bool {
+  identical(@rates, rates) and @has_all_claims() and @total == total
+}
+
+// Says whether these are the rows of the totals from `first` to the current one.
+pub spec fn Recursion.has_given(self, rows: [Row], first: Int) -> Bool {
+  first >= 0 and rows.size > 0 and first + rows.size - 1 == @total and every truth: Truth {
+    if @rates.allow(truth) { are_true(rows, truth, first) }
+  }
 }
 
 // No claim that's larger than this has a part in the current total.

@@ -8,7 +8,7 @@ part proofs/tail
 import ./bounds { Bounds }
 import ./float { Float }
 import ./poisson
-import ./recursion { Recursion, Row }
+import ./recursion { Recursion, Row, are_true }
 import ./ratio { Ratio }
 import ./theory { Truth }
 import ./rates { Rates }
@@ -16,14 +16,51 @@ import ./rates { Rates }
 // Later totals are added until all the rest are below 2^-this of the answer.
 const precision = 56
 
+// Says whether these are the chances of exceeding `first` steps, `first` + 1 steps and so on.
+pub spec fn are_tails(tails: [Bounds], truth: Truth, first: Int) -> Bool {
+  every i in 0..tails.size {
+    tails[i].are_faithful(truth.fraction(truth.above(first + i)))
+  }
+}
+
 // Returns the chance of exceeding each of the rows' totals, which are the latest that the recursion
 // has gone through. This uses the recursion up.
 pub fn chances_above(rows: [Row], edit recursion: Recursion) -> List<Bounds> {
+  proved require recursion.has_all_claims()
+  spec first = old recursion.total + 1 - rows.size
+  claim result.size == rows.size
+  claim every truth: Truth {
+    if (old recursion.rates).allow(truth) and are_true(rows, truth, first) {
+      are_tails(result, truth, first)
+    }
+  }
+
   var above = chance_above(edit recursion)
   var chances = List.filled(rows.size, bounds.zero)
   for at, row in reverse rows {
-    chances[at] = above.intersection(row.at_most.complement())
-    above = chances[at].plus(row.probability)
+    invariant chances.size == rows.size
+    invariant every truth: Truth {
+      if (old recursion.rates).allow(truth) and are_true(rows, truth, first) {
+        above.are_faithful(truth.fraction(truth.above(first + at - 1)))
+          and every i in at..rows.size {
+            chances[i].are_faithful(truth.fraction(truth.above(first + i)))
+          }
+      }
+    }
+
+    chance = above.intersection(row.at_most.complement())
+    chances[at] = chance
+    above = chance.plus(row.probability)
+    prove every truth: Truth {
+      if (old recursion.rates).allow(truth) and are_true(rows, truth, first) {
+        chance.are_faithful(truth.fraction(truth.above(first + at)))
+          and above.are_faithful(truth.fraction(truth.above(first + at - 1)))
+      }
+    } by {
+      theory.above_follows(truth, first + at)
+      bounds.faithful_if_decided(chance, truth.fraction(truth.above(first + at)))
+      bounds.faithful_if_decided(above, truth.fraction(truth.above(first + at - 1)))
+    }
   }
 
   chances
@@ -32,9 +69,22 @@ pub fn chances_above(rows: [Row], edit recursion: Recursion) -> List<Bounds> {
 // Bounds the chance of exceeding the recursion's total without going any further. The upper bound
 // shrinks toward 0 as the total grows, but the lower one may be 0.
 pub fn rough_chance_above(recursion: Recursion) -> Bounds {
+  proved require recursion.has_all_claims()
+  claim every truth: Truth {
+    if recursion.rates.allow(truth) { result.holds(truth.fraction(truth.above(recursion.total))) }
+  }
+
   large = chance_of_larger_claim(recursion)
   either = Bounds { low: large.low, high: large.high.plus(bound_on_rest(recursion), :up) }
-  either.intersection(recursion.row.at_most.complement())
+  above = either.intersection(recursion.row.at_most.complement())
+  prove every truth: Truth {
+    if recursion.rates.allow(truth) { above.holds(truth.fraction(truth.above(recursion.total))) }
+  } by {
+    theory.above_follows(truth, recursion.total)
+    above_splits(truth, recursion.total, recursion.total)
+  }
+
+  above
 }
 
 // Returns how many totals to go through between two looks at the tail, so that looking takes little
@@ -65,32 +115,75 @@ pub fn distance_to_chance(rates: Rates, total: Int, above: Bounds, chance: Bound
 }
 
 fn chance_above(edit recursion: Recursion) -> Bounds {
+  proved require recursion.has_all_claims()
+  spec total = old recursion.total
+  spec reach = (old recursion).reach()
+  spec rates = old recursion.rates
+  claim every truth: Truth {
+    if rates.allow(truth) { result.are_faithful(truth.fraction(truth.above(total))) }
+  } by {
+    bounds.faithful_if_decided(result, truth.fraction(truth.above(total)))
+  }
+
   rough = rough_chance_above(recursion)
   if rough.low >= float.half { return rough }
 
   var sum = chance_of_larger_claim(recursion)
   recursion.exclude_larger_claims()
   loop {
+    invariant is_summed(sum, recursion, rates, total)
+
     rest = bound_on_rest(recursion)
     if rest <= sum.low.scaled(-precision) {
-      return sum.plus(Bounds { low: float.zero, high: rest }).intersection(rough)
+      later = Bounds { low: float.zero, high: rest }
+      above = sum.plus(later)
+      prove every truth: Truth {
+        if rates.allow(truth) { above.holds(truth.fraction(truth.above(total))) }
+      } by {
+        above_splits(truth, total, recursion.total)
+        float.bound_on_zero(float.zero, truth.fraction(rest_of(truth, reach, recursion.total)))
+        prove later.holds(truth.fraction(rest_of(truth, reach, recursion.total)))
+      }
+
+      return above.intersection(rough)
     }
 
     for _ in 0..stride(recursion) {
+      invariant is_summed(sum, recursion, rates, total)
+
       recursion.advance()
       sum = sum.plus(recursion.row.probability)
+      prove every truth: Truth {
+        if rates.allow(truth) {
+          sum.are_faithful(truth.fraction(summed(truth, total, recursion.total)))
+        }
+      } by {
+        above_splits(truth, total, recursion.total - 1)
+        prove recursion.row.probability.are_faithful(
+          truth.fraction(truth.chance(reach, recursion.total))
+        )
+        bounds.faithful_if_decided(sum, truth.fraction(summed(truth, total, recursion.total)))
+        ratio.with_one_bottom(
+          truth.fraction(summed(truth, total, recursion.total - 1)),
+          truth.fraction(truth.chance(reach, recursion.total)),
+        )
+      }
     }
   }
 }
 
 fn chance_of_larger_claim(recursion: Recursion) -> Bounds {
-  var rate = bounds.zero
-  for each in reverse recursion.rates.by_size {
-    if each.size <= recursion.total { break }
-    rate = rate.plus(each.rate)
+  spec total = recursion.total
+  claim every truth: Truth {
+    if recursion.rates.allow(truth) {
+      result.are_faithful(truth.fraction(summed(truth, total, total)))
+    }
+  } by {
+    larger_claim_decays(truth, total)
+    bounds.faithful_if_decided(result, truth.fraction(summed(truth, total, total)))
   }
 
-  poisson.chance_of_some(rate)
+  poisson.chance_of_some(recursion.rates.sum_above(recursion.total))
 }
 
 // Returns an upper bound on R, the chance that the total is above the current one, n, in a year

@@ -22,7 +22,8 @@ pub spec data Truth {
 
 pub spec fn Truth.is_compound_poisson(self) -> Bool {
   opaque
-  @up_to(@largest(), @horizon) == @scale
+  (every each in @rates { each.size <= @largest() })
+    and @up_to(@largest(), @horizon) == @scale
     and every limit in 0..=@largest() { @is_right_within(limit) }
 }
 
@@ -66,8 +67,15 @@ pub spec fn TrueRate.flow(self, limit: Int) -> Int {
   if @size <= limit { @size * @rate } else { 0 }
 }
 
-pub spec fn Truth.rate_above(self, limit: Int) -> Int {
-  @rates.sum(each => if each.size > limit { each.rate } else { 0 })
+pub spec fn Truth.rate_above(self, limit: Int) -> Int { @rate_from(0, limit) }
+
+// The sum of the rates above `limit`, from the one at index `at` on.
+pub spec fn Truth.rate_from(self, at: Int, limit: Int) -> Int {
+  claim result >= 0
+  decreases max(@rates.size - at, 0)
+
+  each = @rates.get(at) else return 0
+  @rate_from(at + 1, limit) + if each.size > limit { each.rate } else { 0 }
 }
 
 pub spec fn Truth.largest(self) -> Int { @rates.last()?.size else 0 }
@@ -84,6 +92,19 @@ pub spec fn Truth.probability(self, total: Int) -> Int { @chance(@largest(), tot
 pub spec fn Truth.at_most(self, total: Int) -> Int { @up_to(@largest(), total) }
 
 pub spec fn Truth.above(self, total: Int) -> Int { @scale - @at_most(total) }
+
+// These three take an amount of money, and not a number of steps.
+pub spec fn Truth.chance_of_exactly(self, amount: Int) -> Ratio {
+  @fraction(if amount % @step == 0 { @probability(amount / @step) } else { 0 })
+}
+
+pub spec fn Truth.chance_of_at_most(self, amount: Int) -> Ratio {
+  @fraction(@at_most(amount / @step))
+}
+
+pub spec fn Truth.chance_of_more_than(self, amount: Int) -> Ratio {
+  @fraction(@above(amount / @step))
+}
 
 pub proof fn up_to_grows(truth: Truth, limit: Int, first: Int, last: Int) {
   require first <= last
@@ -118,4 +139,28 @@ pub proof fn same_within_reach(truth: Truth, limit: Int, total: Int) {
 
   facts_at(truth, limit, total)
   facts_at(truth, reach, total)
+}
+
+pub proof fn none_above(truth: Truth, count: Int, limit: Int) {
+  require 0 <= count <= truth.rates.size, every i in 0..count { truth.rates[i].size <= limit }
+  claim truth.rate_from(count, limit) == truth.rate_above(limit)
+}
+
+pub proof fn above_follows(truth: Truth, total: Int) {
+  require truth.is_compound_poisson(), 0 <= total <= truth.horizon
+
+  spec above = truth.fraction(truth.above(total))
+  claim truth.above(total) >= 0
+  claim truth.fraction(truth.at_most(total)).complement().equals(above)
+  claim above.plus(truth.fraction(truth.probability(total)))
+    .equals(truth.fraction(truth.above(total - 1)))
+
+  facts_at(truth, truth.largest(), total)
+  ratio.with_one_bottom(above, truth.fraction(truth.probability(total)))
+  complement_of(truth, truth.at_most(total))
+}
+
+pub proof fn complement_of(truth: Truth, n: Int) {
+  require n >= 0
+  claim truth.fraction(n).complement() == truth.fraction(truth.scale - n)
 }

@@ -29,6 +29,8 @@ pub fn find(rates: Rates, given_chance: F64) -> Threshold fails ThresholdError {
 }
 
 fn search(edit recursion: Recursion, chance: Bounds) -> Threshold fails ThresholdError {
+  proved require recursion.has_all_claims()
+
   step = recursion.rates.step
 
   // Totals that are surely exceeded too often aren't kept.

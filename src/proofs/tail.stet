@@ -1,6 +1,8 @@
 // Terms and lemmas for the proofs about the tail.
 part of tail
 
+import ../exponential
+
 // The chance of exceeding `total`, in a year with no claim above `limit`.
 spec fn rest_of(truth: Truth, limit: Int, total: Int) -> Int {
   truth.up_to(limit, truth.horizon) - truth.up_to(limit, total)
@@ -163,5 +165,57 @@ proof fn rest_is_bounded(truth: Truth, limit: Int, total: Int, count: Int) {
     prove rest.times(divisor) == truth.product(rest.top * gap)
     ratio.with_one_bottom(rest.times(divisor), crossing)
     ratio.division_undoes(crossing, divisor, rest)
+  }
+}
+
+// The chance of a claim above `total`, plus that of the other years' totals from there to `last`.
+spec fn summed(truth: Truth, total: Int, last: Int) -> Int {
+  limit = min(total, truth.largest())
+  truth.scale
+    - truth.up_to(limit, truth.horizon)
+    + truth.up_to(limit, last)
+    - truth.up_to(limit, total)
+}
+
+spec fn is_summed(sum: Bounds, recursion: Recursion, rates: Rates, total: Int) -> Bool {
+  identical(recursion.rates, rates)
+    and recursion.total >= total
+    and recursion.size_limit == min(total, rates.largest_size())
+    and every truth: Truth {
+      if rates.allow(truth) {
+        sum.are_faithful(truth.fraction(summed(truth, total, recursion.total)))
+      }
+    }
+}
+
+proof fn above_splits(truth: Truth, total: Int, last: Int) {
+  require truth.is_compound_poisson(), 0 <= total <= last <= truth.horizon
+
+  spec limit = min(total, truth.largest())
+  spec sum = truth.fraction(summed(truth, total, last))
+  spec above = truth.fraction(truth.above(total))
+  claim summed(truth, total, last) >= 0 and sum.is_at_most(above)
+  claim sum.plus(truth.fraction(rest_of(truth, limit, last))).equals(above)
+
+  theory.facts_at(truth, limit, last)
+  theory.up_to_grows(truth, limit, total, last)
+  theory.same_within_reach(truth, truth.largest(), total)
+  ratio.with_one_bottom(sum, truth.fraction(rest_of(truth, limit, last)))
+  ratio.with_one_bottom(sum, above)
+}
+
+proof fn larger_claim_decays(truth: Truth, total: Int) {
+  require truth.is_compound_poisson(), total >= 0
+
+  spec limit = min(total, truth.largest())
+  spec no_larger = truth.fraction(truth.up_to(limit, truth.horizon))
+  claim exponential.is_decay(no_larger, truth.fraction(truth.rate_above(total)))
+  claim no_larger.complement() == truth.fraction(summed(truth, total, total))
+
+  prove truth.is_right_within(limit)
+  theory.complement_of(truth, truth.up_to(limit, truth.horizon))
+  if limit < total {
+    theory.none_above(truth, truth.rates.size, total)
+    theory.none_above(truth, truth.rates.size, limit)
   }
 }
