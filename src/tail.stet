@@ -3,7 +3,7 @@
 //
 // A total n is exceeded if some claim is above n, which has a closed form, or if the smaller claims
 // add up to more than n. Keeping those apart means that a rare, huge claim costs no time.
-part proofs/tail
+part proofs/one_large_claim, proofs/tail
 
 import ./bounds { Bounds }
 import ./float { Float }
@@ -11,7 +11,7 @@ import ./poisson
 import ./recursion { Recursion, Row, are_true }
 import ./ratio { Ratio }
 import ./theory { Truth }
-import ./rates { Rates }
+import ./rates { Rates, sizes_rise }
 
 // Later totals are added until all the rest are below 2^-this of the answer.
 const precision = 56
@@ -103,12 +103,55 @@ pub fn is_level(recursion: Recursion) -> Bool {
 // A year with just one claim above `total`, whose other claims add up to no more than `total`, is
 // within that claim's size of it. Its chance is the claim's rate times 1 - `above`.
 pub fn distance_to_chance(rates: Rates, total: Int, above: Bounds, chance: Bounds) -> Int? {
+  require total >= 0
+  claim every truth: Truth {
+    if result is some(distance)
+        and total + distance <= Int.max_value()
+        and rates.allow(truth)
+        and above.holds(truth.fraction(truth.above(total))) {
+      chance.low.is_bound(truth.fraction(truth.above(total + distance)), :up)
+    }
+  }
+
   within = above.complement()
   var rate = bounds.zero
-  for each in rates.by_size {
+  prove every truth: Truth { rate.holds(truth.fraction(0)) }
+  for at, each in rates.by_size {
+    invariant every truth: Truth {
+      if rates.allow(truth) {
+        rate.holds(truth.fraction(Split { truth, limit: total }.large_rates(at)))
+      }
+    }
+
     if each.size <= total { continue }
     rate = rate.plus(each.rate)
-    if above.high.excess_over(rate.times(within).low, :up) <= chance.low { return each.size }
+    later = above.high.excess_over(rate.times(within).low, :up)
+    prove every truth: Truth {
+      if rates.allow(truth) {
+        rate.holds(truth.fraction(Split { truth, limit: total }.large_rates(at + 1)))
+      }
+    } by {
+      ratio.with_one_bottom(
+        truth.fraction(Split { truth, limit: total }.large_rates(at)),
+        truth.fraction(truth.rates[at].rate),
+      )
+    }
+
+    if later <= chance.low {
+      prove every truth: Truth {
+        if total + each.size <= Int.max_value()
+            and rates.allow(truth)
+            and above.holds(truth.fraction(truth.above(total))) {
+          chance.low.is_bound(truth.fraction(truth.above(total + each.size)), :up)
+        }
+      } by {
+        sizes_rise(rates)
+        float.order_is_by_value(later, chance.low)
+        one_claim_lowers_tail(Split { truth, limit: total }, each.size, at + 1)
+      }
+
+      return each.size
+    }
   }
 
   none
@@ -260,7 +303,7 @@ fn bound_on_rest(recursion: Recursion) -> Float {
       rest.is_bound(truth.fraction(rest_of(truth, reach, total)), :up)
     }
   } by {
-    rates.sizes_rise(recursion.rates)
+    sizes_rise(recursion.rates)
     exact = ratio.binary(total + 1, 0).excess_over(truth.fraction(mean_of(truth, reach, done)))
     prove divisor.is_bound(exact, :down)
     float.bound_on_zero(divisor, exact)
