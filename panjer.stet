@@ -52,5 +52,14 @@ pub fn Portfolio.distribution(self, first: Total, last: Total) -> Distribution {
 // Returns the smallest total that's exceeded with at most this chance. So 0.005 gives the 99.5%
 // value at risk. If the bounds can't tell which total that is, it returns the range of candidates.
 pub fn Portfolio.threshold(self, chance: F64) -> Threshold fails ThresholdError {
+  claim (fails :bad_chance) == not (0.0 < chance <= 1.0)
+
+  // The true threshold is among the candidates, whichever way the chance is read.
+  claim every truth: Truth, exact: Ratio {
+    if succeeds and @allows(truth) and bounds.is_reading_of(exact, chance) {
+      result.includes_that_of(truth, exact)
+    }
+  }
+
   threshold.find(@rates, chance)
 }

@@ -1,14 +1,32 @@
 // Finds the smallest total that's exceeded with at most a given chance.
-import ./bounds { Bounds }
+part proofs/threshold
+
+import ./bounds { Bounds, is_reading_of }
+import ./float { Float }
 import ./rates { Rates }
 import ./recursion { Recursion, Row }
+import ./ratio { Ratio }
 import ./tail
+import ./theory { Truth }
 
 // Going through a tie of up to this many steps is quick, and gives the closest range.
 const longest_tie = 1 << 16
 
 // `between` gives the lowest and the highest candidate, and the true threshold may be either.
 pub type Threshold = exactly(Int) | between(Int, Int)
+
+// Says whether the true threshold is among the candidates: the highest is exceeded with at most
+// that chance, and every total below the lowest is exceeded with more.
+pub spec fn Threshold.includes_that_of(self, truth: Truth, chance: Ratio) -> Bool {
+  (low, high) = match self {
+    :exactly(total) => (total, total)
+    :between(lowest, highest) => (lowest, highest)
+  }
+
+  0 <= low <= high
+    and truth.chance_of_more_than(high).is_at_most(chance)
+    and every total in 0..low { not truth.chance_of_more_than(total).is_at_most(chance) }
+}
 
 pub type ThresholdError = bad_chance | too_large
 
@@ -22,6 +40,13 @@ pub ThresholdError is Shown {
 }
 
 pub fn find(rates: Rates, given_chance: F64) -> Threshold fails ThresholdError {
+  claim (fails :bad_chance) == not (0.0 < given_chance <= 1.0)
+  claim every truth: Truth, exact: Ratio {
+    if succeeds and rates.allow(truth) and is_reading_of(exact, given_chance) {
+      result.includes_that_of(truth, exact)
+    }
+  }
+
   if not (0.0 < given_chance <= 1.0) { fail :bad_chance }
   chance = Bounds.of_double(given_chance) else panic("it's positive and finite")
   var recursion = Recursion.new(rates)
@@ -29,25 +54,47 @@ pub fn find(rates: Rates, given_chance: F64) -> Threshold fails ThresholdError {
 }
 
 fn search(edit recursion: Recursion, chance: Bounds) -> Threshold fails ThresholdError {
-  proved require recursion.has_all_claims()
+  proved require recursion.has_all_claims() and recursion.total == 0
+  spec rates = old recursion.rates
+  claim never fails :bad_chance
+  claim every truth: Truth, exact: Ratio {
+    if succeeds and rates.allow(truth) and chance.holds(exact) {
+      result.includes_that_of(truth, exact)
+    }
+  }
 
   step = recursion.rates.step
 
   // Totals that are surely exceeded too often aren't kept.
   needed = chance.complement().low
-  while recursion.row.at_most.high < needed { recursion.advance() }
+  while recursion.row.at_most.high < needed {
+    invariant recursion.is_at(rates, recursion.total) and may_skip(rates, chance, recursion.total)
+
+    proof skips_a_total(recursion, chance, needed)
+    recursion.advance()
+  }
+
   first = recursion.total
 
   var rows: List<Row> = [recursion.row]
   var above = tail.rough_chance_above(recursion)
   while above.high > chance.low {
+    invariant recursion.is_at(rates, recursion.total) and recursion.has_given(rows, first)
+    invariant holds_tail(above, rates, recursion.total)
+
     if length_of_long_tie(recursion, above, chance) is some(length) {
       highest = recursion.total.checked_add(length) else fail :too_large
       tails = tail.chances_above(rows, edit recursion)
-      return choose_in_tie(tails, chance, first, highest, step)
+      prove holds_tails(tails, rates, first)
+      prove surely_does(rates, chance, highest)
+      found = choose_in_tie(tails, chance, first, highest, step)
+      proof tie_includes_threshold(found, rates, chance, tails, first, highest)
+      return found
     }
 
     for _ in 0..tail.stride(recursion) {
+      invariant recursion.is_at(rates, recursion.total) and recursion.has_given(rows, first)
+
       recursion.advance()
       rows.push(recursion.row)
     }
@@ -57,12 +104,21 @@ fn search(edit recursion: Recursion, chance: Bounds) -> Threshold fails Threshol
 
   // Unless the chance is tiny or nearly a tie, the first total that may do is sure to.
   tails = if rows.size == 1 { [above] } else { tail.chances_above(rows, edit recursion) }
-  choose(tails, chance, first, step)
+  prove holds_tails(tails, rates, first)
+  found = choose(tails, chance, first, step)
+  proof choice_includes_threshold(found, rates, chance, tails, first)
+  found
 }
 
 // If the chance of a rare, huge claim is too close to `chance` to call, so is every total up to
 // that claim's size. Returns how many steps are enough to get past such a tie.
 fn length_of_long_tie(recursion: Recursion, above: Bounds, chance: Bounds) -> Int? {
+  claim if result is some(length)
+      and recursion.total + length <= Int.max_value()
+      and holds_tail(above, recursion.rates, recursion.total) {
+    surely_does(recursion.rates, chance, recursion.total + length)
+  }
+
   if recursion.rates.largest_size() <= longest_tie or above.low > chance.high { return none }
   length = try tail.distance_to_chance(recursion.rates, recursion.total, above, chance)
   if length > longest_tie and tail.is_level(recursion) { length } else { none }
@@ -72,6 +128,8 @@ fn length_of_long_tie(recursion: Recursion, above: Bounds, chance: Bounds) -> In
 fn choose_in_tie(tails: [Bounds], chance: Bounds, first: Int, highest: Int, step: Int) -> Threshold
     fails ThresholdError {
   require first >= 0, step > 0, first + tails.size < highest
+  claim if succeeds { is_tie(result, tails, chance, first, highest, step) }
+  claim if fails { fails :too_large and highest * step > Int.max_value() }
 
   lowest = first + (tails.find_where(above => above.low <= chance.high) else tails.size)
   high = highest.checked_mul(step) else fail :too_large
@@ -97,6 +155,7 @@ fn choose(tails: [Bounds], chance: Bounds, first: Int, step: Int) -> Threshold
       and are_candidates(tails, chance, low / step - first, high / step - first)
   }
 
+  claim never fails :bad_chance
   claim if fails { (first + tails.size - 1) * step > Int.max_value() }
 
   lowest = tails.find_where(above => above.low <= chance.high) else panic("the last one may do")
@@ -113,4 +172,25 @@ spec fn are_candidates(tails: [Bounds], chance: Bounds, lowest: Int, highest: In
     and tails[highest].high <= chance.low
     and every i in 0..lowest { tails[i].low > chance.high }
     and every i in 0..highest { tails[i].high > chance.low }
+}
+
+// Says whether the range ends at `highest`, and no tail before its start may be within the chance.
+spec fn is_tie(
+  found: Threshold,
+  tails: [Bounds],
+  chance: Bounds,
+  first: Int,
+  highest: Int,
+  step: Int,
+) -> Bool {
+  require step > 0
+
+  :between(low, high) = found else return false
+  lowest = low / step - first
+  low % step == 0
+    and low < high
+    and high == highest * step
+    and 0 <= lowest <= tails.size
+    and (lowest == tails.size or tails[lowest].low <= chance.high)
+    and every i in 0..lowest { tails[i].low > chance.high }
 }

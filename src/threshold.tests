@@ -1,5 +1,4 @@
 import /model { Small }
-import ./float { Float }
 import ./poisson
 import ./rates { ClaimSize }
 
