@@ -36,6 +36,20 @@ test "a double is read as both its binary and its decimal value" {
   expect exact.decimal(17976931348623157, 292).is_within(read_double(F64.max_value()))
 }
 
+// The proof takes std's word for a double's parts, so this reads them from its bits as well.
+test "any double is read as both of its values, and only zero as zero" (bits: u64) {
+  x = F64.from_bits(bits).abs()
+  if not x.is_finite() { return }
+  (biased, fraction) = (Int(x.bits() >> 52), Int(x.bits() % (1 << 52)))
+  mantissa = if biased == 0 { fraction } else { fraction + (1 << 52) }
+  (digits, power) = x.decimal_digits() else panic("it's finite")
+  found = read_double(x)
+  expect exact.whole(mantissa).scaled(max(biased, 1) - 1075).is_within(found)
+  expect "{digits}e{power}".to_float() == x and exact.decimal(digits, power).is_within(found)
+  expect found.low.is_zero() == (x == 0.0)
+    and exact.is_narrow(found, if biased == 0 { 0 } else { 52 })
+}
+
 expect read_double(0.375) == exactly(Float.of(3, -3))
 expect read_double(1e17) == whole(100_000_000_000_000_000)
 expect read_double(-0.0) == zero

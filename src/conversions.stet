@@ -12,8 +12,9 @@ const log10_of_two = 0x4d10_4d42_7de7_fbcc
 // Says whether `value` is the double's binary value or its decimal one, as std takes it apart.
 pub spec fn is_reading_of(value: Ratio, x: F64) -> Bool {
   (fraction, exponent) = x.frexp()
-  (fraction.ldexp(53).to_int() is some(mantissa) and value == ratio.binary(mantissa, exponent - 53))
-    or (x.decimal_digits() is some((digits, power)) and value == ratio.decimal(digits, power))
+  (fraction.ldexp(53).to_int() is some(mantissa)
+      and value.equals(ratio.binary(mantissa, exponent - 53)))
+    or (x.decimal_digits() is some((digits, power)) and value.equals(ratio.decimal(digits, power)))
 }
 
 // Says whether the double was made from 53 bits and a normal exponent, so that making it rounds

@@ -1,6 +1,9 @@
 // Checks what an actuary gives, and turns it into the average yearly count of each size of claim.
-import ./bounds { Bounds }
-import ./ratio
+part proofs/rates
+
+import ./bounds { Bounds, is_reading_of }
+import ./float
+import ./ratio { Ratio }
 import ./theory { Truth }
 
 // The chance of no claims is about 2^(-1.44 * average), which has to fit a float's exponent.
@@ -47,32 +50,183 @@ pub spec fn Rates.allow(self, truth: Truth) -> Bool {
     }
 }
 
+// Exact values for the average and for each row's weight, of which `unit` make one.
+pub spec data Reading { average: Ratio, weights: List<Int>, unit: Int } where unit > 0
+
+pub spec fn Reading.is_of(self, average_claims: F64, sizes: [ClaimSize]) -> Bool {
+  is_reading_of(@average, average_claims) and @has_weights_of(sizes)
+}
+
+pub spec fn Reading.has_weights_of(self, sizes: [ClaimSize]) -> Bool {
+  every row in 0..sizes.size { is_reading_of(@fraction(@weight(row)), sizes[row].weight) }
+}
+
+pub spec fn Reading.weight(self, row: Int) -> Int { max(@weights.get(row) else 0, 0) }
+
+pub spec fn Reading.fraction(self, n: Int) -> Ratio { Ratio { top: max(n, 0), bottom: @unit } }
+
+// The weight of the first `count` rows.
+pub spec fn Reading.all_weight(self, count: Int) -> Int {
+  claim result >= 0
+
+  if count <= 0 { 0 } else { @all_weight(count - 1) + @weight(count - 1) }
+}
+
+// The weight of those that have one of these amounts.
+pub spec fn Reading.weight_of(self, sizes: [ClaimSize], amounts: [Int], count: Int) -> Int {
+  claim result >= 0
+
+  if not (0 < count <= sizes.size) { return 0 }
+  row = count - 1
+  @weight_of(sizes, amounts, row) + if amounts.has(sizes[row].amount) { @weight(row) } else { 0 }
+}
+
+// The share of the average count that goes with this much weight.
+pub spec fn Reading.share(self, sizes: [ClaimSize], weight: Int) -> Ratio {
+  @average.times(Ratio { top: max(weight, 0), bottom: max(@all_weight(sizes.size), 1) })
+}
+
+pub spec fn Reading.rate_of(self, sizes: [ClaimSize], amount: Int) -> Ratio {
+  @share(sizes, @weight_of(sizes, [amount], sizes.size))
+}
+
+pub spec fn Reading.paid_rate(self, sizes: [ClaimSize]) -> Ratio {
+  @share(sizes, @all_weight(sizes.size) - @weight_of(sizes, [0], sizes.size))
+}
+
+// Says whether each rate holds its amount's share of the average, and no paid amount is left out.
+pub spec fn Rates.hold(self, reading: Reading, sizes: [ClaimSize]) -> Bool {
+  @overall.holds(reading.paid_rate(sizes))
+    and (every each in @by_size { each.rate.holds(reading.rate_of(sizes, each.size * @step)) })
+    and every amount: Int {
+      amount == 0
+        or reading.rate_of(sizes, amount).is_zero()
+        or any each in @by_size { each.size * @step == amount }
+    }
+}
+
+pub spec fn makes_sense(average_claims: F64, sizes: [ClaimSize]) -> Bool {
+  0.0 <= average_claims <= max_average and every size in sizes { size.makes_sense() }
+}
+
+pub spec fn ClaimSize.makes_sense(self) -> Bool {
+  @amount >= 0 and @weight.is_finite() and @weight >= 0.0
+}
+
 pub fn Rates.new(average_claims: F64, sizes: [ClaimSize]) -> Rates fails InvalidPortfolio {
+  claim (succeeds or fails :no_weight) == makes_sense(average_claims, sizes)
+  claim every reading: Reading {
+    if reading.is_of(average_claims, sizes) {
+      if succeeds {
+        result.hold(reading, sizes)
+      } else if fails :no_weight {
+        reading.all_weight(sizes.size) == 0
+      }
+    }
+  }
+
   average = Bounds.of_double(average_claims) else fail :bad_average
   if average_claims > max_average { fail :bad_average }
   var weights = weights_by_amount(sizes)
-  if weights.is_empty() { fail :no_weight }
+  if weights.is_empty() {
+    proof nothing_is_paid(weights, sizes)
+    fail :no_weight
+  }
 
+  spec all = weights
   unpaid = weights.swap_remove(0) else bounds.zero
-  if weights.is_empty() or average_claims == 0.0 {
-    return Rates { step: 1, by_size: [], overall: bounds.zero }
+  prove is_paid_part(weights, all)
+  if weights.is_empty() or average.high.is_zero() {
+    rates = Rates { step: 1, by_size: [], overall: bounds.zero }
+    prove every reading: Reading {
+      if reading.is_of(average_claims, sizes) { rates.hold(reading, sizes) }
+    } by {
+      float.bound_on_zero(average.high, reading.average)
+      float.bound_on_zero(float.zero, reading.paid_rate(sizes))
+      if weights.is_empty() { nothing_is_paid(all, sizes) }
+      prove reading.paid_rate(sizes).is_zero()
+      prove every amount: Int { amount == 0 or reading.rate_of(sizes, amount).is_zero() }
+    }
+
+    return rates
   }
 
   var step = 0, paid = bounds.zero
+  spec var seen = List<Int>()
+  prove is_sum_of(paid, sizes, seen) by { sum_of_nothing(sizes) }
   for amount, weight in weights {
+    invariant every other: Int {
+      seen.has(other) == (weights.has(other) and not _rest.has(other))
+    }
+
+    invariant step >= 0 and every other in seen { step > 0 and other > 0 and other % step == 0 }
+    invariant is_sum_of(paid, sizes, seen)
+
+    spec before = step
     step = step.gcd(amount)
+    prove every other in seen { other % step == 0 } by { divisor_divides(other, before, step) }
     paid = paid.plus(weight)
+    prove every reading: Reading {
+      if reading.has_weights_of(sizes) {
+        paid.holds(reading.fraction(reading.weight_of(sizes, seen + [amount], sizes.size)))
+      }
+    } by {
+      prove all.get(amount) == weight
+      next_amount(reading, sizes, seen, amount)
+    }
+
+    spec seen = seen + [amount]
   }
 
   per_weight = average.over(paid.plus(unpaid))
-  var by_size = weights.map((amount, weight) => {
-    Rate { size: amount / step, rate: weight.times(per_weight) }
-  })
-
-  by_size.sort_by_int(each => each.size)
 
   // In this form the weights' rounding drops out if every claim is paid.
-  Rates { step, by_size, overall: average.over(bounds.one.plus(unpaid.over(paid))) }
+  overall = average.over(bounds.one.plus(unpaid.over(paid)))
+  prove every reading: Reading {
+    if reading.is_of(average_claims, sizes) {
+      overall.holds(reading.paid_rate(sizes)) and is_per_weight(per_weight, reading, sizes)
+    }
+  } by {
+    only_listed_amounts(reading, all, sizes)
+    all_amounts(reading, sizes, seen)
+    of_paid = reading.weight_of(sizes, seen, sizes.size)
+    of_unpaid = reading.weight_of(sizes, [0], sizes.size)
+    prove paid.holds(reading.fraction(of_paid)) and unpaid.holds(reading.fraction(of_unpaid))
+    float.bound_on_zero(paid.low, reading.fraction(of_paid))
+    float.constants_are_exact()
+    share_of_weight(reading.average, 0, of_paid, of_unpaid, reading.unit)
+    ratio.with_one_bottom(reading.fraction(of_paid), reading.fraction(of_unpaid))
+    prove overall.holds(reading.paid_rate(sizes))
+  }
+
+  by_size = rates_by_size(weights, step, per_weight)
+  rates = Rates { step, by_size, overall }
+  prove every reading: Reading {
+    if reading.is_of(average_claims, sizes) { rates.hold(reading, sizes) }
+  } by {
+    scaled_weights_are_rates(rates, reading, sizes, all, weights, per_weight)
+  }
+
+  rates
+}
+
+fn rates_by_size(weights: Map<Int, Bounds>, step: Int, per_weight: Bounds) -> List<Rate> {
+  require step > 0
+  proved require every amount, _ in weights { amount > 0 and amount % step == 0 }
+  claim are_scaled_weights(result, weights, step, per_weight)
+
+  var by_size = List<Rate>()
+  for amount, weight in weights {
+    invariant every each in by_size { is_scaled_weight(each, weights, step, per_weight) }
+    invariant every other, _ in weights {
+      _rest.has(other) or any each in by_size { each.size * step == other }
+    }
+
+    by_size.push(Rate { size: amount / step, rate: weight.times(per_weight) })
+  }
+
+  by_size.sort_by_int(each => each.size)
+  by_size
 }
 
 // Returns 0 if no claim is ever paid.
@@ -122,20 +276,33 @@ pub fn Rates.sum_above(self, size: Int) -> Bounds {
 
 // Adds up the rows that have the same amount, and leaves out those with no weight.
 fn weights_by_amount(sizes: [ClaimSize]) -> Map<Int, Bounds> fails InvalidPortfolio {
+  claim succeeds == every size in sizes { size.makes_sense() }
+  claim never fails :no_weight
+  claim if succeeds { are_weights_of(result, sizes, sizes.size) }
+
   var weights = Map<Int, Bounds>()
+  prove every reading: Reading { bounds.zero.holds(reading.fraction(0)) }
   for row, size in sizes {
+    invariant are_weights_of(weights, sizes, row) and every i in 0..row { sizes[i].makes_sense() }
+
     if size.amount < 0 { fail :negative_amount(row) }
     weight = Bounds.of_double(size.weight) else fail :bad_weight(row)
-    if size.weight > 0.0 {
+    if not weight.high.is_zero() {
       weights[size.amount] = weight.plus(weights.get(size.amount) else bounds.zero)
+    }
+
+    prove every reading: Reading, amount: Int {
+      if reading.has_weights_of(sizes) {
+        (weights.get(amount) else bounds.zero).holds(
+          reading.fraction(reading.weight_of(sizes, [amount], row + 1))
+        )
+      }
+    } by {
+      next_row(reading, sizes, amount, row)
+      prove weight.holds(reading.fraction(reading.weight(row)))
+      float.bound_on_zero(weight.high, reading.fraction(reading.weight(row)))
     }
   }
 
   weights
-}
-
-pub proof fn sizes_rise(rates: Rates) {
-  claim every j in 0..rates.by_size.size {
-    every i in 0..j { rates.by_size[i].size < rates.by_size[j].size }
-  }
 }

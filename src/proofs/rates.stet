@@ -1,0 +1,221 @@
+// Terms and lemmas for the proof that the rates are those of the table.
+part of rates
+
+// Says whether each amount has the weight of its rows among the first `count`.
+spec fn are_weights_of(weights: Map<Int, Bounds>, sizes: [ClaimSize], count: Int) -> Bool {
+  (every amount, _ in weights { amount >= 0 }) and every reading: Reading, amount: Int {
+    if reading.has_weights_of(sizes) {
+      (weights.get(amount) else bounds.zero).holds(
+        reading.fraction(reading.weight_of(sizes, [amount], count))
+      )
+    }
+  }
+}
+
+spec fn is_sum_of(sum: Bounds, sizes: [ClaimSize], amounts: [Int]) -> Bool {
+  every reading: Reading {
+    if reading.has_weights_of(sizes) {
+      sum.holds(reading.fraction(reading.weight_of(sizes, amounts, sizes.size)))
+    }
+  }
+}
+
+proof fn next_row(reading: Reading, sizes: [ClaimSize], amount: Int, row: Int) {
+  require 0 <= row < sizes.size
+
+  spec before = reading.fraction(reading.weight_of(sizes, [amount], row))
+  spec after = reading.fraction(reading.weight_of(sizes, [amount], row + 1))
+  claim if sizes[row].amount == amount {
+    reading.fraction(reading.weight(row)).plus(before).equals(after)
+  }
+
+  claim if sizes[row].amount != amount or reading.weight(row) == 0 { before == after }
+
+  ratio.with_one_bottom(reading.fraction(reading.weight(row)), before)
+}
+
+proof fn no_amounts(reading: Reading, sizes: [ClaimSize], count: Int) {
+  claim reading.weight_of(sizes, [], count) == 0
+}
+
+proof fn next_amount(reading: Reading, sizes: [ClaimSize], amounts: [Int], amount: Int) {
+  require not amounts.has(amount)
+
+  spec before = reading.fraction(reading.weight_of(sizes, amounts, sizes.size))
+  spec added = reading.fraction(reading.weight_of(sizes, [amount], sizes.size))
+  claim before.plus(added)
+    .equals(reading.fraction(reading.weight_of(sizes, amounts + [amount], sizes.size)))
+
+  prove every n in 0..sizes.size + 1 {
+    reading.weight_of(sizes, amounts + [amount], n)
+      == reading.weight_of(sizes, amounts, n) + reading.weight_of(sizes, [amount], n)
+  }
+
+  ratio.with_one_bottom(before, added)
+}
+
+// If no other amount has any weight, these and 0 have all of it.
+proof fn all_amounts(reading: Reading, sizes: [ClaimSize], amounts: [Int]) {
+  require not amounts.has(0)
+  require every amount: Int {
+    amount == 0 or amounts.has(amount) or reading.weight_of(sizes, [amount], sizes.size) == 0
+  }
+
+  claim reading.all_weight(sizes.size)
+    == reading.weight_of(sizes, amounts, sizes.size) + reading.weight_of(sizes, [0], sizes.size)
+
+  prove every row in 0..sizes.size {
+    reading.weight(row) <= reading.weight_of(sizes, [sizes[row].amount], sizes.size)
+  } by {
+    row_is_part(reading, sizes, row, sizes.size)
+  }
+
+  prove every n in 0..sizes.size + 1 {
+    reading.all_weight(n) == reading.weight_of(sizes, amounts, n) + reading.weight_of(sizes, [0], n)
+  }
+}
+
+proof fn row_is_part(reading: Reading, sizes: [ClaimSize], row: Int, count: Int) {
+  require 0 <= row < count <= sizes.size
+  claim reading.weight(row) <= reading.weight_of(sizes, [sizes[row].amount], count)
+}
+
+proof fn share_of_weight(average: Ratio, weight: Int, paid: Int, unpaid: Int, unit: Int) {
+  require weight >= 0, paid > 0, unpaid >= 0, unit > 0
+
+  spec of_paid = Ratio { top: paid, bottom: unit }
+  spec of_unpaid = Ratio { top: unpaid, bottom: unit }
+  claim Ratio { top: weight, bottom: unit }.times(average.over(of_paid.plus(of_unpaid)))
+    .equals(average.times(Ratio { top: weight, bottom: paid + unpaid }))
+  claim average.over(ratio.whole(1).plus(of_unpaid.over(of_paid)))
+    .equals(average.times(Ratio { top: paid, bottom: paid + unpaid }))
+}
+
+proof fn divisor_divides(n: Int, step: Int, smaller: Int) {
+  require n >= 0, step > 0, smaller > 0, n % step == 0, step % smaller == 0
+  claim n % smaller == 0
+
+  division_is_unique(n, smaller, n / step * (step / smaller), 0)
+}
+
+pub proof fn sizes_rise(rates: Rates) {
+  claim every j in 0..rates.by_size.size {
+    every i in 0..j { rates.by_size[i].size < rates.by_size[j].size }
+  }
+}
+
+spec fn is_paid_part(paid: Map<Int, Bounds>, all: Map<Int, Bounds>) -> Bool {
+  not paid.has(0) and every amount: Int { amount == 0 or paid.get(amount) == all.get(amount) }
+}
+
+proof fn sum_of_nothing(sizes: [ClaimSize]) {
+  claim is_sum_of(bounds.zero, sizes, [])
+
+  prove every reading: Reading {
+    bounds.zero.holds(reading.fraction(reading.weight_of(sizes, [], sizes.size)))
+  } by {
+    no_amounts(reading, sizes, sizes.size)
+  }
+}
+
+proof fn only_listed_amounts(reading: Reading, weights: Map<Int, Bounds>, sizes: [ClaimSize]) {
+  require are_weights_of(weights, sizes, sizes.size), reading.has_weights_of(sizes)
+  claim every amount: Int {
+    weights.has(amount) or reading.weight_of(sizes, [amount], sizes.size) == 0
+  } by {
+    float.bound_on_zero(
+      float.zero,
+      reading.fraction(reading.weight_of(sizes, [amount], sizes.size)),
+    )
+  }
+}
+
+proof fn nothing_is_paid(weights: Map<Int, Bounds>, sizes: [ClaimSize]) {
+  require are_weights_of(weights, sizes, sizes.size),
+    every amount: Int { amount == 0 or not weights.has(amount) }
+  claim every reading: Reading {
+    if reading.has_weights_of(sizes) {
+      reading.all_weight(sizes.size) == reading.weight_of(sizes, [0], sizes.size)
+        and every amount: Int {
+          weights.has(amount) or reading.weight_of(sizes, [amount], sizes.size) == 0
+        }
+    }
+  } by {
+    only_listed_amounts(reading, weights, sizes)
+    no_amounts(reading, sizes, sizes.size)
+    all_amounts(reading, sizes, [])
+  }
+}
+
+spec fn is_per_weight(per_weight: Bounds, reading: Reading, sizes: [ClaimSize]) -> Bool {
+  unpaid = reading.weight_of(sizes, [0], sizes.size)
+  paid = reading.all_weight(sizes.size) - unpaid
+  paid > 0
+    and per_weight.holds(
+      reading.average.over(reading.fraction(paid).plus(reading.fraction(unpaid)))
+    )
+}
+
+spec fn is_scaled_weight(
+  each: Rate,
+  weights: Map<Int, Bounds>,
+  step: Int,
+  per_weight: Bounds,
+) -> Bool {
+  any amount, weight in weights {
+    amount == each.size * step and every x: Ratio, y: Ratio {
+      if weight.holds(x) and per_weight.holds(y) { each.rate.holds(x.times(y)) }
+    }
+  }
+}
+
+spec fn are_scaled_weights(
+  by_size: [Rate],
+  weights: Map<Int, Bounds>,
+  step: Int,
+  per_weight: Bounds,
+) -> Bool {
+  (every each in by_size { is_scaled_weight(each, weights, step, per_weight) })
+    and every amount, _ in weights {
+      any each in by_size { each.size * step == amount }
+    }
+}
+
+proof fn scaled_weights_are_rates(
+  rates: Rates,
+  reading: Reading,
+  sizes: [ClaimSize],
+  all: Map<Int, Bounds>,
+  weights: Map<Int, Bounds>,
+  per_weight: Bounds,
+) {
+  require are_weights_of(all, sizes, sizes.size),
+    reading.has_weights_of(sizes),
+    is_paid_part(weights, all)
+  require are_scaled_weights(rates.by_size, weights, rates.step, per_weight),
+    is_per_weight(per_weight, reading, sizes)
+  require rates.overall.holds(reading.paid_rate(sizes))
+  claim rates.hold(reading, sizes)
+
+  only_listed_amounts(reading, all, sizes)
+  unpaid = reading.weight_of(sizes, [0], sizes.size)
+  paid = reading.all_weight(sizes.size) - unpaid
+  prove every amount, weight in weights {
+    weight.holds(reading.fraction(reading.weight_of(sizes, [amount], sizes.size)))
+  } by {
+    prove all.get(amount) == weight
+  }
+
+  prove every each in rates.by_size {
+    each.rate.holds(reading.rate_of(sizes, each.size * rates.step))
+  } by {
+    weight = reading.weight_of(sizes, [each.size * rates.step], sizes.size)
+    prove each.rate.holds(
+      reading.fraction(weight)
+        .times(reading.average.over(reading.fraction(paid).plus(reading.fraction(unpaid))))
+    )
+    share_of_weight(reading.average, weight, paid, unpaid, reading.unit)
+  }
+
+  prove every amount: Int { all.has(amount) or reading.rate_of(sizes, amount).is_zero() }
+}
