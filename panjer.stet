@@ -25,6 +25,7 @@ pub type Direction = float.Direction
 
 // Only claims use these. src/theory.stet says how a Truth stands for the true probabilities.
 pub type Ratio = ratio.Ratio
+pub type Reading = rates.Reading
 pub type Truth = theory.Truth
 pub type TrueRate = theory.TrueRate
 
@@ -33,9 +34,28 @@ pub type Portfolio { rates: rates.Rates }
 // Says whether those may be this portfolio's true probabilities.
 pub spec fn Portfolio.allows(self, truth: Truth) -> Bool { @rates.allow(truth) }
 
+// Every amount that can be paid is a multiple of this.
+pub spec fn Portfolio.step(self) -> Int { @rates.step }
+
 // The amounts are whole numbers in a unit of your choice, and totals are in the same unit. They may
 // be in any order, and may repeat.
 pub fn Portfolio.new(average_claims: F64, sizes: [ClaimSize]) -> Portfolio fails InvalidPortfolio {
+  claim (succeeds or fails :no_weight) == rates.makes_sense(average_claims, sizes)
+
+  // Its bounds are about the distribution for these numbers, whichever way each is read.
+  claim every reading: Reading, truth: Truth {
+    if succeeds
+        and reading.is_of(average_claims, sizes)
+        and reading.gives(sizes, truth)
+        and truth.step == result.step() {
+      result.allows(truth)
+    }
+  } by {
+    if succeeds {
+      rates.true_rates_are_allowed(result.rates, reading, sizes, truth)
+    }
+  }
+
   Portfolio { rates: rates.Rates.new(average_claims, sizes) }
 }
 

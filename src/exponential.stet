@@ -72,3 +72,21 @@ pub proof fn ranges_hold_a_known_value() {
   claim not is_in_range(Ratio { top: 365, bottom: 1000 }, whole(1), 4, 1)
   claim not is_in_range(Ratio { top: 369, bottom: 1000 }, whole(1), 4, 1)
 }
+
+pub proof fn nothing_decays() {
+  claim is_decay(whole(1), whole(0))
+
+  prove every terms: Int, halvings: Int { is_in_range(whole(1), whole(0), terms, halvings) } by {
+    small = whole(0).scaled(-halvings)
+    least = whole(1).plus(series(small, terms, whole(1)))
+    most = whole(1).plus(series(small, terms, whole(2)))
+    prove small.top == 0 and least.top == least.bottom and most.top == most.bottom
+    one_squared(least, halvings)
+    one_squared(most, halvings)
+  }
+}
+
+proof fn one_squared(x: Ratio, times: Int) {
+  require x.top == x.bottom
+  claim squared(x, times).top == squared(x, times).bottom
+}

@@ -105,6 +105,21 @@ pub spec fn Rates.hold(self, reading: Reading, sizes: [ClaimSize]) -> Bool {
     }
 }
 
+// Says whether that's the distribution for exactly these values.
+pub spec fn Reading.gives(self, sizes: [ClaimSize], truth: Truth) -> Bool {
+  truth.is_compound_poisson()
+    and truth.fraction(truth.rate_above(0)).equals(@paid_rate(sizes))
+    and (every i in 1..truth.rates.size { truth.rates[i - 1].size < truth.rates[i].size })
+    and (every each in truth.rates {
+      truth.fraction(each.rate).equals(@rate_of(sizes, each.size * truth.step))
+    })
+    and every amount: Int {
+      amount == 0
+        or @rate_of(sizes, amount).is_zero()
+        or any each in truth.rates { each.size * truth.step == amount }
+    }
+}
+
 pub spec fn makes_sense(average_claims: F64, sizes: [ClaimSize]) -> Bool {
   0.0 <= average_claims <= max_average and every size in sizes { size.makes_sense() }
 }

@@ -164,3 +164,19 @@ pub proof fn complement_of(truth: Truth, n: Int) {
   require n >= 0
   claim truth.fraction(n).complement() == truth.fraction(truth.scale - n)
 }
+
+// A check on the definition, by the one Truth that's short enough to write down.
+pub proof fn nothing_to_pay_is_a_truth() {
+  spec truth = Truth { scale: 1, step: 1, rates: [], horizon: Int.max_value(), chances: [[1]] }
+  claim truth.is_compound_poisson()
+
+  exponential.nothing_decays()
+  prove truth.chance(0, 0) == 1 and every n in 1..=truth.horizon { truth.chance(0, n) == 0 }
+  only_zero(truth, truth.horizon)
+  prove truth.is_right_within(0)
+}
+
+proof fn only_zero(truth: Truth, total: Int) {
+  require total >= 0, every n in 1..=total { truth.chance(0, n) == 0 }
+  claim truth.up_to(0, total) == truth.chance(0, 0)
+}

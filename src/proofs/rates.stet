@@ -219,3 +219,62 @@ proof fn scaled_weights_are_rates(
 
   prove every amount: Int { all.has(amount) or reading.rate_of(sizes, amount).is_zero() }
 }
+
+proof fn weight_has_a_row(reading: Reading, sizes: [ClaimSize], amount: Int, count: Int) {
+  claim reading.weight_of(sizes, [amount], count) == 0
+    or any size in sizes { size.amount == amount }
+}
+
+pub proof fn true_rates_are_allowed(
+  rates: Rates,
+  reading: Reading,
+  sizes: [ClaimSize],
+  truth: Truth,
+) {
+  claim if rates.hold(reading, sizes) and reading.gives(sizes, truth) and truth.step == rates.step {
+    rates.allow(truth)
+  }
+
+  if rates.hold(reading, sizes) and reading.gives(sizes, truth) and truth.step == rates.step {
+    prove every each in rates.by_size {
+      any other in truth.rates { other.size == each.size }
+    } by {
+      amount = each.size * rates.step
+      float.bound_on_zero(each.rate.low, reading.rate_of(sizes, amount))
+      weight_has_a_row(reading, sizes, amount, sizes.size)
+      prove Int.min_value() <= amount <= Int.max_value()
+        and not reading.rate_of(sizes, amount).is_zero()
+      prove any other in truth.rates { other.size * rates.step == amount }
+    }
+
+    prove every each in truth.rates {
+      any other in rates.by_size { other.size == each.size }
+    } by {
+      amount = each.size * rates.step
+      prove not reading.rate_of(sizes, amount).is_zero()
+      weight_has_a_row(reading, sizes, amount, sizes.size)
+      prove Int.min_value() <= amount <= Int.max_value()
+      prove any other in rates.by_size { other.size * rates.step == amount }
+    }
+
+    (ours, theirs) = (rates.by_size.map(each => each.size), truth.rates.map(each => each.size))
+    same_sizes(ours, theirs)
+    prove every i in 0..ours.size { rates.by_size[i].size == truth.rates[i].size }
+  }
+}
+
+proof fn same_sizes(a: [Int], b: [Int]) {
+  require every i in 1..a.size { a[i - 1] < a[i] }, every i in 1..b.size { b[i - 1] < b[i] }
+  require every x in a { b.has(x) }, every x in b { a.has(x) }
+  claim a == b
+
+  prove every j in 0..a.size {
+    every i in 0..j { a[i] < a[j] }
+  }
+
+  prove every j in 0..b.size {
+    every i in 0..j { b[i] < b[j] }
+  }
+
+  same_members_sorted(a, b, (x, y) => x < y)
+}
