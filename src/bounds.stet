@@ -81,7 +81,6 @@ pub fn Bounds.complement(self) -> Bounds {
 
   claim result.is_positive() == (@high < float.one)
 
-  proof float.constants_are_exact()
   Bounds { low: float.one.excess_over(@high, :down), high: float.one.excess_over(@low, :up) }
 }
 
@@ -107,13 +106,10 @@ pub fn Bounds.times_power_of_ten(self, power: Int) -> Bounds {
 
   count = power.abs()
   var factor = one
-  proof float.constants_are_exact()
-  prove count >> count.bit_width() == 0
   for bit in reverse 0..count.bit_width() {
     invariant factor.holds(ratio.ten_to(count >> bit)) and factor.is_positive()
 
     prove count >> bit == 2 * (count >> (bit + 1)) + (count >> bit) % 2
-    proof ratio.ten_to_sum(count >> (bit + 1), count >> (bit + 1))
     proof ratio.ten_to_sum(2 * (count >> (bit + 1)), 1)
     factor = factor.times(factor)
     if (count >> bit) % 2 == 1 { factor = factor.times(whole(10)) }
@@ -124,14 +120,6 @@ pub fn Bounds.times_power_of_ten(self, power: Int) -> Bounds {
 
 pub proof fn faithful_if_decided(bounds: Bounds, x: Ratio) {
   claim bounds.are_faithful(x) == (bounds.holds(x) and (bounds.is_positive() or bounds.is_zero()))
-
-  float.bound_on_zero(bounds.low, x)
-  float.bound_on_zero(bounds.high, x)
 }
 
-pub proof fn is_a_chance(x: Ratio) {
-  claim any_chance.holds(x) == (x.top <= x.bottom)
-
-  float.constants_are_exact()
-  float.bound_on_zero(float.zero, x)
-}
+pub proof fn is_a_chance(x: Ratio) { claim any_chance.holds(x) == (x.top <= x.bottom) }

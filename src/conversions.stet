@@ -85,7 +85,6 @@ fn to_double(x: Float, direction: Direction) -> F64? {
     ratio.with_one_exponent(x.mantissa, kept * 2048, x.exponent)
   }
 
-  prove direction.is_beyond(ratio.binary(kept, x.exponent + 11), x.value())
   double = F64(Int(kept)).ldexp(x.exponent + 11)
   if double.is_finite() { double } else { none }
 }
@@ -114,10 +113,10 @@ fn to_digits(x: Float, direction: Direction, digits: Digits) -> (i128, Int) {
   }
 
   prove exactly(x).holds(x.value())
-  prove scaled.is_bound(x.value().times_power_of_ten(-power), direction)
   prove direction.is_beyond(ratio.whole(kept), scaled.value())
   proof ratio.power_of_ten_undoes(x.value(), ratio.whole(kept), power)
   while kept >= u64(10).pow(digits) {
+    // Dropping a digit keeps the number on its side of x.
     invariant kept >= 0 and direction.is_beyond(ratio.decimal(kept, power), x.value())
     decreases kept
 

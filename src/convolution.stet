@@ -125,11 +125,9 @@ pub fn Factors.new(factors: [Factor]) -> Factors {
   require every i in 1..factors.size { factors[i - 1].size < factors[i].size }
   claim result.given == factors
 
-  proof neighbors_in_order(factors)
   var all = Factors { runs: [], values: Column.new(), loose: [], given: proof_only([]) }, start = 0
   for end in 1..factors.size + 1 {
     invariant 0 <= start < end and all.given == factors[..start]
-    invariant end <= factors.size or start == factors.size
     invariant start == factors.size or all.is_below(factors[start].size)
 
     if end < factors.size and factors[end].size - factors[end - 1].size <= max_gap { continue }
@@ -175,12 +173,10 @@ fn store_run(edit values: Column, factors: [Factor]) -> Run {
   for at, factor in reverse factors {
     invariant previous == factors[min(at, factors.size - 1)].size
     invariant stored.size == if at == factors.size { 0 } else { largest - previous + 1 }
-    invariant is_stored_after(before, stored, largest, values.floats)
     invariant every past: Past { exact_sum(stored, past) == exact_sum(factors[at..], past) }
 
     spec earlier = stored
     for gap in 1..previous - factor.size {
-      invariant stored.size == earlier.size + gap - 1
       invariant is_stored_after(before, stored, largest, values.floats)
       invariant every past: Past { exact_sum(stored, past) == exact_sum(earlier, past) }
 
@@ -212,9 +208,7 @@ pub simd fn Factors.convolve(self, history: Column, reach: Int, direction: Direc
       all_zero(run.factors, past, top)
     }
 
-    proof all_zero(@loose, past, top)
     prove exact_sum(@given, past) == 0
-    proof float.bound_on_zero(float.zero, in_products(0))
     return float.zero
   }
 
@@ -240,10 +234,8 @@ pub simd fn Factors.convolve(self, history: Column, reach: Int, direction: Direc
     terms += count
   }
 
-  prove is_close(sum, terms, top, sum_of_runs(@runs, past)) and terms <= @values.size()
   for done, factor in @loose {
     invariant is_close(sum, terms, top, sum_of_runs(@runs, past) + exact_sum(@loose[..done], past))
-    invariant terms <= @values.size() + done
 
     if factor.size > reach {
       proof factors_out_of_reach(@loose, done, past)
@@ -266,7 +258,6 @@ pub simd fn Factors.convolve(self, history: Column, reach: Int, direction: Direc
     terms += 1
   }
 
-  prove is_close(sum, terms, top, exact_sum(@given, past))
   prove sum > 0 and exact_sum(@given, past) > 0 by {
     top_term_is_kept(sum, terms, top, exact_sum(@given, past))
   }
@@ -285,7 +276,6 @@ inline fn Factors.top_exponent(self, history: Column, reach: Int) -> Int {
   var top = lowest_sum
   for done, run in @runs {
     invariant every i in 0..done { is_top(top, @runs[i].factors, past) }
-    invariant is_reached(top, exact_sum(@given, past))
 
     if run.smallest > reach { break }
     (count, at, from) = run.overlap(history.size(), reach)
@@ -295,7 +285,6 @@ inline fn Factors.top_exponent(self, history: Column, reach: Int) -> Int {
     top = max(top, largest)
   }
 
-  prove every run in @runs { is_top(top, run.factors, past) }
   for done, factor in @loose {
     invariant is_top(top, @loose[..done], past)
       and every run in @runs { is_top(top, run.factors, past) }
@@ -303,7 +292,6 @@ inline fn Factors.top_exponent(self, history: Column, reach: Int) -> Int {
 
     if factor.size > reach { break }
     proof term_reaches(@loose, done, past)
-    prove sum_of_runs(@runs, past) >= 0
     top = max(top, factor.value.exponent +% history.exponents[history.size() - factor.size])
   }
 
@@ -327,12 +315,9 @@ inline fn largest_sum(a: [Int], b: [Int]) -> Int {
   var tops = [lowest_sum; lanes], at: Size = 0
   while at + lanes <= a.size {
     invariant at % lanes == 0 and at <= a.size
-    invariant every i in 0..at { a[i] +% b[i] <= tops[i % lanes] }
-    invariant every k in 0..lanes { is_a_sum(tops[k], a, b) }
 
     for k in 0..lanes {
       invariant every i in 0..at + k { a[i] +% b[i] <= tops[i % lanes] }
-      invariant every j in 0..lanes { is_a_sum(tops[j], a, b) }
 
       tops[k] = max(tops[k], a[at + k] +% b[at + k])
     }
@@ -347,11 +332,7 @@ inline fn largest_sum(a: [Int], b: [Int]) -> Int {
     top = max(top, tops[k])
   }
 
-  for i in at..a.size {
-    invariant is_a_sum(top, a, b) and every j in 0..i { a[j] +% b[j] <= top }
-
-    top = max(top, a[i] +% b[i])
-  }
+  for i in at..a.size { top = max(top, a[i] +% b[i]) }
 
   top
 }
@@ -372,6 +353,8 @@ inline fn sum_on_scale(
   var highs: u64 = 0, lows: u64 = 0
   for i in 0..a.size {
     invariant highs <= i * low_half and lows <= i * low_half
+
+    // The two halves together are close to the products so far.
     invariant is_close(
       (highs << 32) + lows,
       i,
@@ -395,7 +378,6 @@ inline fn rough_product(a: u64, b: u64) -> u64 {
 
   (a_high, b_high) = (a >> 32, b >> 32)
   middle = ((a_high * (b & low_half)) >> 32) + (((a & low_half) * b_high) >> 32)
-  prove a * b == ((a_high << 32) + (a & low_half)) * ((b_high << 32) + (b & low_half))
   a_high * b_high +% middle
 }
 

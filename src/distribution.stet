@@ -32,11 +32,7 @@ pub fn compute(rates: Rates, first: Total, last: Total) -> Distribution {
   claim every truth: Truth { result.allows(truth) == rates.allow(truth) }
 
   var recursion = Recursion.new(rates)
-  for total in 0..first / rates.step {
-    invariant recursion.is_at(rates, total)
-
-    recursion.advance()
-  }
+  for _ in 0..first / rates.step { recursion.advance() }
 
   var rows: List<Row> = [recursion.row]
   for total in first / rates.step..last / rates.step {

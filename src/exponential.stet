@@ -46,13 +46,7 @@ pub proof fn rest_is_from_one_to_two(x: Ratio, n: Int, terms: Int) {
   spec rest = bracket(x, n, terms, whole(1))
   claim whole(1).is_at_most(rest) and rest.is_at_most(whole(2))
 
-  if n <= terms {
-    rest_is_from_one_to_two(x, n + 1, terms)
-    inner = bracket(x, n + 1, terms, whole(1))
-    ratio.product_grows(x, inner, Ratio { top: 1, bottom: 2 }, whole(2))
-    ratio.quotient_grows(x.times(inner), whole(n), whole(1), whole(1))
-    ratio.sum_grows(whole(1), x.times(inner).over(whole(n)), whole(1), whole(1))
-  }
+  if n <= terms { rest_is_from_one_to_two(x, n + 1, terms) }
 }
 
 // 1 - 1/(1 + excess) is excess/(1 + excess).
@@ -79,10 +73,7 @@ pub proof fn nothing_decays() {
   prove every terms: Int, halvings: Int { is_in_range(whole(1), whole(0), terms, halvings) } by {
     small = whole(0).scaled(-halvings)
     least = whole(1).plus(series(small, terms, whole(1)))
-    most = whole(1).plus(series(small, terms, whole(2)))
-    prove small.top == 0 and least.top == least.bottom and most.top == most.bottom
     one_squared(least, halvings)
-    one_squared(most, halvings)
   }
 }
 

@@ -61,7 +61,6 @@ pub fn Float.of(n: u64, exponent: Int = 0) -> Float {
   claim result.is_zero() == (n == 0)
   claim every direction: Direction { result.bounds(n, exponent, direction) }
   claim result.value().equals(ratio.binary(n, exponent)) by {
-    prove result.bounds(n, exponent, :down) and result.bounds(n, exponent, :up)
     beyond_is_by_value(result.mantissa, result.exponent, n, exponent)
   }
 

@@ -90,7 +90,6 @@ fn exp_minus_one(x: Bounds, terms: Int = series_terms) -> Bounds {
 
   // The innermost bracket stands for the rest of the series, which is at most 1 + 1/2 + 1/4 + ….
   var bracket = Bounds { low: float.one, high: Float.of(2) }
-  proof float.constants_are_exact()
   prove bracket.holds(ratio.whole(1)) and bracket.holds(ratio.whole(2))
   for n in reverse 2..terms + 1 {
     invariant bracket.is_positive()

@@ -233,9 +233,6 @@ fn rates_by_size(weights: Map<Int, Bounds>, step: Int, per_weight: Bounds) -> Li
   var by_size = List<Rate>()
   for amount, weight in weights {
     invariant every each in by_size { is_scaled_weight(each, weights, step, per_weight) }
-    invariant every other, _ in weights {
-      _rest.has(other) or any each in by_size { each.size * step == other }
-    }
 
     by_size.push(Rate { size: amount / step, rate: weight.times(per_weight) })
   }
@@ -258,7 +255,6 @@ pub fn Rates.sum_above(self, size: Int) -> Bounds {
   var sum = bounds.zero
   prove every truth: Truth { sum.holds(truth.fraction(0)) }
   for at, each in reverse @by_size {
-    invariant sum.is_positive() or sum.is_zero()
     invariant every truth: Truth {
       if @allow(truth) { sum.holds(truth.fraction(truth.rate_from(at, size))) }
     }
@@ -296,10 +292,7 @@ fn weights_by_amount(sizes: [ClaimSize]) -> Map<Int, Bounds> fails InvalidPortfo
   claim if succeeds { are_weights_of(result, sizes, sizes.size) }
 
   var weights = Map<Int, Bounds>()
-  prove every reading: Reading { bounds.zero.holds(reading.fraction(0)) }
   for row, size in sizes {
-    invariant are_weights_of(weights, sizes, row) and every i in 0..row { sizes[i].makes_sense() }
-
     if size.amount < 0 { fail :negative_amount(row) }
     weight = Bounds.of_double(size.weight) else fail :bad_weight(row)
     if not weight.high.is_zero() {

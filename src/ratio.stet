@@ -84,6 +84,7 @@ pub proof fn sum_grows(a: Ratio, b: Ratio, x: Ratio, y: Ratio) {
 pub proof fn excess_grows(a: Ratio, b: Ratio, x: Ratio, y: Ratio) {
   claim if a.is_at_most(x) and y.is_at_most(b) { a.excess_over(b).is_at_most(x.excess_over(y)) }
 
+  // Over one denominator, each term is on the right side of its partner.
   if a.is_at_most(x) and y.is_at_most(b) {
     prove a.top * x.bottom * (b.bottom * y.bottom) <= x.top * a.bottom * (b.bottom * y.bottom)
     prove y.top * b.bottom * (a.bottom * x.bottom) <= b.top * y.bottom * (a.bottom * x.bottom)

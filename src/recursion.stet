@@ -60,7 +60,6 @@ pub fn Recursion.new(rates: Rates) -> Recursion {
   prove every truth: Truth {
     if rates.allow(truth) { start.are_faithful(truth.fraction(truth.probability(0))) }
   } by {
-    prove truth.is_right_within(truth.largest())
     float.bound_on_zero(start.low, truth.fraction(truth.probability(0)))
   }
 
@@ -138,8 +137,6 @@ pub fn Recursion.earlier_high(self, back: Int) -> Float {
     if @rates.allow(truth) {
       result.is_bound(truth.fraction(truth.chance(@reach(), @total - back)), :up)
     }
-  } by {
-    theory.same_within_reach(truth, @size_limit, @total)
   }
 
   @upper.history.from_end(back)

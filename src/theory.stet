@@ -120,11 +120,6 @@ pub proof fn facts_at(truth: Truth, limit: Int, total: Int) {
     truth.chance(limit, total) == truth.probability(total)
       and truth.up_to(limit, total) == truth.at_most(total)
   }
-
-  prove truth.is_right_within(limit)
-
-  up_to_grows(truth, limit, total, truth.horizon)
-  prove every n in 0..limit + 1 { truth.up_to(limit, n) == truth.at_most(n) }
 }
 
 pub proof fn same_within_reach(truth: Truth, limit: Int, total: Int) {
@@ -132,12 +127,8 @@ pub proof fn same_within_reach(truth: Truth, limit: Int, total: Int) {
 
   spec reach = min(total, limit)
   claim truth.up_to(reach, total) == truth.up_to(limit, total)
-  claim every n in 0..=total { truth.chance(reach, n) == truth.chance(limit, n) } by {
-    facts_at(truth, limit, n)
-    facts_at(truth, reach, n)
-  }
+  claim every n in 0..=total { truth.chance(reach, n) == truth.chance(limit, n) }
 
-  facts_at(truth, limit, total)
   facts_at(truth, reach, total)
 }
 
@@ -155,9 +146,7 @@ pub proof fn above_follows(truth: Truth, total: Int) {
   claim above.plus(truth.fraction(truth.probability(total)))
     .equals(truth.fraction(truth.above(total - 1)))
 
-  facts_at(truth, truth.largest(), total)
   ratio.with_one_bottom(above, truth.fraction(truth.probability(total)))
-  complement_of(truth, truth.at_most(total))
 }
 
 pub proof fn complement_of(truth: Truth, n: Int) {
@@ -171,12 +160,4 @@ pub proof fn nothing_to_pay_is_a_truth() {
   claim truth.is_compound_poisson()
 
   exponential.nothing_decays()
-  prove truth.chance(0, 0) == 1 and every n in 1..=truth.horizon { truth.chance(0, n) == 0 }
-  only_zero(truth, truth.horizon)
-  prove truth.is_right_within(0)
-}
-
-proof fn only_zero(truth: Truth, total: Int) {
-  require total >= 0, every n in 1..=total { truth.chance(0, n) == 0 }
-  claim truth.up_to(0, total) == truth.chance(0, 0)
 }

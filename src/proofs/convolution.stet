@@ -33,11 +33,6 @@ spec fn in_order(factors: [Factor]) -> Bool {
   }
 }
 
-proof fn neighbors_in_order(factors: [Factor]) {
-  require every i in 1..factors.size { factors[i - 1].size < factors[i].size }
-  claim in_order(factors)
-}
-
 // Returns n * 2^exponent in the units of `exact_sum`.
 spec fn scaled_up(n: Int, exponent: Int) -> Int { n * ratio.two_to(exponent - lowest_sum) }
 
@@ -85,8 +80,6 @@ proof fn term_is_product(factor: Factor, past: Past) {
   spec a = factor.value
   spec b = past.at(factor.size)
   claim exact_term(factor, past) == scaled_up(a.mantissa * b.mantissa, a.exponent + b.exponent)
-
-  ratio.two_to_sum(a.exponent - float.zero_exponent, b.exponent - float.zero_exponent)
 }
 
 proof fn term_is_close(a: Int, b: Int, exponent: Int, product: Int, term: Int, top: Int) {
@@ -95,27 +88,19 @@ proof fn term_is_close(a: Int, b: Int, exponent: Int, product: Int, term: Int, t
   require term * (1 << (top - exponent)) <= product < (term + 1) * (1 << (top - exponent))
   claim is_close(term, 1, top, scaled_up(a * b, exponent))
 
-  ratio.two_to_sum(top - exponent, exponent - lowest_sum)
   ratio.two_to_sum(64, top - lowest_sum)
   gap = ratio.two_to(top - exponent)
-  prove gap == 1 << (top - exponent) and ratio.two_to(64) == 1 << 64
   prove (term * gap) << 64 <= a * b <= ((term + max_loss) * gap) << 64
 }
 
 proof fn all_zero(factors: [Factor], past: Past, top: Int) {
   require is_top(top, factors, past), top < -2 * float.max_exponent
   claim exact_sum(factors, past) == 0
-
-  prove every factor in factors { exact_term(factor, past) == 0 } by {
-    term_is_product(factor, past)
-  }
 }
 
 proof fn factors_out_of_reach(factors: [Factor], count: Int, past: Past) {
   require 0 <= count < factors.size, in_order(factors), factors[count].size > past.reach
   claim exact_sum(factors, past) == exact_sum(factors[..count], past)
-
-  prove exact_sum(factors[count..], past) == 0
 }
 
 proof fn runs_out_of_reach(runs: [Run], count: Int, past: Past) {
@@ -125,16 +110,11 @@ proof fn runs_out_of_reach(runs: [Run], count: Int, past: Past) {
   }
 
   claim sum_of_runs(runs, past) == sum_of_runs(runs[..count], past)
-
-  prove every run in runs[count..] { exact_sum(run.factors, past) == 0 }
-  prove sum_of_runs(runs[count..], past) == 0
 }
 
 proof fn run_is_part(runs: [Run], loose: [Factor], at: Int, past: Past) {
   require 0 <= at < runs.size
   claim exact_sum(runs[at].factors, past) <= sum_of_runs(runs, past) + exact_sum(loose, past)
-
-  prove every run in runs { exact_sum(run.factors, past) >= 0 }
 }
 
 proof fn term_reaches(factors: [Factor], at: Int, past: Past) {
@@ -146,7 +126,6 @@ proof fn term_reaches(factors: [Factor], at: Int, past: Past) {
 
   term_is_product(factors[at], past)
   prove exact_term(factors[at], past) <= exact_sum(factors, past)
-  prove a.is_zero() or b.is_zero() or a.mantissa * b.mantissa >= 1 << 126
 }
 
 proof fn top_of_run(run: Run, values: Column, history: Column, reach: Int, top: Int) {
@@ -165,10 +144,6 @@ proof fn top_of_run(run: Run, values: Column, history: Column, reach: Int, top: 
   claim is_top(top, run.factors, past) and is_reached(top, exact_sum(run.factors, past))
 
   skipped = run.factors.size - count
-  prove every i in skipped..run.factors.size {
-    run.factors[i].value.exponent + past.at(run.factors[i].size).exponent
-      == a[i - skipped] +% b[i - skipped]
-  }
 
   prove every i in 0..count { is_reached(a[i] +% b[i], exact_sum(run.factors, past)) } by {
     term_reaches(run.factors, skipped + i, past)
@@ -192,19 +167,12 @@ proof fn run_in_columns(run: Run, values: Column, history: Column, reach: Int, t
   claim exact_sum(run.factors, past) == sum_of_products(a, a_exponents, b, b_exponents, count)
 
   skipped = run.factors.size - count
-  prove every i in 0..count {
-    run.factors[skipped + i].value == values.floats[at + i]
-      and past.at(run.factors[skipped + i].size) == history.floats[from + i]
-  }
 
   prove every i in 0..count {
     exact_term(run.factors[skipped + i], past)
       == scaled_up(a[i] * b[i], a_exponents[i] + b_exponents[i])
-  } by {
-    term_is_product(run.factors[skipped + i], past)
   }
 
-  prove exact_sum(run.factors[..skipped], past) == 0
   prove every n in 0..count + 1 {
     exact_sum(run.factors[..skipped + n], past)
       == sum_of_products(a, a_exponents, b, b_exponents, n)
@@ -218,7 +186,6 @@ proof fn top_term_is_kept(sum: Int, terms: Int, top: Int, exact: Int) {
   claim sum > 0 and exact > 0
 
   ratio.two_to_sum(64, top - lowest_sum)
-  prove ratio.two_to(64) == 1 << 64
 }
 
 proof fn scale_is_binary(sum: Int, top: Int, exact: Int) {
@@ -233,6 +200,5 @@ proof fn scale_is_binary(sum: Int, top: Int, exact: Int) {
 
   ratio.binary_in_units(sum, top + 64, lowest_sum)
   ratio.two_to_sum(-float.zero_exponent, -float.zero_exponent)
-  prove ratio.binary(sum, top + 64).equals(in_products(scaled_up(sum, top + 64)))
   ratio.with_one_bottom(in_products(exact), in_products(scaled_up(sum, top + 64)))
 }

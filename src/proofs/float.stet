@@ -97,7 +97,6 @@ proof fn quotient_is_bound(
     a.exponent,
   )
   ratio.binary_product(quotient.mantissa, quotient.exponent, b.mantissa, b.exponent)
-  prove not b.value().is_zero()
   ratio.division_undoes(a.value(), b.value(), quotient.value())
   ratio.quotient_grows(a.value(), b.value(), x, y)
   ratio.quotient_grows(x, y, a.value(), b.value())
@@ -175,7 +174,6 @@ proof fn scaled_is_bound(a: Float, power: Int, scaled: Float, x: Ratio, directio
 
   factor = ratio.binary(1, power)
   ratio.binary_product(a.mantissa, a.exponent, 1, power)
-  beyond_is_by_value(scaled.mantissa, scaled.exponent, a.mantissa, a.exponent + power)
   ratio.product_grows(a.value(), factor, x, factor)
   ratio.product_grows(x, factor, a.value(), factor)
 }
@@ -186,7 +184,4 @@ pub proof fn bound_in_units(bound: Float, x: Ratio) {
   claim bound.is_bound(x, :up) == (bound.units() * x.bottom >= x.top * units_in_one())
 
   ratio.binary_in_units(bound.mantissa, bound.exponent, zero_exponent)
-  same = Ratio { top: bound.units(), bottom: units_in_one() }
-  unfold same.is_at_most(x)
-  unfold x.is_at_most(same)
 }

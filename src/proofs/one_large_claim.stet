@@ -80,10 +80,7 @@ proof fn claims_commute(split: Split, total: Int, at: Int, count: Int) {
       + split.large_rate(at) * split.small_after_small(total - split.size(at), count)
   claim split.small_after_large(total, 0, count) == 0
 
-  if count > 0 {
-    claims_commute(split, total, at, count - 1)
-    unfold split.by_one(total - split.size(count - 1), at + 1)
-  }
+  if count > 0 { claims_commute(split, total, at, count - 1) }
 }
 
 proof fn small_totals_need_small_claims(split: Split, total: Int) {
@@ -97,10 +94,6 @@ proof fn small_totals_need_small_claims(split: Split, total: Int) {
   if 0 < total <= split.limit {
     theory.facts_at(truth, truth.largest(), total)
     whole_inflow(truth, truth.largest(), total, truth.rates.size)
-    prove every each in truth.rates { each.size <= truth.largest() }
-    prove every n in 0..truth.rates.size + 1 {
-      split.small_after_small(total, n) == inflow_of(truth, truth.largest(), total, n)
-    }
   }
 }
 
@@ -120,8 +113,6 @@ proof fn parts_cover_one_claim(split: Split, total: Int, count: Int) {
     parts_cover_one_claim(split, total, at)
     rest = total - split.size(at)
     small_totals_need_small_claims(split, rest)
-    prove split.large_rate(at) * (rest * truth.scale * split.small_total(rest))
-      <= split.large_rate(at) * split.small_after_small(rest, truth.rates.size)
   }
 }
 
@@ -145,7 +136,6 @@ proof fn parts_are_in_inflow(split: Split, total: Int, large: Int, count: Int) {
     rest = total - each.size
     prove split.small_flow(count - 1) * split.by_one(rest, large)
       <= split.small_flow(count - 1) * (truth.scale * truth.probability(rest))
-    cases each.size <= split.limit, count <= large
   }
 }
 
@@ -173,7 +163,6 @@ proof fn one_claim_is_a_way(split: Split, total: Int, count: Int) {
       one_claim_is_a_way(split, total - each.size, count)
     }
 
-    prove every each in truth.rates { each.size <= truth.largest() }
     parts_are_in_inflow(split, total, count, truth.rates.size)
     parts_cover_one_claim(split, total, count)
     whole_inflow(truth, truth.largest(), total, truth.rates.size)
@@ -187,12 +176,7 @@ proof fn up_to_by_one_grows(split: Split, total: Int, count: Int) {
   claim split.up_to_by_one(total, count)
     == split.up_to_by_one(total - 1, count) + split.by_one(total, count)
 
-  if count > 0 {
-    up_to_by_one_grows(split, total, count - 1)
-    rest = total - split.size(count - 1)
-    prove split.truth.at_most(min(rest, split.limit))
-      == split.truth.at_most(min(rest - 1, split.limit)) + split.small_total(rest)
-  }
+  if count > 0 { up_to_by_one_grows(split, total, count - 1) }
 }
 
 proof fn one_claim_adds_up(split: Split, total: Int, count: Int) {
@@ -233,9 +217,6 @@ proof fn one_claim_lowers_tail(split: Split, distance: Int, count: Int) {
 
   one_claim_adds_up(split, total, count)
   theory.above_follows(truth, split.limit)
-  theory.above_follows(truth, total)
-  theory.complement_of(truth, truth.above(split.limit))
-  prove passed == truth.product(split.large_rates(count) * within)
   drop = truth.fraction(truth.at_most(total) - within)
   prove passed.is_at_most(drop)
   theory.up_to_grows(truth, truth.largest(), split.limit, total)

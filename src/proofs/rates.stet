@@ -30,8 +30,6 @@ proof fn next_row(reading: Reading, sizes: [ClaimSize], amount: Int, row: Int) {
   }
 
   claim if sizes[row].amount != amount or reading.weight(row) == 0 { before == after }
-
-  ratio.with_one_bottom(reading.fraction(reading.weight(row)), before)
 }
 
 proof fn no_amounts(reading: Reading, sizes: [ClaimSize], count: Int) {
@@ -50,8 +48,6 @@ proof fn next_amount(reading: Reading, sizes: [ClaimSize], amounts: [Int], amoun
     reading.weight_of(sizes, amounts + [amount], n)
       == reading.weight_of(sizes, amounts, n) + reading.weight_of(sizes, [amount], n)
   }
-
-  ratio.with_one_bottom(before, added)
 }
 
 // If no other amount has any weight, these and 0 have all of it.
@@ -66,18 +62,7 @@ proof fn all_amounts(reading: Reading, sizes: [ClaimSize], amounts: [Int]) {
 
   prove every row in 0..sizes.size {
     reading.weight(row) <= reading.weight_of(sizes, [sizes[row].amount], sizes.size)
-  } by {
-    row_is_part(reading, sizes, row, sizes.size)
   }
-
-  prove every n in 0..sizes.size + 1 {
-    reading.all_weight(n) == reading.weight_of(sizes, amounts, n) + reading.weight_of(sizes, [0], n)
-  }
-}
-
-proof fn row_is_part(reading: Reading, sizes: [ClaimSize], row: Int, count: Int) {
-  require 0 <= row < count <= sizes.size
-  claim reading.weight(row) <= reading.weight_of(sizes, [sizes[row].amount], count)
 }
 
 proof fn share_of_weight(average: Ratio, weight: Int, paid: Int, unpaid: Int, unit: Int) {
@@ -94,8 +79,6 @@ proof fn share_of_weight(average: Ratio, weight: Int, paid: Int, unpaid: Int, un
 proof fn divisor_divides(n: Int, step: Int, smaller: Int) {
   require n >= 0, step > 0, smaller > 0, n % step == 0, step % smaller == 0
   claim n % smaller == 0
-
-  division_is_unique(n, smaller, n / step * (step / smaller), 0)
 }
 
 pub proof fn sizes_rise(rates: Rates) {
@@ -113,8 +96,6 @@ proof fn sum_of_nothing(sizes: [ClaimSize]) {
 
   prove every reading: Reading {
     bounds.zero.holds(reading.fraction(reading.weight_of(sizes, [], sizes.size)))
-  } by {
-    no_amounts(reading, sizes, sizes.size)
   }
 }
 
@@ -122,11 +103,6 @@ proof fn only_listed_amounts(reading: Reading, weights: Map<Int, Bounds>, sizes:
   require are_weights_of(weights, sizes, sizes.size), reading.has_weights_of(sizes)
   claim every amount: Int {
     weights.has(amount) or reading.weight_of(sizes, [amount], sizes.size) == 0
-  } by {
-    float.bound_on_zero(
-      float.zero,
-      reading.fraction(reading.weight_of(sizes, [amount], sizes.size)),
-    )
   }
 }
 
@@ -202,8 +178,6 @@ proof fn scaled_weights_are_rates(
   paid = reading.all_weight(sizes.size) - unpaid
   prove every amount, weight in weights {
     weight.holds(reading.fraction(reading.weight_of(sizes, [amount], sizes.size)))
-  } by {
-    prove all.get(amount) == weight
   }
 
   prove every each in rates.by_size {
@@ -216,8 +190,6 @@ proof fn scaled_weights_are_rates(
     )
     share_of_weight(reading.average, weight, paid, unpaid, reading.unit)
   }
-
-  prove every amount: Int { all.has(amount) or reading.rate_of(sizes, amount).is_zero() }
 }
 
 proof fn weight_has_a_row(reading: Reading, sizes: [ClaimSize], amount: Int, count: Int) {
@@ -240,26 +212,15 @@ pub proof fn true_rates_are_allowed(
       any other in truth.rates { other.size == each.size }
     } by {
       amount = each.size * rates.step
-      float.bound_on_zero(each.rate.low, reading.rate_of(sizes, amount))
       weight_has_a_row(reading, sizes, amount, sizes.size)
-      prove Int.min_value() <= amount <= Int.max_value()
-        and not reading.rate_of(sizes, amount).is_zero()
-      prove any other in truth.rates { other.size * rates.step == amount }
     }
 
     prove every each in truth.rates {
       any other in rates.by_size { other.size == each.size }
-    } by {
-      amount = each.size * rates.step
-      prove not reading.rate_of(sizes, amount).is_zero()
-      weight_has_a_row(reading, sizes, amount, sizes.size)
-      prove Int.min_value() <= amount <= Int.max_value()
-      prove any other in rates.by_size { other.size * rates.step == amount }
     }
 
     (ours, theirs) = (rates.by_size.map(each => each.size), truth.rates.map(each => each.size))
     same_sizes(ours, theirs)
-    prove every i in 0..ours.size { rates.by_size[i].size == truth.rates[i].size }
   }
 }
 
@@ -275,6 +236,4 @@ proof fn same_sizes(a: [Int], b: [Int]) {
   prove every j in 0..b.size {
     every i in 0..j { b[i] < b[j] }
   }
-
-  same_members_sorted(a, b, (x, y) => x < y)
 }

@@ -64,11 +64,8 @@ proof fn term_is_faithful(side: Side, truth: Truth, limit: Int, total: Int, at: 
   if each.size <= past.reach {
     earlier = past.at(each.size)
     prove earlier.is_faithful(truth.fraction(chance), side.direction)
-    prove truth.fraction(each.rate).times(ratio.whole(each.size))
-      == truth.fraction(each.size * each.rate)
     float.bound_in_units(factor.value, truth.fraction(each.size * each.rate))
     float.bound_in_units(earlier, truth.fraction(chance))
-    unfold convolution.exact_term(factor, past)
     (a, b) = (factor.value.units() * truth.scale, earlier.units() * truth.scale)
     (x, y) = (each.size * each.rate * float.units_in_one(), chance * float.units_in_one())
     prove a >= 0 and b >= 0 and x >= 0 and y >= 0

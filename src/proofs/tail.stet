@@ -44,12 +44,6 @@ spec fn is_next_latest(truth: Truth, limit: Int, total: Int, back: Int) -> Bool 
 proof fn next_latest(truth: Truth, limit: Int, total: Int, back: Int) {
   require back >= 0
   claim is_next_latest(truth, limit, total, back)
-
-  theory.up_to_grows(truth, limit, total - back, total)
-  ratio.with_one_bottom(
-    truth.fraction(latest(truth, limit, total, back)),
-    truth.fraction(truth.chance(limit, total - back)),
-  )
 }
 
 spec fn is_next_size(truth: Truth, limit: Int, total: Int, at: Int) -> Bool {
@@ -82,10 +76,7 @@ proof fn next_size(truth: Truth, limit: Int, total: Int, at: Int) {
 proof fn crossing_is_positive(truth: Truth, limit: Int, total: Int, count: Int) {
   claim crossing_of(truth, limit, total, count) >= 0
 
-  if 0 < count <= truth.rates.size {
-    crossing_is_positive(truth, limit, total, count - 1)
-    theory.up_to_grows(truth, limit, total - truth.rates[count - 1].size, total)
-  }
+  if 0 < count <= truth.rates.size { crossing_is_positive(truth, limit, total, count - 1) }
 }
 
 // Each total adds to the crossing as its chance enters the latest ones, and the inflow is what
@@ -137,7 +128,6 @@ proof fn later_totals_add_up(truth: Truth, limit: Int, total: Int, last: Int, co
     theory.facts_at(truth, limit, last)
     whole_inflow(truth, limit, last, count)
     crossing_moves(truth, limit, last, count)
-    prove (total + 1) * truth.scale * truth.chance(limit, last) <= truth.inflow(limit, last)
   }
 }
 
@@ -154,10 +144,8 @@ proof fn rest_is_bounded(truth: Truth, limit: Int, total: Int, count: Int) {
   claim divisor.is_zero()
     or rest.is_at_most(truth.product(crossing_of(truth, limit, total, count)).over(divisor))
 
-  theory.facts_at(truth, limit, total)
   later_totals_add_up(truth, limit, total, truth.horizon, count)
   crossing_is_positive(truth, limit, truth.horizon, count)
-  prove ratio.binary(total + 1, 0) == ratio.whole(total + 1)
   gap = (total + 1) * truth.scale - mean_of(truth, limit, count)
   prove divisor == truth.fraction(gap)
   if gap > 0 {
@@ -197,11 +185,8 @@ proof fn above_splits(truth: Truth, total: Int, last: Int) {
   claim summed(truth, total, last) >= 0 and sum.is_at_most(above)
   claim sum.plus(truth.fraction(rest_of(truth, limit, last))).equals(above)
 
-  theory.facts_at(truth, limit, last)
-  theory.up_to_grows(truth, limit, total, last)
   theory.same_within_reach(truth, truth.largest(), total)
   ratio.with_one_bottom(sum, truth.fraction(rest_of(truth, limit, last)))
-  ratio.with_one_bottom(sum, above)
 }
 
 proof fn larger_claim_decays(truth: Truth, total: Int) {
@@ -212,8 +197,6 @@ proof fn larger_claim_decays(truth: Truth, total: Int) {
   claim exponential.is_decay(no_larger, truth.fraction(truth.rate_above(total)))
   claim no_larger.complement() == truth.fraction(summed(truth, total, total))
 
-  prove truth.is_right_within(limit)
-  theory.complement_of(truth, truth.up_to(limit, truth.horizon))
   if limit < total {
     theory.none_above(truth, truth.rates.size, total)
     theory.none_above(truth, truth.rates.size, limit)

@@ -38,7 +38,6 @@ proof fn skips_a_total(recursion: Recursion, chance: Bounds, needed: Float) {
       not chance.high.is_bound(truth.fraction(truth.above(total)), :up)
     }
   } by {
-    theory.above_follows(truth, total)
     theory.complement_of(truth, truth.above(total))
     ratio.excess_grows(
       ratio.whole(1),
@@ -54,10 +53,7 @@ proof fn skips_tails(rates: Rates, chance: Bounds, tails: [Bounds], first: Int, 
   require 0 <= count <= tails.size, every i in 0..count { tails[i].low > chance.high }
   claim may_skip(rates, chance, first + count)
 
-  if count > 0 {
-    float.order_is_by_value(tails[count - 1].low, chance.high)
-    prove holds_tail(tails[count - 1], rates, first + count - 1)
-  }
+  if count > 0 { float.order_is_by_value(tails[count - 1].low, chance.high) }
 }
 
 spec fn includes_threshold(found: Threshold, rates: Rates, chance: Bounds) -> Bool {
@@ -85,7 +81,6 @@ proof fn range_includes_threshold(
       not truth.chance_of_more_than(total).is_at_most(exact)
     }
   } by {
-    prove total / rates.step <= last
     theory.up_to_grows(truth, truth.largest(), total / rates.step, last)
     ratio.with_one_bottom(truth.fraction(truth.above(last)), truth.chance_of_more_than(total))
   }
@@ -106,7 +101,6 @@ proof fn tie_includes_threshold(
 
   if found is :between(low, high) {
     skips_tails(rates, chance, tails, first, low / rates.step - first)
-    prove high / rates.step == highest
     range_includes_threshold(found, rates, chance, low, high)
   }
 }
