@@ -8,10 +8,10 @@ part proofs/one_large_claim, proofs/tail
 import ./bounds { Bounds }
 import ./float { Float }
 import ./poisson
-import ./recursion { Recursion, Row, are_true }
-import ./ratio { Ratio }
-import ./theory { Truth }
 import ./rates { Rates, sizes_rise }
+import ./ratio { Ratio }
+import ./recursion { Recursion, Row, are_true }
+import ./theory { Truth }
 
 // Later totals are added until all the rest are below 2^-this of the answer.
 const precision = 56
@@ -76,15 +76,8 @@ pub fn rough_chance_above(recursion: Recursion) -> Bounds {
 
   large = chance_of_larger_claim(recursion)
   either = Bounds { low: large.low, high: large.high.plus(bound_on_rest(recursion), :up) }
-  above = either.intersection(recursion.row.at_most.complement())
-  prove every truth: Truth {
-    if recursion.rates.allow(truth) { above.holds(truth.fraction(truth.above(recursion.total))) }
-  } by {
-    theory.above_follows(truth, recursion.total)
-    above_splits(truth, recursion.total, recursion.total)
-  }
-
-  above
+  proof tail_has_two_parts(recursion.total, recursion.total)
+  either.intersection(recursion.row.at_most.complement())
 }
 
 // Returns how many totals to go through between two looks at the tail, so that looking takes little
@@ -97,6 +90,21 @@ pub fn is_level(recursion: Recursion) -> Bool {
   bound_on_rest(recursion) <= chance_of_larger_claim(recursion).low.scaled(-64)
 }
 
+// Says whether the total at that distance is surely within the chance, if `above` is true.
+pub spec fn is_far_enough(
+  distance: Int,
+  rates: Rates,
+  total: Int,
+  above: Bounds,
+  chance: Bounds,
+) -> Bool {
+  total + distance > Int.max_value() or every truth: Truth {
+    if rates.allow(truth) and above.holds(truth.fraction(truth.above(total))) {
+      chance.low.is_bound(truth.fraction(truth.above(total + distance)), :up)
+    }
+  }
+}
+
 // `above` is the chance of exceeding `total`. Returns how many steps further a total is surely
 // exceeded with at most `chance`, if that can be told without the recursion.
 //
@@ -104,52 +112,20 @@ pub fn is_level(recursion: Recursion) -> Bool {
 // within that claim's size of it. Its chance is the claim's rate times 1 - `above`.
 pub fn distance_to_chance(rates: Rates, total: Int, above: Bounds, chance: Bounds) -> Int? {
   require total >= 0
-  claim every truth: Truth {
-    if result is some(distance)
-        and total + distance <= Int.max_value()
-        and rates.allow(truth)
-        and above.holds(truth.fraction(truth.above(total))) {
-      chance.low.is_bound(truth.fraction(truth.above(total + distance)), :up)
-    }
-  }
+  claim if result is some(distance) { is_far_enough(distance, rates, total, above, chance) }
 
   within = above.complement()
   var rate = bounds.zero
-  prove every truth: Truth { rate.holds(truth.fraction(0)) }
   for at, each in rates.by_size {
-    invariant every truth: Truth {
-      if rates.allow(truth) {
-        rate.holds(truth.fraction(Split { truth, limit: total }.large_rates(at)))
-      }
-    }
+    invariant holds_large_rates(rate, rates, total, at)
 
     if each.size <= total { continue }
     rate = rate.plus(each.rate)
+    prove holds_large_rates(rate, rates, total, at + 1) by { next_large_rate(rates, total, at) }
     later = above.high.excess_over(rate.times(within).low, :up)
-    prove every truth: Truth {
-      if rates.allow(truth) {
-        rate.holds(truth.fraction(Split { truth, limit: total }.large_rates(at + 1)))
-      }
-    } by {
-      ratio.with_one_bottom(
-        truth.fraction(Split { truth, limit: total }.large_rates(at)),
-        truth.fraction(truth.rates[at].rate),
-      )
-    }
-
     if later <= chance.low {
-      prove every truth: Truth {
-        if total + each.size <= Int.max_value()
-            and rates.allow(truth)
-            and above.holds(truth.fraction(truth.above(total))) {
-          chance.low.is_bound(truth.fraction(truth.above(total + each.size)), :up)
-        }
-      } by {
-        sizes_rise(rates)
-        float.order_is_by_value(later, chance.low)
-        one_claim_lowers_tail(Split { truth, limit: total }, each.size, at + 1)
-      }
-
+      proof float.order_is_by_value(later, chance.low)
+      proof one_claim_lowers_any_tail(rates, total, at)
       return each.size
     }
   }
@@ -179,16 +155,14 @@ fn chance_above(edit recursion: Recursion) -> Bounds {
     rest = bound_on_rest(recursion)
     if rest <= sum.low.scaled(-precision) {
       later = Bounds { low: float.zero, high: rest }
-      above = sum.plus(later)
+      proof tail_has_two_parts(total, recursion.total)
       prove every truth: Truth {
-        if rates.allow(truth) { above.holds(truth.fraction(truth.above(total))) }
-      } by {
-        above_splits(truth, total, recursion.total)
-        float.bound_on_zero(float.zero, truth.fraction(rest_of(truth, reach, recursion.total)))
-        prove later.holds(truth.fraction(rest_of(truth, reach, recursion.total)))
+        if rates.allow(truth) {
+          later.holds(truth.fraction(rest_of(truth, reach, recursion.total)))
+        }
       }
 
-      return above.intersection(rough)
+      return sum.plus(later).intersection(rough)
     }
 
     for _ in 0..stride(recursion) {
@@ -196,21 +170,7 @@ fn chance_above(edit recursion: Recursion) -> Bounds {
 
       recursion.advance()
       sum = sum.plus(recursion.row.probability)
-      prove every truth: Truth {
-        if rates.allow(truth) {
-          sum.are_faithful(truth.fraction(summed(truth, total, recursion.total)))
-        }
-      } by {
-        above_splits(truth, total, recursion.total - 1)
-        prove recursion.row.probability.are_faithful(
-          truth.fraction(truth.chance(reach, recursion.total))
-        )
-        bounds.faithful_if_decided(sum, truth.fraction(summed(truth, total, recursion.total)))
-        ratio.with_one_bottom(
-          truth.fraction(summed(truth, total, recursion.total - 1)),
-          truth.fraction(truth.chance(reach, recursion.total)),
-        )
-      }
+      proof sum_grows_by_a_total(total, recursion.total)
     }
   }
 }
@@ -247,69 +207,30 @@ fn bound_on_rest(recursion: Recursion) -> Float {
 
   var mean = float.zero, crossing = float.zero, recent = float.zero, counted = 0
   spec var done = 0
-  prove every truth: Truth {
-    float.zero.is_bound(truth.fraction(0), :up) and float.zero.is_bound(truth.product(0), :up)
-  }
-
   for at, each in recursion.rates.by_size {
     invariant done == at and 0 <= counted <= reach
     invariant counted == if at == 0 { 0 } else { recursion.rates.by_size[at - 1].size }
-    invariant every truth: Truth {
-      if recursion.rates.allow(truth) {
-        recent.is_bound(truth.fraction(latest(truth, reach, total, counted)), :up)
-          and mean.is_bound(truth.fraction(mean_of(truth, reach, at)), :up)
-          and crossing.is_bound(truth.product(crossing_of(truth, reach, total, at)), :up)
-      }
-    }
+    invariant bounds_latest(recent, recursion, counted)
+      and bound_sums(mean, crossing, recursion, at)
 
     if each.size > recursion.reach() { break }
     for back in counted..each.size {
-      invariant every truth: Truth {
-        if recursion.rates.allow(truth) {
-          recent.is_bound(truth.fraction(latest(truth, reach, total, back)), :up)
-        }
-      }
+      invariant bounds_latest(recent, recursion, back)
 
-      prove every truth: Truth { is_next_latest(truth, reach, total, back) } by {
-        next_latest(truth, reach, total, back)
-      }
-
+      proof next_latest(reach, total, back)
       recent = recent.plus(recursion.earlier_high(back), :up)
     }
 
     counted = each.size
     factor = each.rate.high.times(Float.of(u64(each.size)), :up)
-    prove every truth: Truth {
-      if recursion.rates.allow(truth) {
-        factor.is_bound(truth.fraction(truth.rates[at].flow(reach)), :up)
-          and is_next_size(truth, reach, total, at)
-      }
-    } by {
-      prove ratio.binary(each.size, 0) == ratio.whole(each.size)
-      prove truth.fraction(truth.rates[at].rate).times(ratio.whole(each.size))
-        == truth.fraction(truth.rates[at].flow(reach))
-      next_size(truth, reach, total, at)
-    }
-
+    prove bounds_flow(factor, recursion, at) by { flow_is_product(recursion, at) }
+    proof next_size_of_any(reach, total, at)
     mean = mean.plus(factor, :up)
     crossing = crossing.plus(factor.times(recent, :up), :up)
     spec done += 1
   }
 
   divisor = Float.of(u64(recursion.total + 1)).excess_over(mean, :down)
-  rest = if divisor.is_zero() { float.one } else { crossing.over(divisor, :up) }
-  prove every truth: Truth {
-    if recursion.rates.allow(truth) {
-      rest.is_bound(truth.fraction(rest_of(truth, reach, total)), :up)
-    }
-  } by {
-    sizes_rise(recursion.rates)
-    exact = ratio.binary(total + 1, 0).excess_over(truth.fraction(mean_of(truth, reach, done)))
-    prove divisor.is_bound(exact, :down)
-    float.bound_on_zero(divisor, exact)
-    bounds.is_a_chance(truth.fraction(rest_of(truth, reach, total)))
-    rest_is_bounded(truth, reach, total, done)
-  }
-
-  rest
+  proof formula_bounds_rest(recursion, done, divisor)
+  if divisor.is_zero() { float.one } else { crossing.over(divisor, :up) }
 }

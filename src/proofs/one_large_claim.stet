@@ -223,3 +223,44 @@ proof fn one_claim_lowers_tail(split: Split, distance: Int, count: Int) {
   ratio.with_one_bottom(above, drop)
   ratio.excess_grows(above, drop, above, passed)
 }
+
+spec fn large_rates_of(truth: Truth, limit: Int, count: Int) -> Ratio {
+  truth.fraction(Split { truth, limit: max(limit, 0) }.large_rates(count))
+}
+
+spec fn holds_large_rates(sum: Bounds, rates: Rates, limit: Int, count: Int) -> Bool {
+  every truth: Truth {
+    if rates.allow(truth) { sum.holds(large_rates_of(truth, limit, count)) }
+  }
+}
+
+proof fn next_large_rate(rates: Rates, limit: Int, at: Int) {
+  require 0 <= at < rates.by_size.size, 0 <= limit < rates.by_size[at].size
+  claim every truth: Truth {
+    if rates.allow(truth) {
+      large_rates_of(truth, limit, at)
+        .plus(truth.fraction(truth.rates[at].rate))
+        .equals(large_rates_of(truth, limit, at + 1))
+    }
+  } by {
+    ratio.with_one_bottom(large_rates_of(truth, limit, at), truth.fraction(truth.rates[at].rate))
+  }
+}
+
+proof fn one_claim_lowers_any_tail(rates: Rates, limit: Int, at: Int) {
+  require 0 <= at < rates.by_size.size, limit >= 0
+
+  spec distance = rates.by_size[at].size
+  claim every truth: Truth {
+    above = truth.fraction(truth.above(limit))
+    passed = large_rates_of(truth, limit, at + 1).times(above.complement())
+    if rates.allow(truth) and limit + distance <= Int.max_value() {
+      truth.fraction(truth.above(limit + distance)).is_at_most(above.excess_over(passed))
+    }
+  } by {
+    sizes_rise(rates)
+    if rates.allow(truth) and limit + distance <= Int.max_value() {
+      one_claim_lowers_tail(Split { truth, limit }, distance, at + 1)
+    }
+  }
+}

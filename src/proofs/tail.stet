@@ -35,15 +35,66 @@ spec fn inflow_of(truth: Truth, limit: Int, total: Int, count: Int) -> Int {
     + each.flow(limit) * truth.chance(limit, total - each.size)
 }
 
+// These three say what the variables of `bound_on_rest` are upper bounds on.
+spec fn bounds_latest(recent: Float, recursion: Recursion, count: Int) -> Bool {
+  (reach, total) = (recursion.reach(), recursion.total)
+  every truth: Truth {
+    if recursion.rates.allow(truth) {
+      recent.is_bound(truth.fraction(latest(truth, reach, total, count)), :up)
+    }
+  }
+}
+
+spec fn bound_sums(mean: Float, crossing: Float, recursion: Recursion, count: Int) -> Bool {
+  (reach, total) = (recursion.reach(), recursion.total)
+  every truth: Truth {
+    if recursion.rates.allow(truth) {
+      mean.is_bound(truth.fraction(mean_of(truth, reach, count)), :up)
+        and crossing.is_bound(truth.product(crossing_of(truth, reach, total, count)), :up)
+    }
+  }
+}
+
+spec fn bounds_flow(factor: Float, recursion: Recursion, at: Int) -> Bool {
+  every truth: Truth {
+    if recursion.rates.allow(truth) and 0 <= at < truth.rates.size {
+      factor.is_bound(truth.fraction(truth.rates[at].flow(recursion.reach())), :up)
+    }
+  }
+}
+
+proof fn flow_is_product(recursion: Recursion, at: Int) {
+  require 0 <= at < recursion.rates.by_size.size
+
+  spec size = recursion.rates.by_size[at].size
+
+  require size <= recursion.reach()
+
+  claim every truth: Truth {
+    if recursion.rates.allow(truth) {
+      truth.fraction(truth.rates[at].rate).times(ratio.binary(size, 0))
+        == truth.fraction(truth.rates[at].flow(recursion.reach()))
+    }
+  }
+
+  prove ratio.binary(size, 0) == ratio.whole(size)
+}
+
 spec fn is_next_latest(truth: Truth, limit: Int, total: Int, back: Int) -> Bool {
   before = truth.fraction(latest(truth, limit, total, back))
   truth.fraction(latest(truth, limit, total, back + 1))
     .is_at_most(before.plus(truth.fraction(truth.chance(limit, total - back))))
 }
 
-proof fn next_latest(truth: Truth, limit: Int, total: Int, back: Int) {
+proof fn next_latest(limit: Int, total: Int, back: Int) {
   require back >= 0
-  claim is_next_latest(truth, limit, total, back)
+  claim every truth: Truth { is_next_latest(truth, limit, total, back) } by {
+    theory.up_to_grows(truth, limit, total - back, total)
+    ratio.with_one_bottom(
+      truth.fraction(latest(truth, limit, total, back)),
+      truth.fraction(truth.chance(limit, total - back)),
+    )
+  }
 }
 
 spec fn is_next_size(truth: Truth, limit: Int, total: Int, at: Int) -> Bool {
@@ -71,6 +122,15 @@ proof fn next_size(truth: Truth, limit: Int, total: Int, at: Int) {
     truth.product(crossing_of(truth, limit, total, at)),
     truth.product(each.flow(limit) * recent),
   )
+}
+
+proof fn next_size_of_any(limit: Int, total: Int, at: Int) {
+  require at >= 0
+  claim every truth: Truth {
+    if at < truth.rates.size { is_next_size(truth, limit, total, at) }
+  } by {
+    next_size(truth, limit, total, at)
+  }
 }
 
 proof fn crossing_is_positive(truth: Truth, limit: Int, total: Int, count: Int) {
@@ -156,6 +216,38 @@ proof fn rest_is_bounded(truth: Truth, limit: Int, total: Int, count: Int) {
   }
 }
 
+proof fn formula_bounds_rest(recursion: Recursion, count: Int, divisor: Float) {
+  spec sizes = recursion.rates.by_size
+  spec reach = recursion.reach()
+  spec total = recursion.total
+
+  require count == sizes.size or (0 <= count < sizes.size and sizes[count].size > reach)
+
+  claim every truth: Truth {
+    rest = truth.fraction(rest_of(truth, reach, total))
+    exact = ratio.binary(total + 1, 0).excess_over(truth.fraction(mean_of(truth, reach, count)))
+    if recursion.rates.allow(truth) {
+      float.one.is_bound(rest, :up)
+        and (divisor.is_zero()
+          or not divisor.is_bound(exact, :down)
+          or (not exact.is_zero()
+            and rest.is_at_most(
+              truth.product(crossing_of(truth, reach, total, count)).over(exact)
+            )))
+    }
+  } by {
+    if recursion.rates.allow(truth) {
+      sizes_rise(recursion.rates)
+      float.bound_on_zero(
+        divisor,
+        ratio.binary(total + 1, 0).excess_over(truth.fraction(mean_of(truth, reach, count))),
+      )
+      bounds.is_a_chance(truth.fraction(rest_of(truth, reach, total)))
+      rest_is_bounded(truth, reach, total, count)
+    }
+  }
+}
+
 // The chance of a claim above `total`, plus that of the other years' totals from there to `last`.
 spec fn summed(truth: Truth, total: Int, last: Int) -> Int {
   limit = min(total, truth.largest())
@@ -187,6 +279,45 @@ proof fn above_splits(truth: Truth, total: Int, last: Int) {
 
   theory.same_within_reach(truth, truth.largest(), total)
   ratio.with_one_bottom(sum, truth.fraction(rest_of(truth, limit, last)))
+}
+
+proof fn tail_has_two_parts(total: Int, last: Int) {
+  require 0 <= total <= last <= Int.max_value()
+  claim every truth: Truth {
+    sum = truth.fraction(summed(truth, total, last))
+    rest = truth.fraction(rest_of(truth, min(total, truth.largest()), last))
+    above = truth.fraction(truth.above(total))
+    if truth.is_compound_poisson() {
+      sum.is_at_most(above)
+        and sum.plus(rest).equals(above)
+        and truth.fraction(truth.at_most(total)).complement().equals(above)
+    }
+  } by {
+    if truth.is_compound_poisson() {
+      above_splits(truth, total, last)
+      theory.above_follows(truth, total)
+    }
+  }
+}
+
+proof fn sum_grows_by_a_total(total: Int, last: Int) {
+  require 0 <= total < last <= Int.max_value()
+  claim every truth: Truth {
+    before = truth.fraction(summed(truth, total, last - 1))
+    added = truth.fraction(truth.chance(min(total, truth.largest()), last))
+    after = truth.fraction(summed(truth, total, last))
+    if truth.is_compound_poisson() {
+      before.plus(added).equals(after) and after.is_zero() == (before.is_zero() and added.is_zero())
+    }
+  } by {
+    if truth.is_compound_poisson() {
+      above_splits(truth, total, last - 1)
+      ratio.with_one_bottom(
+        truth.fraction(summed(truth, total, last - 1)),
+        truth.fraction(truth.chance(min(total, truth.largest()), last)),
+      )
+    }
+  }
 }
 
 proof fn larger_claim_decays(truth: Truth, total: Int) {
