@@ -1,5 +1,5 @@
 // Checks what an actuary gives, and turns it into the average yearly count of each size of claim.
-part proofs/rates
+part reading, proofs/rates
 
 import ./bounds { Bounds, is_reading_of }
 import ./float
@@ -50,76 +50,6 @@ pub spec fn Rates.allow(self, truth: Truth) -> Bool {
     }
 }
 
-// Exact values for the average and for each row's weight, of which `unit` make one.
-pub spec data Reading { average: Ratio, weights: List<Int>, unit: Int } where unit > 0
-
-pub spec fn Reading.is_of(self, average_claims: F64, sizes: [ClaimSize]) -> Bool {
-  is_reading_of(@average, average_claims) and @has_weights_of(sizes)
-}
-
-pub spec fn Reading.has_weights_of(self, sizes: [ClaimSize]) -> Bool {
-  every row in 0..sizes.size { is_reading_of(@fraction(@weight(row)), sizes[row].weight) }
-}
-
-pub spec fn Reading.weight(self, row: Int) -> Int { max(@weights.get(row) else 0, 0) }
-
-pub spec fn Reading.fraction(self, n: Int) -> Ratio { Ratio { top: max(n, 0), bottom: @unit } }
-
-// The weight of the first `count` rows.
-pub spec fn Reading.all_weight(self, count: Int) -> Int {
-  claim result >= 0
-
-  if count <= 0 { 0 } else { @all_weight(count - 1) + @weight(count - 1) }
-}
-
-// The weight of those that have one of these amounts.
-pub spec fn Reading.weight_of(self, sizes: [ClaimSize], amounts: [Int], count: Int) -> Int {
-  claim result >= 0
-
-  if not (0 < count <= sizes.size) { return 0 }
-  row = count - 1
-  @weight_of(sizes, amounts, row) + if amounts.has(sizes[row].amount) { @weight(row) } else { 0 }
-}
-
-// The share of the average count that goes with this much weight.
-pub spec fn Reading.share(self, sizes: [ClaimSize], weight: Int) -> Ratio {
-  @average.times(Ratio { top: max(weight, 0), bottom: max(@all_weight(sizes.size), 1) })
-}
-
-pub spec fn Reading.rate_of(self, sizes: [ClaimSize], amount: Int) -> Ratio {
-  @share(sizes, @weight_of(sizes, [amount], sizes.size))
-}
-
-pub spec fn Reading.paid_rate(self, sizes: [ClaimSize]) -> Ratio {
-  @share(sizes, @all_weight(sizes.size) - @weight_of(sizes, [0], sizes.size))
-}
-
-// Says whether each rate holds its amount's share of the average, and no paid amount is left out.
-pub spec fn Rates.hold(self, reading: Reading, sizes: [ClaimSize]) -> Bool {
-  @overall.holds(reading.paid_rate(sizes))
-    and (every each in @by_size { each.rate.holds(reading.rate_of(sizes, each.size * @step)) })
-    and every amount: Int {
-      amount == 0
-        or reading.rate_of(sizes, amount).is_zero()
-        or any each in @by_size { each.size * @step == amount }
-    }
-}
-
-// Says whether that's the distribution for exactly these values.
-pub spec fn Reading.gives(self, sizes: [ClaimSize], truth: Truth) -> Bool {
-  truth.is_compound_poisson()
-    and truth.fraction(truth.rate_above(0)).equals(@paid_rate(sizes))
-    and (every i in 1..truth.rates.size { truth.rates[i - 1].size < truth.rates[i].size })
-    and (every each in truth.rates {
-      truth.fraction(each.rate).equals(@rate_of(sizes, each.size * truth.step))
-    })
-    and every amount: Int {
-      amount == 0
-        or @rate_of(sizes, amount).is_zero()
-        or any each in truth.rates { each.size * truth.step == amount }
-    }
-}
-
 pub spec fn makes_sense(average_claims: F64, sizes: [ClaimSize]) -> Bool {
   0.0 <= average_claims <= max_average and every size in sizes { size.makes_sense() }
 }
@@ -153,76 +83,64 @@ pub fn Rates.new(average_claims: F64, sizes: [ClaimSize]) -> Rates fails Invalid
   prove is_paid_part(weights, all)
   if weights.is_empty() or average.high.is_zero() {
     rates = Rates { step: 1, by_size: [], overall: bounds.zero }
-    prove every reading: Reading {
-      if reading.is_of(average_claims, sizes) { rates.hold(reading, sizes) }
-    } by {
-      float.bound_on_zero(average.high, reading.average)
-      float.bound_on_zero(float.zero, reading.paid_rate(sizes))
-      if weights.is_empty() { nothing_is_paid(all, sizes) }
-      prove reading.paid_rate(sizes).is_zero()
-      prove every amount: Int { amount == 0 or reading.rate_of(sizes, amount).is_zero() }
-    }
-
+    proof no_rates_hold(rates, average, all, sizes)
     return rates
   }
 
-  var step = 0, paid = bounds.zero
-  spec var seen = List<Int>()
-  prove is_sum_of(paid, sizes, seen) by { sum_of_nothing(sizes) }
-  for amount, weight in weights {
-    invariant every other: Int {
-      seen.has(other) == (weights.has(other) and not _rest.has(other))
-    }
-
-    invariant step >= 0 and every other in seen { step > 0 and other > 0 and other % step == 0 }
-    invariant is_sum_of(paid, sizes, seen)
-
-    spec before = step
-    step = step.gcd(amount)
-    prove every other in seen { other % step == 0 } by { divisor_divides(other, before, step) }
-    paid = paid.plus(weight)
-    prove every reading: Reading {
-      if reading.has_weights_of(sizes) {
-        paid.holds(reading.fraction(reading.weight_of(sizes, seen + [amount], sizes.size)))
-      }
-    } by {
-      prove all.get(amount) == weight
-      next_amount(reading, sizes, seen, amount)
-    }
-
-    spec seen = seen + [amount]
-  }
-
+  paid = sum_of(weights)
   per_weight = average.over(paid.plus(unpaid))
 
   // In this form the weights' rounding drops out if every claim is paid.
   overall = average.over(bounds.one.plus(unpaid.over(paid)))
-  prove every reading: Reading {
-    if reading.is_of(average_claims, sizes) {
-      overall.holds(reading.paid_rate(sizes)) and is_per_weight(per_weight, reading, sizes)
-    }
-  } by {
-    only_listed_amounts(reading, all, sizes)
-    all_amounts(reading, sizes, seen)
-    of_paid = reading.weight_of(sizes, seen, sizes.size)
-    of_unpaid = reading.weight_of(sizes, [0], sizes.size)
-    prove paid.holds(reading.fraction(of_paid)) and unpaid.holds(reading.fraction(of_unpaid))
-    float.bound_on_zero(paid.low, reading.fraction(of_paid))
-    float.constants_are_exact()
-    share_of_weight(reading.average, 0, of_paid, of_unpaid, reading.unit)
-    ratio.with_one_bottom(reading.fraction(of_paid), reading.fraction(of_unpaid))
-    prove overall.holds(reading.paid_rate(sizes))
-  }
+  proof shares_of_weight(all, weights, paid, sizes)
 
-  by_size = rates_by_size(weights, step, per_weight)
-  rates = Rates { step, by_size, overall }
+  step = common_step(weights)
+  rates = Rates { step, by_size: rates_by_size(weights, step, per_weight), overall }
   prove every reading: Reading {
     if reading.is_of(average_claims, sizes) { rates.hold(reading, sizes) }
   } by {
+    prove is_per_weight(per_weight, reading, sizes) and overall.holds(reading.paid_rate(sizes))
     scaled_weights_are_rates(rates, reading, sizes, all, weights, per_weight)
   }
 
   rates
+}
+
+fn sum_of(weights: Map<Int, Bounds>) -> Bounds {
+  spec entries = weights.entry_list()
+  claim holds_sum(result, entries)
+
+  var sum = bounds.zero
+  for at, entry in weights.entry_list() {
+    invariant holds_sum(sum, entries[..at])
+
+    proof next_entry(entries[..at + 1])
+    prove entries[..at + 1][..at] == entries[..at]
+    sum = sum.plus(entry.value)
+  }
+
+  sum
+}
+
+fn common_step(weights: Map<Int, Bounds>) -> Int {
+  proved require every amount, _ in weights { amount > 0 }
+  claim every amount, _ in weights { result > 0 and amount % result == 0 }
+
+  var step = 0
+  for amount, _ in weights {
+    invariant step >= 0
+      and every other, _ in weights { _rest.has(other) or (step > 0 and other % step == 0) }
+
+    spec before = step
+    step = step.gcd(amount)
+    prove every other, _ in weights {
+      if before > 0 and other % before == 0 { other % step == 0 }
+    } by {
+      divisor_divides(other, before, step)
+    }
+  }
+
+  step
 }
 
 fn rates_by_size(weights: Map<Int, Bounds>, step: Int, per_weight: Bounds) -> List<Rate> {

@@ -12,12 +12,40 @@ spec fn are_weights_of(weights: Map<Int, Bounds>, sizes: [ClaimSize], count: Int
   }
 }
 
-spec fn is_sum_of(sum: Bounds, sizes: [ClaimSize], amounts: [Int]) -> Bool {
-  every reading: Reading {
-    if reading.has_weights_of(sizes) {
-      sum.holds(reading.fraction(reading.weight_of(sizes, amounts, sizes.size)))
+spec data Input { reading: Reading, sizes: List<ClaimSize> }
+
+spec fn Input.weight_of(self, amounts: [Int]) -> Ratio {
+  @reading.fraction(@reading.weight_of(@sizes, amounts, @sizes.size))
+}
+
+spec fn amounts_of(entries: [MapEntry<Int, Bounds>]) -> [Int] { entries.map(entry => entry.key) }
+
+// Says whether `sum` holds the weight of all these amounts, given that each entry holds its own.
+spec fn holds_sum(sum: Bounds, entries: [MapEntry<Int, Bounds>]) -> Bool {
+  every input: Input {
+    if every entry in entries { entry.value.holds(input.weight_of([entry.key])) } {
+      sum.holds(input.weight_of(amounts_of(entries)))
     }
   }
+}
+
+proof fn next_entry(entries: [MapEntry<Int, Bounds>]) {
+  require entries.size > 0
+
+  spec before = amounts_of(entries[..entries.size - 1])
+  spec amount = entries[entries.size - 1].key
+
+  require not before.has(amount)
+
+  claim every input: Input {
+    input.weight_of(before)
+      .plus(input.weight_of([amount]))
+      .equals(input.weight_of(amounts_of(entries)))
+  } by {
+    next_amount(input.reading, input.sizes, before, amount)
+  }
+
+  prove amounts_of(entries) == before + [amount]
 }
 
 proof fn next_row(reading: Reading, sizes: [ClaimSize], amount: Int, row: Int) {
@@ -91,14 +119,6 @@ spec fn is_paid_part(paid: Map<Int, Bounds>, all: Map<Int, Bounds>) -> Bool {
   not paid.has(0) and every amount: Int { amount == 0 or paid.get(amount) == all.get(amount) }
 }
 
-proof fn sum_of_nothing(sizes: [ClaimSize]) {
-  claim is_sum_of(bounds.zero, sizes, [])
-
-  prove every reading: Reading {
-    bounds.zero.holds(reading.fraction(reading.weight_of(sizes, [], sizes.size)))
-  }
-}
-
 proof fn only_listed_amounts(reading: Reading, weights: Map<Int, Bounds>, sizes: [ClaimSize]) {
   require are_weights_of(weights, sizes, sizes.size), reading.has_weights_of(sizes)
   claim every amount: Int {
@@ -120,6 +140,66 @@ proof fn nothing_is_paid(weights: Map<Int, Bounds>, sizes: [ClaimSize]) {
     only_listed_amounts(reading, weights, sizes)
     no_amounts(reading, sizes, sizes.size)
     all_amounts(reading, sizes, [])
+  }
+}
+
+proof fn no_rates_hold(rates: Rates, average: Bounds, all: Map<Int, Bounds>, sizes: [ClaimSize]) {
+  require rates.by_size.is_empty(),
+    rates.overall == bounds.zero,
+    are_weights_of(all, sizes, sizes.size)
+  require average.is_zero() or every amount: Int { amount == 0 or not all.has(amount) }
+  claim every reading: Reading {
+    if average.holds(reading.average) and reading.has_weights_of(sizes) {
+      rates.hold(reading, sizes)
+    }
+  } by {
+    float.bound_on_zero(average.high, reading.average)
+    float.bound_on_zero(float.zero, reading.paid_rate(sizes))
+    if not average.is_zero() { nothing_is_paid(all, sizes) }
+    prove reading.paid_rate(sizes).is_zero()
+    prove every amount: Int { amount == 0 or reading.rate_of(sizes, amount).is_zero() }
+  }
+}
+
+proof fn shares_of_weight(
+  all: Map<Int, Bounds>,
+  weights: Map<Int, Bounds>,
+  sum: Bounds,
+  sizes: [ClaimSize],
+) {
+  require are_weights_of(all, sizes, sizes.size), is_paid_part(weights, all)
+  require holds_sum(sum, weights.entry_list()), sum.is_positive()
+  claim ratio.whole(1).equals(float.one.value())
+  claim every reading: Reading {
+    unpaid = reading.weight_of(sizes, [0], sizes.size)
+    paid = reading.all_weight(sizes.size) - unpaid
+    growth = ratio.whole(1).plus(reading.fraction(unpaid).over(reading.fraction(paid)))
+    if reading.has_weights_of(sizes) {
+      paid > 0
+        and sum.holds(reading.fraction(paid))
+        and reading.average.over(growth).equals(reading.paid_rate(sizes))
+    }
+  } by {
+    amounts = amounts_of(weights.entry_list())
+    input = Input { reading, sizes }
+    only_listed_amounts(reading, all, sizes)
+    prove every amount, _ in weights { amounts.has(amount) }
+    all_amounts(reading, sizes, amounts)
+    prove every entry in weights.entry_list() {
+      entry.value.holds(input.weight_of([entry.key]))
+    } by {
+      prove all.get(entry.key) == entry.value
+    }
+
+    prove sum.holds(input.weight_of(amounts))
+    float.bound_on_zero(sum.low, input.weight_of(amounts))
+    share_of_weight(
+      reading.average,
+      0,
+      reading.weight_of(sizes, amounts, sizes.size),
+      reading.weight_of(sizes, [0], sizes.size),
+      reading.unit,
+    )
   }
 }
 
