@@ -112,7 +112,6 @@ fn to_digits(x: Float, direction: Direction, digits: Digits) -> (i128, Int) {
     divided(scaled.mantissa, i128(1) << -scaled.exponent, direction)
   }
 
-  prove exactly(x).holds(x.value())
   prove direction.is_beyond(ratio.whole(kept), scaled.value())
   proof ratio.power_of_ten_undoes(x.value(), ratio.whole(kept), power)
   while kept >= u64(10).pow(digits) {

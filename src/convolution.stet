@@ -208,7 +208,6 @@ pub simd fn Factors.convolve(self, history: Column, reach: Int, direction: Direc
       all_zero(run.factors, past, top)
     }
 
-    prove exact_sum(@given, past) == 0
     return float.zero
   }
 
@@ -286,10 +285,6 @@ inline fn Factors.top_exponent(self, history: Column, reach: Int) -> Int {
   }
 
   for done, factor in @loose {
-    invariant is_top(top, @loose[..done], past)
-      and every run in @runs { is_top(top, run.factors, past) }
-    invariant is_reached(top, exact_sum(@given, past))
-
     if factor.size > reach { break }
     proof term_reaches(@loose, done, past)
     top = max(top, factor.value.exponent +% history.exponents[history.size() - factor.size])

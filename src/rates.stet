@@ -127,18 +127,7 @@ fn common_step(weights: Map<Int, Bounds>) -> Int {
   claim every amount, _ in weights { result > 0 and amount % result == 0 }
 
   var step = 0
-  for amount, _ in weights {
-    invariant step >= 0
-      and every other, _ in weights { _rest.has(other) or (step > 0 and other % step == 0) }
-
-    spec before = step
-    step = step.gcd(amount)
-    prove every other, _ in weights {
-      if before > 0 and other % before == 0 { other % step == 0 }
-    } by {
-      divisor_divides(other, before, step)
-    }
-  }
+  for amount, _ in weights { step = step.gcd(amount) }
 
   step
 }
@@ -178,7 +167,6 @@ pub fn Rates.sum_above(self, size: Int) -> Bounds {
     }
 
     if each.size <= size {
-      proof sizes_rise(self)
       prove every truth: Truth {
         if @allow(truth) { truth.rate_from(at + 1, size) == truth.rate_above(size) }
       } by {

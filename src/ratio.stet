@@ -86,14 +86,34 @@ pub proof fn excess_grows(a: Ratio, b: Ratio, x: Ratio, y: Ratio) {
 
   // Over one denominator, each term is on the right side of its partner.
   if a.is_at_most(x) and y.is_at_most(b) {
-    prove a.top * x.bottom * (b.bottom * y.bottom) <= x.top * a.bottom * (b.bottom * y.bottom)
-    prove y.top * b.bottom * (a.bottom * x.bottom) <= b.top * y.bottom * (a.bottom * x.bottom)
-    prove (a.top * b.bottom - b.top * a.bottom) * (x.bottom * y.bottom)
-      <= (x.top * y.bottom - y.top * x.bottom) * (a.bottom * b.bottom)
+    (left, right) = (a.bottom * b.bottom, x.bottom * y.bottom)
+    differences_grow(a, b, x, y)
+    zero_keeps_order(
+      a.top * b.bottom - b.top * a.bottom,
+      left,
+      x.top * y.bottom - y.top * x.bottom,
+      right,
+    )
     unfold a.excess_over(b)
     unfold x.excess_over(y)
-    cases a.top * b.bottom <= b.top * a.bottom, x.top * y.bottom <= y.top * x.bottom
   }
+}
+
+proof fn differences_grow(a: Ratio, b: Ratio, x: Ratio, y: Ratio) {
+  require a.top * x.bottom <= x.top * a.bottom, y.top * b.bottom <= b.top * y.bottom
+  claim (a.top * b.bottom - b.top * a.bottom) * (x.bottom * y.bottom)
+    <= (x.top * y.bottom - y.top * x.bottom) * (a.bottom * b.bottom)
+
+  prove a.top * x.bottom * (b.bottom * y.bottom) <= x.top * a.bottom * (b.bottom * y.bottom)
+  prove y.top * b.bottom * (a.bottom * x.bottom) <= b.top * y.bottom * (a.bottom * x.bottom)
+}
+
+proof fn zero_keeps_order(a: Int, a_bottom: Int, b: Int, b_bottom: Int) {
+  require a_bottom > 0, b_bottom > 0, a * b_bottom <= b * a_bottom
+  claim Ratio { top: max(a, 0), bottom: a_bottom }.is_at_most(Ratio {
+    top: max(b, 0),
+    bottom: b_bottom,
+  })
 }
 
 pub proof fn product_grows(a: Ratio, b: Ratio, x: Ratio, y: Ratio) {
@@ -143,7 +163,6 @@ pub proof fn binary_in_finer_units(n: Int, exponent: Int, unit: Int) {
   claim binary(n, exponent).equals(binary(n * (1 << (exponent - unit)), unit))
 
   exponents_add(unit, exponent - unit)
-  prove two_to(unit - exponent) == 1 and two_to(exponent - unit) == 1 << (exponent - unit)
 }
 
 pub proof fn with_one_exponent(a: Int, b: Int, exponent: Int) {
@@ -165,18 +184,11 @@ pub proof fn division_undoes(dividend: Ratio, divisor: Ratio, x: Ratio) {
 pub proof fn ten_to_sum(a: Int, b: Int) {
   require a >= 0, b >= 0
   claim ten_to(a + b) == ten_to(a).times(ten_to(b))
-
-  power_of_sum(10, a, b)
 }
 
 pub proof fn power_of_ten_undoes(x: Ratio, y: Ratio, power: Int) {
   claim y.is_at_most(x.times_power_of_ten(-power)) == y.times_power_of_ten(power).is_at_most(x)
   claim x.times_power_of_ten(-power).is_at_most(y) == x.is_at_most(y.times_power_of_ten(power))
-
-  prove Int(10).power(power.abs()) > 0
-
-  division_undoes(x, ten_to(power.abs()), y)
-  division_undoes(y, ten_to(power.abs()), x)
 }
 
 pub proof fn next_power_of_ten(tens: Int, ones: Int, power: Int) {

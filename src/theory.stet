@@ -128,8 +128,6 @@ pub proof fn same_within_reach(truth: Truth, limit: Int, total: Int) {
   spec reach = min(total, limit)
   claim truth.up_to(reach, total) == truth.up_to(limit, total)
   claim every n in 0..=total { truth.chance(reach, n) == truth.chance(limit, n) }
-
-  facts_at(truth, reach, total)
 }
 
 pub proof fn none_above(truth: Truth, count: Int, limit: Int) {
@@ -145,8 +143,6 @@ pub proof fn above_follows(truth: Truth, total: Int) {
   claim truth.fraction(truth.at_most(total)).complement().equals(above)
   claim above.plus(truth.fraction(truth.probability(total)))
     .equals(truth.fraction(truth.above(total - 1)))
-
-  ratio.with_one_bottom(above, truth.fraction(truth.probability(total)))
 }
 
 pub proof fn complement_of(truth: Truth, n: Int) {

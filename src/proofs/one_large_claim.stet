@@ -219,7 +219,6 @@ proof fn one_claim_lowers_tail(split: Split, distance: Int, count: Int) {
   theory.above_follows(truth, split.limit)
   drop = truth.fraction(truth.at_most(total) - within)
   prove passed.is_at_most(drop)
-  theory.up_to_grows(truth, truth.largest(), split.limit, total)
   ratio.with_one_bottom(above, drop)
   ratio.excess_grows(above, drop, above, passed)
 }
@@ -258,7 +257,6 @@ proof fn one_claim_lowers_any_tail(rates: Rates, limit: Int, at: Int) {
       truth.fraction(truth.above(limit + distance)).is_at_most(above.excess_over(passed))
     }
   } by {
-    sizes_rise(rates)
     if rates.allow(truth) and limit + distance <= Int.max_value() {
       one_claim_lowers_tail(Split { truth, limit }, distance, at + 1)
     }

@@ -104,11 +104,6 @@ proof fn share_of_weight(average: Ratio, weight: Int, paid: Int, unpaid: Int, un
     .equals(average.times(Ratio { top: paid, bottom: paid + unpaid }))
 }
 
-proof fn divisor_divides(n: Int, step: Int, smaller: Int) {
-  require n >= 0, step > 0, smaller > 0, n % step == 0, step % smaller == 0
-  claim n % smaller == 0
-}
-
 pub proof fn sizes_rise(rates: Rates) {
   claim every j in 0..rates.by_size.size {
     every i in 0..j { rates.by_size[i].size < rates.by_size[j].size }
@@ -154,10 +149,7 @@ proof fn no_rates_hold(rates: Rates, average: Bounds, all: Map<Int, Bounds>, siz
     }
   } by {
     float.bound_on_zero(average.high, reading.average)
-    float.bound_on_zero(float.zero, reading.paid_rate(sizes))
     if not average.is_zero() { nothing_is_paid(all, sizes) }
-    prove reading.paid_rate(sizes).is_zero()
-    prove every amount: Int { amount == 0 or reading.rate_of(sizes, amount).is_zero() }
   }
 }
 
@@ -183,15 +175,9 @@ proof fn shares_of_weight(
     amounts = amounts_of(weights.entry_list())
     input = Input { reading, sizes }
     only_listed_amounts(reading, all, sizes)
-    prove every amount, _ in weights { amounts.has(amount) }
     all_amounts(reading, sizes, amounts)
-    prove every entry in weights.entry_list() {
-      entry.value.holds(input.weight_of([entry.key]))
-    } by {
-      prove all.get(entry.key) == entry.value
-    }
+    prove every entry in weights.entry_list() { entry.value.holds(input.weight_of([entry.key])) }
 
-    prove sum.holds(input.weight_of(amounts))
     float.bound_on_zero(sum.low, input.weight_of(amounts))
     share_of_weight(
       reading.average,

@@ -76,8 +76,6 @@ proof fn flow_is_product(recursion: Recursion, at: Int) {
         == truth.fraction(truth.rates[at].flow(recursion.reach()))
     }
   }
-
-  prove ratio.binary(size, 0) == ratio.whole(size)
 }
 
 spec fn is_next_latest(truth: Truth, limit: Int, total: Int, back: Int) -> Bool {
@@ -88,13 +86,7 @@ spec fn is_next_latest(truth: Truth, limit: Int, total: Int, back: Int) -> Bool 
 
 proof fn next_latest(limit: Int, total: Int, back: Int) {
   require back >= 0
-  claim every truth: Truth { is_next_latest(truth, limit, total, back) } by {
-    theory.up_to_grows(truth, limit, total - back, total)
-    ratio.with_one_bottom(
-      truth.fraction(latest(truth, limit, total, back)),
-      truth.fraction(truth.chance(limit, total - back)),
-    )
-  }
+  claim every truth: Truth { is_next_latest(truth, limit, total, back) }
 }
 
 spec fn is_next_size(truth: Truth, limit: Int, total: Int, at: Int) -> Bool {
@@ -242,7 +234,6 @@ proof fn formula_bounds_rest(recursion: Recursion, count: Int, divisor: Float) {
         divisor,
         ratio.binary(total + 1, 0).excess_over(truth.fraction(mean_of(truth, reach, count))),
       )
-      bounds.is_a_chance(truth.fraction(rest_of(truth, reach, total)))
       rest_is_bounded(truth, reach, total, count)
     }
   }
@@ -293,10 +284,7 @@ proof fn tail_has_two_parts(total: Int, last: Int) {
         and truth.fraction(truth.at_most(total)).complement().equals(above)
     }
   } by {
-    if truth.is_compound_poisson() {
-      above_splits(truth, total, last)
-      theory.above_follows(truth, total)
-    }
+    if truth.is_compound_poisson() { above_splits(truth, total, last) }
   }
 }
 
@@ -328,8 +316,5 @@ proof fn larger_claim_decays(truth: Truth, total: Int) {
   claim exponential.is_decay(no_larger, truth.fraction(truth.rate_above(total)))
   claim no_larger.complement() == truth.fraction(summed(truth, total, total))
 
-  if limit < total {
-    theory.none_above(truth, truth.rates.size, total)
-    theory.none_above(truth, truth.rates.size, limit)
-  }
+  if limit < total { theory.none_above(truth, truth.rates.size, limit) }
 }
