@@ -13,7 +13,7 @@
 3. I'm given a single threshold only when the lower and the upper bounds agree on it. Otherwise I get a range, and the true threshold is in it.
 4. The bounds are close enough to use, even far out in the tail.
 5. Input that makes no sense is refused with the reason, and never answered.
-6. A call's time follows the total that I ask about, or the lowest candidate that I'm given. A rare, huge claim beyond it doesn't make me wait.
+6. A call's time follows the total that I ask about, or the lowest candidate that I'm given. A rare, huge claim far beyond it doesn't make me wait.
 
 ## Other rules
 - Rows with the same amount add their weights, and a row with no weight is ignored.

@@ -49,16 +49,31 @@ The recursion goes through every total from 0 to the one that you ask about, and
 | 100,000 | 1,000 | 480,000 | 0.3 s |
 | 10,000 | 10,000 | 84,000 | 0.5 s |
 
+A rare, huge claim costs no time unless the answer reaches its amount. If its chance is too close to the one that you ask about to call, every total up to its amount is a candidate. When such a *long tie* has more than 65,536 steps to go, `threshold` returns at once, with a range that ends a little past that amount.
+
 It only remembers about as many steps as the largest claim has. A distribution also keeps 96 bytes for each step from `first` to `last`. Nothing limits a call's time or memory, so limit the inputs yourself if they come from strangers.
 
 ## What's proved, and what's tested
-**Proved:**
-- Adding, subtracting, multiplying or dividing two floats gives a result on the side of the exact answer that was asked for, and gives zero only when the exact answer is zero. A negative difference counts as zero. Floats compare as the numbers that they stand for.
-- Given bounds on the chances of exceeding a run of totals, the threshold is one number exactly when the lower and the upper bounds pick the same total. Otherwise the range runs from the one's pick to the other's. Finding that run and its bounds is only tested.
+**Proved,** for every call that returns:
+- The bounds from `probability`, `at_most` and `above` hold the true chance, for the average and the table that you gave. Both are positive if that chance is, and both are zero if it isn't.
+- The true threshold is the one number that you're given, or is in the range. That covers the totals that the search skips, and the end of a long tie.
+- From the bounds that it has for a run of totals, the search gives one number exactly when the lower and the upper bounds pick the same total. Otherwise the range runs from the one's pick to the other's, unless it's a long tie.
+- Each operation on floats and on `Bounds` rounds outward. So does the rounding to 53 bits for a double, and to the digits that are printed.
+- A negative, infinite or NaN number, an average above 1e17, and a chance outside 0 < chance ≤ 1 are refused. The only other portfolio that's refused is one with no weight.
+
+**Where the proofs stop:**
+- They take the true chances to be what src/theory.stet and src/exponential.stet define: Panjer's equation, with e^-x by its series for the chance of no claims, or of none above a size. That a Poisson portfolio has those chances is textbook mathematics, and isn't proved here.
+- The claims are about tables of fractions that close in on the true chances. That there are such tables, and the step to their limit, is argued in a comment. The bound on the far tail and the end of a long tie are derived from Panjer's equation, and aren't assumed.
+- They take std's word for a double's binary and decimal parts, and for making a double from 53 bits.
+- They say nothing about a call that panics or doesn't end.
 
 **Only tested:**
-- That the true probability lies between the returned bounds, that they're close, and that a positive one never becomes zero. Small portfolios are compared with exact fractions, worked out without Panjer's recursion, and large ones with 50-digit numbers from Python.
-- The parts that this rests on: the exponential, the vector sum inside the recursion, the bound on the far tail, and the conversions to and from doubles and text.
-- That bad input is refused.
+- That the definitions above are the right ones. Small portfolios are compared with exact fractions, worked out without Panjer's recursion, and large ones with 50-digit numbers from Python.
+- That the bounds are close, and that a threshold is one number unless there's a tie.
+- That the loops end, and soon. On generated tables, with amounts up to 1e18 and weights down to 1e-323, a tail takes at most about 24 times as many steps as its total. A threshold has the same kind of limit on small tables, and in a tie with a huge claim.
+- Taking a double apart and making one, when `to_doubles` gives none, and writing the digits as text.
+- Which reason and row a refusal names, that a table with no weight is refused, and that a threshold is only refused as too large when a candidate doesn't fit.
 
-**Checked as it runs:** a lower bound is never above its upper one, and an exponent stays within ±2^59. A breach would panic, and not return a wrong number.
+**Checked as it runs:** a lower bound is never above its upper one, an exponent stays within ±2^59, the rates are positive and in order of size, and an average that may be above a half gives a positive chance of some claim. A breach would panic, and not return a wrong number.
+
+The lemmas are in src/proofs/. `stet doc FILE --code` prints a source file without its proofs.
