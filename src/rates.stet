@@ -50,6 +50,13 @@ pub spec fn Rates.allow(self, truth: Truth) -> Bool {
     }
 }
 
+// Says whether no larger step would do. A smaller one would waste time and memory.
+pub spec fn Rates.have_largest_step(self) -> Bool {
+  every unit: Int {
+    if unit > 0 and (every each in @by_size { each.size * @step % unit == 0 }) { unit <= @step }
+  }
+}
+
 pub spec fn makes_sense(average_claims: F64, sizes: [ClaimSize]) -> Bool {
   0.0 <= average_claims <= max_average and every size in sizes { size.makes_sense() }
 }
@@ -60,6 +67,7 @@ pub spec fn ClaimSize.makes_sense(self) -> Bool {
 
 pub fn Rates.new(average_claims: F64, sizes: [ClaimSize]) -> Rates fails InvalidPortfolio {
   claim (succeeds or fails :no_weight) == makes_sense(average_claims, sizes)
+  claim if succeeds { result.have_largest_step() }
   claim every reading: Reading {
     if reading.is_of(average_claims, sizes) {
       if succeeds {
@@ -125,6 +133,9 @@ fn sum_of(weights: Map<Int, Bounds>) -> Bounds {
 fn common_step(weights: Map<Int, Bounds>) -> Int {
   proved require every amount, _ in weights { amount > 0 }
   claim every amount, _ in weights { result > 0 and amount % result == 0 }
+  claim every unit: Int {
+    if unit > 0 and (every amount, _ in weights { amount % unit == 0 }) { result % unit == 0 }
+  }
 
   var step = 0
   for amount, _ in weights { step = step.gcd(amount) }
