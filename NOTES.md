@@ -18,7 +18,7 @@
 ## Other rules
 - Rows with the same amount add their weights, and a row with no weight is ignored.
 - A claim may have an amount of 0. It takes its share of the average count, and adds nothing to the total.
-- An average of 0, or a table whose amounts are all 0, gives a total of 0 for certain.
+- An average of 0, or a table whose amounts are all 0, gives a total of 0 for certain. Its distribution takes no time or memory to speak of, and its `step` is the largest Int.
 - A threshold's range includes both of its ends.
 - If the chance that I ask about is too close to call against that of a huge claim, more than 65,536 steps on, the range ends a little past that claim's amount. That end surely does, but may not be the first total that surely does.
 - A subnormal double, such as 5e-324, is far from the decimal that it prints as, so it gives wide bounds.

@@ -40,6 +40,14 @@ test "a portfolio that never pays has a total of 0" {
   expect totals.at_most(3) == bounds.one and totals.above(0) == bounds.zero
 }
 
+test "and it can be asked about any total at once" {
+  book = each(portfolio(0.0, [(3, 1.0)]), portfolio(5.0, [(0, 1.0)]))
+  totals = book.distribution(0, Int.max_value())
+  total = each(1, 1_000_000_000_000, Int.max_value())
+  expect totals.probability(total) == bounds.zero
+  expect totals.at_most(total) == bounds.one and totals.above(total) == bounds.zero
+}
+
 // These digits are from Python's decimal module.
 test "a tail that's too small for a double is still closely bounded" {
   totals = portfolio(2.0, [(1, 1.0)]).distribution(0, 500)

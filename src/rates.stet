@@ -90,7 +90,8 @@ pub fn Rates.new(average_claims: F64, sizes: [ClaimSize]) -> Rates fails Invalid
   unpaid = weights.swap_remove(0) else bounds.zero
   prove is_paid_part(weights, all)
   if weights.is_empty() or average.high.is_zero() {
-    rates = Rates { step: 1, by_size: [], overall: bounds.zero }
+    // The total is always 0, which is a multiple of any step.
+    rates = Rates { step: Int.max_value(), by_size: [], overall: bounds.zero }
     proof no_rates_hold(rates, average, all, sizes)
     return rates
   }
