@@ -1,3 +1,4 @@
+import sim
 import /model { Small }
 import ./poisson
 import ./rates { ClaimSize }
@@ -47,4 +48,15 @@ test "a tie with a huge claim is left early" (small: Small, magnitude: Magnitude
   // The chance that the small claims add up to this much is below any double.
   most = 2500
   expect lowest <= most and huge <= highest <= huge + most and recursion.total <= 2 * most
+}
+
+// A step of the history or a row takes under 100 bytes, and a list asks for more as it grows.
+fn expect_little_memory(rates: Rates, chance: F64) {
+  bytes = sim.bytes_allocated(() => { _ = find(rates, chance) })
+  expect bytes <= 1500 * rates.largest_size() + 200_000
+}
+
+test "a tiny chance takes no more memory than a few of the largest claim" {
+  sizes = [ClaimSize { amount: 1, weight: 1.0 }, ClaimSize { amount: 1000, weight: 1.0 }]
+  expect_little_memory(Rates.new(1.0, sizes), each(0.005, 1e-300))
 }
