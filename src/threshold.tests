@@ -60,3 +60,12 @@ test "a tiny chance takes no more memory than a few of the largest claim" {
   sizes = [ClaimSize { amount: 1, weight: 1.0 }, ClaimSize { amount: 1000, weight: 1.0 }]
   expect_little_memory(Rates.new(1.0, sizes), each(0.005, 1e-300))
 }
+
+type Large = Int where 100 <= it <= 300
+type Few = Int where -1 <= it <= 30
+
+test "nor does any chance or table" (small: Small, amount: Large, rarity: Few, zeros: Zeros) {
+  large = ClaimSize { amount, weight: F64.from_decimal(1, -rarity) }
+  rates = Rates.new(small.average_claims(), small.sizes() + [large])
+  expect_little_memory(rates, F64.from_decimal(1, -zeros))
+}
