@@ -51,13 +51,14 @@ The recursion goes through every total from 0 to the one that you ask about, and
 
 A rare, huge claim costs no time unless the answer reaches its amount. If its chance is too close to the one that you ask about to call, every total up to its amount is a candidate. When such a *long tie* has more than 65,536 steps to go, `threshold` returns at once, with a range that ends a little past that amount.
 
-It only remembers about as many steps as the largest claim has. A distribution also keeps 96 bytes for each step from `first` to `last`. Nothing limits a call's time or memory, so limit the inputs yourself if they come from strangers.
+The recursion only remembers about as many steps as the largest claim has. A distribution also keeps 96 bytes for each step from `first` to `last`. A threshold keeps as much for the steps around its answer, back to the last total whose own probability is above the chance that you ask about. If the answer is a rare, huge claim, that can be every step up to its amount. Nothing limits a call's time or memory, so limit the inputs yourself if they come from strangers.
 
 ## What's proved, and what's tested
 **Proved,** for every call that returns:
 - The bounds from `probability`, `at_most` and `above` hold the true chance, for the average and the table that you gave. Both are positive if that chance is, and both are zero if it isn't.
 - The true threshold is the one number that you're given, or is in the range. That covers the totals that the search skips, and the end of a long tie.
 - From the bounds that it has for a run of totals, the search gives one number exactly when the lower and the upper bounds pick the same total. Otherwise the range runs from the one's pick to the other's, unless it's a long tie.
+- The recursion counts in the largest step that divides every amount that can be paid.
 - Each operation on floats and on `Bounds` rounds outward. So does the rounding to 53 bits for a double, and to the digits that are printed.
 - A negative, infinite or NaN number, an average above 1e17, and a chance outside 0 < chance ≤ 1 are refused. The only other portfolio that's refused is one with no weight.
 
@@ -71,6 +72,7 @@ It only remembers about as many steps as the largest claim has. A distribution a
 - That the definitions above are the right ones. Small portfolios are compared with exact fractions, worked out without Panjer's recursion, and large ones with 50-digit numbers from Python.
 - That the bounds are close, and that a threshold is one number unless there's a tie.
 - That the loops end, and soon. On generated tables, with amounts up to 1e18 and weights down to 1e-323, a tail takes at most about 24 times as many steps as its total. A threshold has the same kind of limit on small tables, and in a tie with a huge claim.
+- That a threshold's memory is in proportion to the largest claim, on small tables.
 - Taking a double apart and making one, when `to_doubles` gives none, and writing the digits as text.
 - Which reason and row a refusal names, that a table with no weight is refused, and that a threshold is only refused as too large when a candidate doesn't fit.
 

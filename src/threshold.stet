@@ -74,13 +74,12 @@ fn search(edit recursion: Recursion, chance: Bounds) -> Threshold fails Threshol
     recursion.advance()
   }
 
-  first = recursion.total
-
+  var first = recursion.total
   var rows: List<Row> = [recursion.row]
   var above = tail.rough_chance_above(recursion)
   while above.high > chance.low {
     invariant recursion.is_at(rates, recursion.total) and recursion.has_given(rows, first)
-    invariant holds_tail(above, rates, recursion.total)
+    invariant holds_tail(above, rates, recursion.total) and may_skip(rates, chance, first)
 
     if length_of_long_tie(recursion, above, chance) is some(length) {
       highest = recursion.total.checked_add(length) else fail :too_large
@@ -94,8 +93,18 @@ fn search(edit recursion: Recursion, chance: Bounds) -> Threshold fails Threshol
 
     for _ in 0..tail.stride(recursion) {
       invariant recursion.is_at(rates, recursion.total) and recursion.has_given(rows, first)
+      invariant may_skip(rates, chance, first)
 
       recursion.advance()
+
+      // `needed` is too coarse for a tiny chance. But each earlier total is exceeded at least as
+      // often as this one happens.
+      if recursion.row.probability.low > chance.high {
+        proof skips_earlier_totals(recursion, chance)
+        rows.clear()
+        first = recursion.total
+      }
+
       rows.push(recursion.row)
     }
 

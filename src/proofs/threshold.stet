@@ -48,6 +48,25 @@ proof fn skips_a_total(recursion: Recursion, chance: Bounds, needed: Float) {
   }
 }
 
+proof fn skips_earlier_totals(recursion: Recursion, chance: Bounds) {
+  require recursion.has_all_claims(), recursion.row.probability.low > chance.high
+  claim may_skip(recursion.rates, chance, recursion.total)
+
+  total = recursion.total
+  float.order_is_by_value(recursion.row.probability.low, chance.high)
+  prove every truth: Truth {
+    if recursion.rates.allow(truth) {
+      not chance.high.is_bound(truth.fraction(truth.above(total - 1)), :up)
+    }
+  } by {
+    theory.above_follows(truth, total)
+    ratio.with_one_bottom(
+      truth.fraction(truth.probability(total)),
+      truth.fraction(truth.above(total - 1)),
+    )
+  }
+}
+
 proof fn skips_tails(rates: Rates, chance: Bounds, tails: [Bounds], first: Int, count: Int) {
   require first >= 0, may_skip(rates, chance, first), holds_tails(tails, rates, first)
   require 0 <= count <= tails.size, every i in 0..count { tails[i].low > chance.high }
