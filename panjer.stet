@@ -41,6 +41,18 @@ pub spec fn Portfolio.step(self) -> Int { @rates.step }
 // be in any order, and may repeat.
 pub fn Portfolio.new(average_claims: F64, sizes: [ClaimSize]) -> Portfolio fails InvalidPortfolio {
   claim (succeeds or fails :no_weight) == rates.makes_sense(average_claims, sizes)
+  claim every reading: Reading {
+    if fails :no_weight and reading.is_of(average_claims, sizes) {
+      reading.all_weight(sizes.size) == 0
+    }
+  }
+
+  // With any other step, no Truth would fit the next claim, and it would say nothing.
+  claim every reading: Reading, amount: Int {
+    if succeeds and reading.is_of(average_claims, sizes) {
+      reading.rate_of(sizes, amount).is_zero() or amount % result.step() == 0
+    }
+  }
 
   // Its bounds are about the distribution for these numbers, whichever way each is read.
   claim every reading: Reading, truth: Truth {
