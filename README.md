@@ -36,7 +36,7 @@ fn main() {
 | `bounds.to_doubles()` | Both bounds as doubles, rounded outward, or none if they're too small for that. |
 | `bounds.low`, `bounds.high` | Floats that you can compare. Each is `mantissa * 2^exponent`. |
 
-The bounds hold whether `0.1` means a tenth or the double nearest to it. They widen with the number of claims, and agree to about nine digits at a million.
+The bounds hold whether `0.1` means a tenth or the double nearest to it. They widen with the number of claims, and agree to about nine digits at a million. At 1e17 they may be several times apart.
 
 demo/main.stet is a longer example: `stet run demo/main.stet`.
 
@@ -49,7 +49,7 @@ The recursion goes through every total from 0 to the one that you ask about, and
 | 100,000 | 1,000 | 480,000 | 0.3 s |
 | 10,000 | 10,000 | 84,000 | 0.5 s |
 
-A rare, huge claim costs no time unless the answer reaches its amount. If its chance is too close to the one that you ask about to call, every total up to its amount is a candidate. When such a *long tie* has more than 65,536 steps to go, `threshold` returns at once, with a range that ends a little past that amount.
+A rare, huge claim costs no time unless the answer reaches its amount. If its chance is too close to the one that you ask about to call, every total up to its amount is a candidate. When such a *long tie* has more than 65,536 steps to go, `threshold` returns at once, with a range that ends at that amount plus a total that the smaller claims almost never reach.
 
 The recursion only remembers about as many steps as the largest claim has. A distribution also keeps 96 bytes for each step from `first` to `last`. A threshold keeps as much for the steps around its answer, back to the last total whose own probability is above the chance that you ask about. If the answer is a rare, huge claim, that can be every step up to its amount. Nothing limits a call's time or memory, so limit the inputs yourself if they come from strangers.
 

@@ -1,8 +1,12 @@
 // What the claims mean by e^-x. It isn't a fraction, so it's pinned down by ever narrower ranges.
 import ./ratio { Ratio, whole }
 
-// Says whether p is as good as e^-x: it's in the range that the series gives, however many terms
-// are taken, and however often x is halved first. Every fraction that's close enough to e^-x is.
+// Says whether p is as good as e^-x: it's in the range that the series gives, for any number of
+// terms, and of halvings of x, that a 64-bit Int can hold. Every fraction that's close enough to
+// e^-x is.
+//
+// Keep that limit, which `every` puts on an Int. Without it, no fraction would do for an x above 0,
+// and every claim about a Truth that pays anything would be proved and say nothing.
 pub spec fn is_decay(p: Ratio, x: Ratio) -> Bool {
   opaque
   every terms: Int, halvings: Int {
