@@ -274,6 +274,7 @@ inline fn Factors.top_exponent(self, history: Column, reach: Int) -> Int {
 
   var top = lowest_sum
   for done, run in @runs {
+    // No product in the runs so far has a higher exponent.
     invariant every i in 0..done { is_top(top, @runs[i].factors, past) }
 
     if run.smallest > reach { break }

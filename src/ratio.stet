@@ -104,6 +104,7 @@ proof fn differences_grow(a: Ratio, b: Ratio, x: Ratio, y: Ratio) {
   claim (a.top * b.bottom - b.top * a.bottom) * (x.bottom * y.bottom)
     <= (x.top * y.bottom - y.top * x.bottom) * (a.bottom * b.bottom)
 
+  // Multiply each requirement by the other two denominators, and subtract.
   prove a.top * x.bottom * (b.bottom * y.bottom) <= x.top * a.bottom * (b.bottom * y.bottom)
   prove y.top * b.bottom * (a.bottom * x.bottom) <= b.top * y.bottom * (a.bottom * x.bottom)
 }

@@ -315,6 +315,4 @@ proof fn larger_claim_decays(truth: Truth, total: Int) {
   spec no_larger = truth.fraction(truth.up_to(limit, truth.horizon))
   claim exponential.is_decay(no_larger, truth.fraction(truth.rate_above(total)))
   claim no_larger.complement() == truth.fraction(summed(truth, total, total))
-
-  if limit < total { theory.none_above(truth, truth.rates.size, limit) }
 }
