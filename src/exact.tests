@@ -79,3 +79,24 @@ pub fn exp_of_negative(x: Fraction) -> (Fraction, Fraction) {
 
   (whole(1).over(high), whole(1).over(low))
 }
+
+pub fn Fraction.power(self, n: Int) -> Fraction {
+  Fraction { top: @top.pow(n), bottom: @bottom.pow(n) }
+}
+
+// Returns two fractions on either side of the nth root of x, which are 2^-256 apart. It finds them
+// a bit at a time, so x has to be at most 1.
+pub fn root(x: Fraction, n: Int) -> (Fraction, Fraction) {
+  require x.is_at_most(whole(1))
+
+  if n == 1 or x.equals(whole(1)) { return (x, x) }
+  one = Nat.from_u64(1)
+  bottom = one.shl(256)
+  var top = Nat.zero()
+  for bit in reverse 0..256 {
+    more = top.add(one.shl(bit))
+    if more.pow(n).mul(x.bottom).compare(x.top.shl(256 * n)) <= 0 { top = more }
+  }
+
+  (Fraction { top, bottom }, Fraction { top: top.add(one), bottom })
+}
