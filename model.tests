@@ -22,6 +22,18 @@ pub fn Small.sizes(self) -> List<ClaimSize> {
   })
 }
 
+// Most doubles can't hold these exactly either. The contagion is `top / bottom`.
+pub table Contagion | top: Int | bottom: Int {
+  zero              | 0        | 1
+  slight            | 1        | 50
+  moderate          | 3        | 10
+  geometric         | 1        | 1
+  strong            | 13       | 5
+  largest           | 100      | 1
+}
+
+pub fn Contagion.double(self) -> F64 { F64(@top) / F64(@bottom) }
+
 // Two fractions on either side of a true value, far closer together than any Bounds can be.
 pub data Truth { low: Fraction, high: Fraction }
 
@@ -37,11 +49,9 @@ pub fn Chances.above(self) -> Truth {
 }
 
 // Returns the chances of each total from 0 to `last`.
-pub fn Small.chances(self, last: Int) -> List<Chances> {
-  // Claims for nothing are left out, so that only counts up to `last` matter.
-  all = @weights.sum()
-  (low, high) = exact.exp_of_negative(exact.ratio(@average * (all - @weights[0]), 10 * all))
-  (numerators, bottom) = @sums_over_counts(last)
+pub fn Small.chances(self, last: Int, contagion: Contagion = :zero) -> List<Chances> {
+  (low, high) = @chance_of_no_claims(contagion)
+  (numerators, bottom) = @sums_over_counts(last, contagion)
   var so_far = Nat.zero()
   numerators.map(top => {
     so_far = so_far.add(top)
@@ -53,21 +63,37 @@ pub fn Small.chances(self, last: Int) -> List<Chances> {
   })
 }
 
-// Returns each total's probability divided by that of no claims, over a common denominator.
-fn Small.sums_over_counts(self, last: Int) -> (List<Nat>, Nat) {
+// Claims for nothing are left out, so that only counts up to a total matter to it. The count of the
+// rest has the same contagion, and an average of this much over `unit`.
+fn Small.paid(self) -> Int { @average * (@weights.sum() - @weights[0]) }
+
+fn Small.unit(self) -> Int { 10 * @weights.sum() }
+
+// With a contagion c, that's (1 + c * m)^(-1/c).
+fn Small.chance_of_no_claims(self, contagion: Contagion) -> (Fraction, Fraction) {
+  average = exact.ratio(@paid(), @unit())
+  if contagion is :zero { return exact.exp_of_negative(average) }
+  base = exact.whole(1).plus(exact.ratio(contagion.top, contagion.bottom).times(average))
+  exact.root(exact.whole(1).over(base).power(contagion.bottom), contagion.top)
+}
+
+// Returns each total's probability divided by that of no claims, over a common denominator. The
+// chance of n claims is that of n - 1, times m * (1 + c * (n - 1)) / (n * (1 + c * m)).
+fn Small.sums_over_counts(self, last: Int, contagion: Contagion) -> (List<Nat>, Nat) {
   var ways = List.filled_by(last + 1, total => Nat.from_u64(u64(Int(total == 0))))
   var sums = copy ways, bottom = Nat.from_u64(1)
   for count in 1..=last {
+    more = @average * (contagion.bottom + contagion.top * (count - 1))
     ways = List.filled_by(last + 1, total => {
       var sum = Nat.zero()
       for amount in 1..min(total + 1, @weights.size) {
-        sum = sum.add(ways[total - amount].mul(Nat.from_u64(u64(@average * @weights[amount]))))
+        sum = sum.add(ways[total - amount].mul(Nat.from_u64(u64(more * @weights[amount]))))
       }
 
       sum
     })
 
-    factor = Nat.from_u64(u64(10 * @weights.sum() * count))
+    factor = Nat.from_u64(u64(count * (contagion.bottom * @unit() + contagion.top * @paid())))
     bottom = bottom.mul(factor)
     for total in 0..=last { sums[total] = sums[total].mul(factor).add(ways[total]) }
   }

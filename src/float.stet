@@ -6,7 +6,7 @@ import ./ratio { Ratio }
 
 pub type Direction = down | up
 
-pub spec fn Direction.opposite(self) -> Direction {
+pub fn Direction.opposite(self) -> Direction {
   if self is :down { :up } else { :down }
 }
 

@@ -9,6 +9,8 @@ import ./theory { Truth }
 // The chance of no claims is about 2^(-1.44 * average), which has to fit a float's exponent.
 pub const max_average = 1e17
 
+pub const max_contagion = 100.0
+
 // A row of the table of claim sizes. A claim has this amount with a chance that's in proportion to
 // the weight, so the weights don't have to add up to 1.
 pub data ClaimSize { amount: Int, weight: F64 }
@@ -27,6 +29,13 @@ pub InvalidPortfolio is Shown {
   }
 }
 
+// This isn't a case of InvalidPortfolio, since a program may match every one of those.
+pub type InvalidContagion = bad_contagion
+
+pub InvalidContagion is Shown {
+  fn text(self) -> Text { "the contagion has to be from 0 to 100" }
+}
+
 // Claims of `size` steps come `rate` times a year, on average.
 pub data Rate { size: Int, rate: Bounds } where size > 0 and not rate.low.is_zero()
 
@@ -36,6 +45,8 @@ pub type Rates {
   pub readonly by_size: List<Rate>,
   // The sum of the rates. A claim for nothing changes no total, so it's in neither.
   pub readonly overall: Bounds,
+  // The variance of a factor, with an average of 1, that multiplies all of a year's rates.
+  pub readonly contagion: Bounds = bounds.zero,
 } where step > 0 and every i in 1..by_size.size { by_size[i - 1].size < by_size[i].size }
 
 // Says whether that's the distribution for rates that lie between these bounds.
@@ -114,6 +125,14 @@ pub fn Rates.new(average_claims: F64, sizes: [ClaimSize]) -> Rates fails Invalid
 
   rates
 }
+
+pub fn Rates.with_contagion(self, contagion: F64) -> Rates fails InvalidContagion {
+  found = Bounds.of_double(contagion) else fail :bad_contagion
+  if contagion > max_contagion { fail :bad_contagion }
+  Rates { ..self, contagion: found }
+}
+
+pub fn Rates.is_poisson(self) -> Bool { @contagion.high.is_zero() }
 
 fn sum_of(weights: Map<Int, Bounds>) -> Bounds {
   spec entries = weights.entry_list()

@@ -29,3 +29,17 @@ test "input that makes no sense is refused" {
 }
 
 expect "{InvalidPortfolio.negative_amount(3)}" == "the claim size at index 3 has a negative amount"
+
+test "a contagion is any number from 0 to 100" {
+  rates = Rates.new(1.0, [size(1, 1.0)])
+  expect rates.is_poisson() and rates.with_contagion(each(0.0, -0.0)).is_poisson()
+  expect not rates.with_contagion(each(5e-324, 1.5, 100.0)).is_poisson()
+}
+
+test "any other contagion is refused" {
+  above_100 = 100.0.nextafter(F64.infinity())
+  bad = each(-0.01, -5e-324, above_100, 100.5, F64.infinity(), -F64.infinity(), F64.nan())
+  expect Rates.new(each(0.0, 1.0), [size(1, 1.0)]).with_contagion(bad) fails :bad_contagion
+}
+
+expect "{InvalidContagion.bad_contagion}" == "the contagion has to be from 0 to 100"

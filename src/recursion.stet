@@ -1,7 +1,13 @@
 // Panjer's recursion, which goes through the totals in order. With totals and sizes in steps,
 //
-//   P(0)     = e^-(the sum of the rates)
-//   P(total) = (the sum, over the sizes, of size * rate * P(total - size)) / total
+//   P(0)     = the chance of no claims
+//   P(total) = (the sum, over the sizes, of size * rate * Q(total - size)) / total
+//
+// Q(total) is the chance that the other claims in a given claim's year add up to that total. With a
+// Poisson count that's just P(total). With a contagion c, a claim is a sign of a bad year, and
+//
+//   Q(total) = (P(total) + c * (the sum, over the sizes, of rate * Q(total - size)))
+//              / (1 + c * (the sum of the rates))
 //
 // Nothing in it is subtracted, so rounding every operation down gives a lower bound, and rounding
 // every one up gives an upper bound.
@@ -9,8 +15,8 @@ part proofs/recursion
 
 import ./bounds { Bounds }
 import ./convolution { Column, Factor, Factors, Past }
+import ./count
 import ./float { Direction, Float }
-import ./poisson
 import ./rates { Rate, Rates }
 import ./ratio { Ratio }
 import ./theory { Truth }
@@ -56,7 +62,7 @@ pub fn Recursion.new(rates: Rates) -> Recursion {
     and result.total == 0
     and result.size_limit == rates.largest_size()
 
-  start = poisson.chance_of_none(rates.overall)
+  start = count.chance_of_none(rates.overall, rates.contagion)
   prove every truth: Truth {
     if rates.allow(truth) { start.are_faithful(truth.fraction(truth.probability(0))) }
   } by {
@@ -130,7 +136,7 @@ pub spec fn Recursion.has_given(self, rows: [Row], first: Int) -> Bool {
 // No claim that's larger than this has a part in the current total.
 pub fn Recursion.reach(self) -> Int { min(@total, @size_limit) }
 
-// Returns the upper bound on the probability of the total that's `back` steps before this one.
+// Returns the upper bound on Q, for the total that's `back` steps before this one.
 pub fn Recursion.earlier_high(self, back: Int) -> Float {
   require 0 <= back < @reach()
   claim every truth: Truth {
@@ -142,8 +148,33 @@ pub fn Recursion.earlier_high(self, back: Int) -> Float {
   @upper.history.from_end(back)
 }
 
-// The recursion for one of the two bounds. Its history holds the latest probabilities.
-type Side { direction: Direction, factors: Factors, history: Column }
+// The recursion for one of the two bounds. Its history holds the latest values of Q.
+type Side { direction: Direction, factors: Factors, feedback: Feedback?, history: Column }
+
+// What a side needs to get Q from P, if there's a contagion. Its factors are the plain rates.
+type Feedback { factors: Factors, contagion: Float, dispersion: Float }
+
+fn Feedback.new(rates: Rates, direction: Direction) -> Feedback {
+  factors = rates.by_size.map(each => Factor { size: each.size, value: each.rate.end(direction) })
+  Feedback {
+    // allow(slow-guard): the order of the sizes is checked once for each run of the recursion.
+    factors: Factors.new(factors),
+    contagion: rates.contagion.end(direction),
+    dispersion: count.dispersion(rates.overall, rates.contagion).end(direction.opposite()),
+  }
+}
+
+// Returns Q for the total after the history's last one, given its probability.
+fn Feedback.others(
+  self,
+  probability: Float,
+  history: Column,
+  reach: Int,
+  direction: Direction,
+) -> Float {
+  sum = @factors.convolve(history, reach, direction)
+  probability.plus(@contagion.times(sum, direction), direction).over(@dispersion, direction)
+}
 
 fn Side.new(rates: Rates, start: Bounds, direction: Direction) -> Side {
   claim result.direction == direction
@@ -154,12 +185,12 @@ fn Side.new(rates: Rates, start: Bounds, direction: Direction) -> Side {
   }
 
   factors = rates.by_size.map(each => factor_for(each, direction))
-
-  var history = Column.new()
-  history.push(start.end(direction))
+  feedback = if rates.is_poisson() { none } else { Feedback.new(rates, direction) }
 
   // allow(slow-guard): the order of the sizes is checked once for each run of the recursion.
-  Side { direction, factors: Factors.new(factors), history }
+  var side = Side { direction, factors: Factors.new(factors), feedback, history: Column.new() }
+  side.remember(start.end(direction), 0)
+  side
 }
 
 fn factor_for(each: Rate, direction: Direction) -> Factor {
@@ -195,8 +226,19 @@ fn Side.next(edit self, total: Int, reach: Int) -> Float {
     inflow_over_total(truth, limit, total)
   }
 
+  @remember(probability, reach)
+  probability
+}
+
+// Adds the next total to the history, given its probability.
+inline fn Side.remember(edit self, probability: Float, reach: Int) {
+  others = if @feedback is some(feedback) {
+    feedback.others(probability, @history, reach, @direction)
+  } else {
+    probability
+  }
+
   // The history only gets this far ahead of the reach once the reach has stopped growing.
   if @history.size() >= 2 * reach + drop_batch { @history.keep_last(reach) }
-  @history.push(probability)
-  probability
+  @history.push(others)
 }

@@ -1,4 +1,6 @@
+import /model { Contagion, Small }
 import ./exact
+import ./poisson
 import ./rates { ClaimSize }
 
 // The plain version rounds term by term, and keeps every probability.
@@ -58,4 +60,50 @@ test "the earlier upper bounds are the ones that were given at the time" {
     for back in 0..recursion.reach() { expect recursion.earlier_high(back) == highs[total - back] }
     recursion.advance()
   }
+}
+
+test "with a contagion, each row holds the true chances" (small: Small, contagion: Contagion) {
+  rates = Rates.new(small.average_claims(), small.sizes()).with_contagion(contagion.double())
+  var recursion = Recursion.new(rates)
+  truths = small.chances(24, contagion)
+  for total in 0..=24 by rates.step {
+    row = recursion.row
+    expect truths[total].probability.is_within(row.probability)
+    expect truths[total].at_most.is_within(row.at_most)
+    expect exact.is_narrow(row.probability, 44) and exact.is_narrow(row.at_most, 44)
+    recursion.advance()
+  }
+}
+
+// This is Panjer's recursion for a negative binomial count as the textbooks give it, with no Q.
+fn textbook_probabilities(rates: Rates, last: Int) -> List<Bounds> {
+  dispersion = bounds.one.plus(rates.contagion.times(rates.overall))
+  var all: List<Bounds> = [count.chance_of_none(rates.overall, rates.contagion)]
+  for total in 1..=last {
+    var sum = bounds.zero
+    for each in rates.by_size {
+      if each.size > total { break }
+      factor = bounds.whole(each.size).plus(rates.contagion.times(bounds.whole(total - each.size)))
+      sum = sum.plus(each.rate.times(factor).times(all[total - each.size]))
+    }
+
+    all.push(sum.over(dispersion.times(bounds.whole(total))))
+  }
+
+  all
+}
+
+test "with a contagion, it agrees with the textbook after old totals are dropped" {
+  amounts = [3, 45, 200] + List.filled_by(20, i => 10 + i) + List.filled_by(14, i => 60 + 3 * i)
+  sizes = amounts.map(amount => ClaimSize { amount, weight: 1.0 / F64(amount) })
+  rates = Rates.new(each(1e-200, 30.0, 5000.0), sizes).with_contagion(each(0.01, 7.3))
+  var recursion = Recursion.new(rates)
+  for plain in textbook_probabilities(rates, 3 * drop_batch) {
+    fast = recursion.row.probability
+    expect fast.low <= plain.high and plain.low <= fast.high
+    expect exact.is_narrow(fast, 40) and exact.is_narrow(plain, 40)
+    recursion.advance()
+  }
+
+  expect recursion.lower.history.size() <= 2 * 200 + drop_batch
 }
