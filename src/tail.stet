@@ -6,8 +6,8 @@
 part proofs/one_large_claim, proofs/tail
 
 import ./bounds { Bounds }
+import ./count
 import ./float { Float }
-import ./poisson
 import ./rates { Rates, sizes_rise }
 import ./ratio { Ratio }
 import ./recursion { Recursion, Row, are_true }
@@ -186,16 +186,19 @@ fn chance_of_larger_claim(recursion: Recursion) -> Bounds {
     bounds.faithful_if_decided(result, truth.fraction(summed(truth, total, total)))
   }
 
-  poisson.chance_of_some(recursion.rates.sum_above(recursion.total))
+  count.chance_of_some(recursion.rates.sum_above(recursion.total), recursion.rates.contagion)
 }
 
 // Returns an upper bound on R, the chance that the total is above the current one, n, in a year
 // whose claims are all within the recursion's reach.
 //
-// Write a(size) for size * rate, and add up k * P(k) = the sum of a(size) * P(k - size) for every k
-// above n. The left side is at least (n + 1) * R. The right side is mean * R + crossing, where mean
-// is the sum of a(size), and crossing is the sum of a(size) * (the last `size` probabilities). So
-// R <= crossing / (n + 1 - mean), once that divisor is positive.
+// Add up both of the recursion's equations for every total above n, and write U for the sum of Q.
+//
+//   (n + 1) * R <= mean * U + crossing
+//   damping * U <= R + contagion * recent_claims
+//
+// With m for mean / damping, R <= (crossing + m * contagion * recent_claims) / (n + 1 - m), once
+// that divisor is positive. For a Poisson count, that's crossing / (n + 1 - mean).
 fn bound_on_rest(recursion: Recursion) -> Float {
   spec reach = recursion.reach()
   spec total = recursion.total
@@ -205,7 +208,41 @@ fn bound_on_rest(recursion: Recursion) -> Float {
     }
   }
 
-  var mean = float.zero, crossing = float.zero, recent = float.zero, counted = 0
+  sums = sums_within_reach(recursion)
+  var mean = sums.mean, crossing = sums.crossing
+  if not recursion.rates.is_poisson() {
+    mean = mean.over(damping(recursion).low, :up)
+    carried = recursion.rates.contagion.high.times(sums.recent_claims, :up)
+    crossing = crossing.plus(mean.times(carried, :up), :up)
+  }
+
+  divisor = Float.of(u64(recursion.total + 1)).excess_over(mean, :down)
+  if divisor.is_zero() { float.one } else { crossing.over(divisor, :up) }
+}
+
+// A year with no claim beyond the recursion's reach tends to be a good one. Returns how many times
+// lower its rates are, on average.
+fn damping(recursion: Recursion) -> Bounds {
+  count.dispersion(recursion.rates.sum_above(recursion.reach()), recursion.rates.contagion)
+}
+
+// Upper bounds on three sums, over the sizes within the recursion's reach. A size's `recent` is the
+// sum of the last `size` values of Q.
+data Sums {
+  // The sum of size * rate.
+  mean: Float,
+  // The sum of size * rate * recent.
+  crossing: Float,
+  // The sum of rate * recent, which is only worked out if there's a contagion.
+  recent_claims: Float,
+}
+
+fn sums_within_reach(recursion: Recursion) -> Sums {
+  spec reach = recursion.reach()
+  spec total = recursion.total
+
+  var mean = float.zero, crossing = float.zero, recent_claims = float.zero
+  var recent = float.zero, counted = 0
   spec var done = 0
   for at, each in recursion.rates.by_size {
     invariant done == at and 0 <= counted <= reach
@@ -227,10 +264,12 @@ fn bound_on_rest(recursion: Recursion) -> Float {
     proof next_size_of_any(reach, total, at)
     mean = mean.plus(factor, :up)
     crossing = crossing.plus(factor.times(recent, :up), :up)
+    if not recursion.rates.is_poisson() {
+      recent_claims = recent_claims.plus(each.rate.high.times(recent, :up), :up)
+    }
+
     spec done += 1
   }
 
-  divisor = Float.of(u64(recursion.total + 1)).excess_over(mean, :down)
-  proof formula_bounds_rest(recursion, done, divisor)
-  if divisor.is_zero() { float.one } else { crossing.over(divisor, :up) }
+  Sums { mean, crossing, recent_claims }
 }

@@ -1,6 +1,10 @@
-import /model { Small }
+import /model { Contagion, Small }
 import ./exact { Fraction }
 import ./rates { ClaimSize, Rates }
+
+fn rates_like(small: Small, contagion: Contagion) -> Rates {
+  Rates.new(small.average_claims(), small.sizes()).with_contagion(contagion.double())
+}
 
 // The refined bounds leave so little to the rough one that a slip in it wouldn't show there.
 test "the rough bounds hold the true tail at every total" (small: Small) {
@@ -10,6 +14,31 @@ test "the rough bounds hold the true tail at every total" (small: Small) {
   for total in 0..=24 by rates.step {
     expect truths[total].above().is_within(rough_chance_above(recursion))
     recursion.advance()
+  }
+}
+
+test "and so they do with a contagion" (small: Small, contagion: Contagion) {
+  rates = rates_like(small, contagion)
+  var recursion = Recursion.new(rates)
+  truths = small.chances(24, contagion)
+  for total in 0..=24 by rates.step {
+    expect truths[total].above().is_within(rough_chance_above(recursion))
+    recursion.advance()
+  }
+}
+
+// With a contagion of 1 and one size, more than n claims have a chance of (m / (1 + m))^(n + 1).
+test "the bound on the rest of a geometric tail is above it, and closes in on it" {
+  average = each(1, 3, 20)
+  rates = Rates.new(F64(average), [ClaimSize { amount: 1, weight: 1.0 }]).with_contagion(1.0)
+  var recursion = Recursion.new(rates)
+  for total in 1..300 {
+    recursion.advance()
+    truth = exact.ratio(average, 1 + average).power(total + 1)
+    expect truth.is_bounded_by(bound_on_rest(recursion), :up)
+    if total >= 10 * average {
+      expect truth.times(exact.ratio(5, 4)).is_bounded_by(bound_on_rest(recursion), :down)
+    }
   }
 }
 
