@@ -16,6 +16,13 @@ import ./theory { Truth }
 // Later totals are added until all the rest are below 2^-this of the answer.
 const precision = 56
 
+// A long tail makes do with this many bits, which are over seven digits.
+const long_precision = 25
+
+// With a contagion, a sum stops at about this many times its total, whatever is left. That only
+// happens if the bounds are wide anyway, and then the upper ones may never fall.
+const max_stretch = 32
+
 // Says whether these are the chances of exceeding `first` steps, `first` + 1 steps and so on.
 pub spec fn are_tails(tails: [Bounds], truth: Truth, first: Int) -> Bool {
   every i in 0..tails.size {
@@ -147,13 +154,18 @@ fn chance_above(edit recursion: Recursion) -> Bounds {
   rough = rough_chance_above(recursion)
   if rough.low >= float.half { return rough }
 
-  var sum = chance_of_larger_claim(recursion)
+  large = chance_of_larger_claim(recursion)
+  effort = effort_for(recursion, rough, large)
+  if effort is :none_needed and not rough.low.is_zero() { return rough }
+
+  var sum = large
+  start = recursion.total
   recursion.exclude_larger_claims()
   loop {
     invariant is_summed(sum, recursion, rates, total)
 
     rest = bound_on_rest(recursion)
-    if rest <= sum.low.scaled(-precision) {
+    if effort.is_done(sum, large, rest, start, recursion.total) {
       later = Bounds { low: float.zero, high: rest }
       proof tail_has_two_parts(total, recursion.total)
       prove every truth: Truth {
@@ -173,6 +185,34 @@ fn chance_above(edit recursion: Recursion) -> Bounds {
       proof sum_grows_by_a_total(total, recursion.total)
     }
   }
+}
+
+// How far to go in adding up the later totals.
+type Effort = poisson | short_tail | long_tail | none_needed
+
+// With a contagion, the tail only falls by a factor of e in about contagion * mean steps. If that's
+// much more than the total, the tail is large, and one minus the rest loses few digits.
+fn effort_for(recursion: Recursion, rough: Bounds, large: Bounds) -> Effort {
+  if recursion.rates.is_poisson() { return :poisson }
+  mean = sums_within_reach(recursion).mean.over(damping(recursion).low, :up)
+  length = recursion.rates.contagion.high.times(mean, :up)
+  if length <= Float.of(u64(32 + recursion.total / 32)) { return :short_tail }
+  if length > Float.of(u64(recursion.total), 1) { return :none_needed }
+  error = rough.high.excess_over(rough.low, :up)
+  if is_close_enough(error, rough, large) { :none_needed } else { :long_tail }
+}
+
+// `sum` is `large`, plus the totals after `start` up to `total`. `rest` bounds those that are left.
+fn Effort.is_done(self, sum: Bounds, large: Bounds, rest: Float, start: Int, total: Int) -> Bool {
+  if rest <= sum.low.scaled(-precision) { return true }
+  if self is :poisson or sum.low.is_zero() { return false }
+  total / max_stretch > start + 64
+    or (self is not :short_tail and is_close_enough(rest, sum, large))
+}
+
+// Only the smaller claims' part of the tail counts here, since a threshold may turn on it alone.
+fn is_close_enough(error: Float, above: Bounds, large: Bounds) -> Bool {
+  error <= above.low.excess_over(large.low, :down).scaled(-long_precision)
 }
 
 fn chance_of_larger_claim(recursion: Recursion) -> Bounds {

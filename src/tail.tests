@@ -105,6 +105,51 @@ test "so does the tail just past the median, which is the slowest" {
   expect_quick_tail(Rates.new(1.61, [ClaimSize { amount: 1, weight: 1.0 }]), 1)
 }
 
+// Returns the chance of exceeding the total, and how many steps the recursion took to find it.
+fn timed_tail(rates: Rates, total: Int) -> (Bounds, Int) {
+  var recursion = Recursion.new(rates)
+  for _ in 0..total { recursion.advance() }
+  found = chance_above(edit recursion)
+  (found, recursion.total)
+}
+
+type Claims = Int where -3 <= it <= 17
+
+test "with a contagion, a tail takes time in proportion to its total" (
+  rows: [WildRow; 4],
+  claims: Claims,
+  contagion: Contagion,
+  total: Early,
+) {
+  rates = Rates.new(F64.from_decimal(1, claims), rows.map(row => row.size()))
+  (found, steps) = timed_tail(rates.with_contagion(contagion.double()), total)
+  expect steps <= 33 * total + 2100 and not found.low.is_zero()
+  if claims <= 6 and rows.all(row => row.rarity < 308) { expect exact.is_narrow(found, 24) }
+}
+
+test "a long tail is close, and soon over, wherever it's cut" {
+  sizes = [ClaimSize { amount: 1, weight: 0.7 }, ClaimSize { amount: 3, weight: 0.3 }]
+  contagion = each(0.3, 1.1, 99.9)
+  rates = Rates.new(100.1 / contagion, sizes).with_contagion(contagion)
+  total = each(3, 30, 100, 300, 1000, 2000, 3000, 4000, 6000, 20_000)
+  (found, steps) = timed_tail(rates, total)
+  expect exact.is_narrow(found, 24) and steps <= 3 * total + 4
+}
+
+test "a long geometric tail lies between its bounds" {
+  rates = Rates.new(50.0, [ClaimSize { amount: 1, weight: 1.0 }]).with_contagion(1.0)
+  total = each(1, 24, 25, 500, 1200, 2000)
+  expect exact.ratio(50, 51).power(total + 1).is_within(timed_tail(rates, total).0)
+}
+
+test "a tail ends even if subnormal weights keep its upper bounds from falling" {
+  sizes = [ClaimSize { amount: 1, weight: 5e-324 }]
+  total = each(10, 300, 5000)
+  (found, steps) = timed_tail(Rates.new(100.0, sizes).with_contagion(1.0), total)
+  expect exact.ratio(100, 101).power(total + 1).is_within(found) and not found.low.is_zero()
+  expect steps <= 33 * total + 2100
+}
+
 type Percent = Int where 1 <= it <= 99
 
 test "a total at the distance given is within the chance" (small: Small, percent: Percent) {
