@@ -113,12 +113,12 @@ pub spec fn is_far_enough(
 }
 
 // `above` is the chance of exceeding `total`. Returns how many steps further a total is surely
-// exceeded with at most `chance`, if that can be told without the recursion.
+// exceeded with at most `chance`, if that can be told without the recursion. The count is Poisson.
 //
 // A year with just one claim above `total`, whose other claims add up to no more than `total`, is
 // within that claim's size of it. Its chance is the claim's rate times 1 - `above`.
 pub fn distance_to_chance(rates: Rates, total: Int, above: Bounds, chance: Bounds) -> Int? {
-  require total >= 0
+  require total >= 0, rates.is_poisson()
   claim if result is some(distance) { is_far_enough(distance, rates, total, above, chance) }
 
   within = above.complement()
@@ -135,6 +135,29 @@ pub fn distance_to_chance(rates: Rates, total: Int, above: Bounds, chance: Bound
       proof one_claim_lowers_any_tail(rates, total, at)
       return each.size
     }
+  }
+
+  none
+}
+
+// The same for the recursion's total, n, where there's a contagion and that product is too high.
+//
+// Add up the recursion's first equation for the totals from n + 1 to n + d. It shows that their
+// chance, times n + d, is at least the sum of size * rate for the sizes from n + 1 to d, times the
+// sum of Q up to n. By the second, that last sum is (1 - `above` - contagion * recent_claims) /
+// damping.
+pub fn distance_with_contagion(recursion: Recursion, above: Bounds, chance: Bounds) -> Int? {
+  require not recursion.rates.is_poisson()
+
+  carried = recursion.rates.contagion.high.times(sums_within_reach(recursion).recent_claims, :up)
+  within = above.complement().low.excess_over(carried, :down).over(damping(recursion).high, :down)
+  var flow = float.zero
+  for each in recursion.rates.by_size {
+    if each.size <= recursion.total { continue }
+    flow = flow.plus(each.rate.low.times(Float.of(u64(each.size)), :down), :down)
+    end = Float.of(u64(recursion.total) + u64(each.size))
+    later = above.high.excess_over(flow.times(within, :down).over(end, :down), :up)
+    if later <= chance.low { return each.size }
   }
 
   none

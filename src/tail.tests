@@ -166,3 +166,28 @@ test "a total at the distance given is within the chance" (small: Small, percent
     recursion.advance()
   }
 }
+
+test "and so it is with a contagion" (small: Small, contagion: Contagion, percent: Percent) {
+  rates = rates_like(small, contagion)
+  if rates.is_poisson() { return }
+  var recursion = Recursion.new(rates)
+  truths = small.chances(2 * small.weights.size, contagion)
+  for total in 0..rates.largest_size() {
+    above = rough_chance_above(recursion)
+    chance = above.times(bounds.whole(percent).over(bounds.whole(100)))
+    if distance_with_contagion(recursion, above, chance) is some(distance) {
+      expect truths[(total + distance) * rates.step].above().high.is_bounded_by(chance.low, :up)
+    }
+
+    recursion.advance()
+  }
+}
+
+// No claim has a chance of 1/2 and one claim of 1/4, where a Poisson count's product would be 1/2.
+test "a contagion makes a lone large claim rarer than its rate suggests" {
+  rates = Rates.new(1.0, [ClaimSize { amount: 1, weight: 1.0 }]).with_contagion(1.0)
+  recursion = Recursion.new(rates)
+  above = rough_chance_above(recursion)
+  expect distance_with_contagion(recursion, above, bounds.exactly(Float.of(65, -8))) == 1
+  expect distance_with_contagion(recursion, above, bounds.exactly(Float.of(63, -8))) is none
+}

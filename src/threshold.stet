@@ -129,7 +129,12 @@ fn length_of_long_tie(recursion: Recursion, above: Bounds, chance: Bounds) -> In
   }
 
   if recursion.rates.largest_size() <= longest_tie or above.low > chance.high { return none }
-  length = try tail.distance_to_chance(recursion.rates, recursion.total, above, chance)
+  length = if recursion.rates.is_poisson() {
+    try tail.distance_to_chance(recursion.rates, recursion.total, above, chance)
+  } else {
+    try tail.distance_with_contagion(recursion, above, chance)
+  }
+
   if length > longest_tie and tail.is_level(recursion) { length } else { none }
 }
 

@@ -1,5 +1,6 @@
 import sim
-import /model { Small }
+import /model { Contagion, Small }
+import ./count
 import ./poisson
 import ./rates { ClaimSize }
 
@@ -32,6 +33,15 @@ test "a search takes time in proportion to its answer" (small: Small, zeros: Zer
   expect steps <= 24 * (total / rates.step + 5)
 }
 
+type FewZeros = Int where 0 <= it <= 40
+
+test "and so it does with a contagion" (small: Small, contagion: Contagion, zeros: FewZeros) {
+  rates = Rates.new(small.average_claims(), small.sizes()).with_contagion(contagion.double())
+  (found, steps) = timed_search(rates, F64.from_decimal(1, -zeros))
+  (:exactly(total) | :between(total, _)) = found
+  expect steps <= 33 * (total / rates.step + 70)
+}
+
 type Magnitude = Int where 6 <= it <= 18
 type Rarity = Int where -1 <= it <= 323
 
@@ -48,6 +58,31 @@ test "a tie with a huge claim is left early" (small: Small, magnitude: Magnitude
   // The chance that the small claims add up to this much is below any double.
   most = 2500
   expect lowest <= most and huge <= highest <= huge + most and recursion.total <= 2 * most
+}
+
+// The small claims' tail is long, so how far the search goes depends on the lowest candidate.
+fn expect_tie_is_left_early(rates: Rates) {
+  largest = rates.by_size.last() else panic("it pays")
+  var recursion = Recursion.new(rates)
+  found = search(edit recursion, count.chance_of_some(largest.rate, rates.contagion))
+  :between(lowest, highest) = found else panic("{found} is one number, though it's a tie")
+  most = 3 * lowest + 100
+  expect recursion.total <= most and largest.size <= highest <= largest.size + most
+}
+
+type Uncommon = Int where -1 <= it <= 30
+
+test "so is one with a contagion" (small: Small, contagion: Contagion, rarity: Uncommon) {
+  rare = ClaimSize { amount: 1_000_000_000_001, weight: F64.from_decimal(1, -rarity) }
+  sizes = small.sizes() + [rare, ClaimSize { amount: 1, weight: 0.1 }]
+  rates = Rates.new(small.average_claims() / 10.0 + 0.1, sizes)
+  expect_tie_is_left_early(rates.with_contagion(contagion.double()))
+}
+
+test "even if the huge claim's chance is subnormal, or it isn't rare at all" {
+  (average, weight) = each((2.0, 5e-324), (1e17, 1e17))
+  sizes = [ClaimSize { amount: 1, weight: 1.0 }, ClaimSize { amount: 1_000_000_000_000, weight }]
+  expect_tie_is_left_early(Rates.new(average, sizes).with_contagion(100.0))
 }
 
 // A step of the history or a row takes under 100 bytes, and a list asks for more as it grows.
