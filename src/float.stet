@@ -208,6 +208,12 @@ pub fn Float.scaled(self, power: Int) -> Float {
   if @is_zero() { zero } else { Float { exponent: @exponent + power, mantissa: @mantissa } }
 }
 
+// Returns the next whole number above this, or none if that doesn't fit an Int.
+pub fn Float.whole_above(self) -> Int? {
+  if @exponent >= 0 { return none }
+  Int(shifted(@mantissa, -@exponent).0).checked_add(1)
+}
+
 // Rounds a number that is `mantissa` if it's exact, and otherwise between that and the next one.
 fn rounded(mantissa: u64, exponent: Int, is_inexact: Bool, direction: Direction) -> Float {
   require mantissa >= top_bit

@@ -46,3 +46,11 @@ test "numbers far below a double's range keep their value" {
   expect one.plus(tiny, :down) == one and one.plus(tiny, :up) > one
   expect one.excess_over(tiny, :down) < one and one.excess_over(tiny, :up) == one
 }
+
+test "the next whole number is above a float, by at most 1" (n: u64, exponent: i8) {
+  x = Float.of(n, exponent)
+  match x.whole_above() {
+    some(whole) => expect Float.of(u64(whole - 1)) <= x < Float.of(u64(whole))
+    none => expect x >= Float.of(u64(Int.max_value()))
+  }
+}

@@ -163,6 +163,29 @@ pub fn distance_with_contagion(recursion: Recursion, above: Bounds, chance: Boun
   none
 }
 
+// With a contagion, each Q is nearly an average of earlier ones. If subnormal weights make the
+// rates wide enough, the upper bounds grow instead, and never show that a tail is small. Says
+// whether that may be so, and the upper bounds so far have no more to tell.
+pub fn has_run_away(recursion: Recursion) -> Bool {
+  if recursion.rates.is_poisson() or recursion.row.at_most.high < float.one { return false }
+  dispersion = count.dispersion(recursion.rates.sum_above(0), recursion.rates.contagion)
+  dispersion.high.excess_over(dispersion.low, :up) >= float.half
+}
+
+// Returns a total that's surely exceeded with at most this chance, or none if it doesn't fit an
+// Int. It needs no recursion, but takes every claim to be of the largest size.
+//
+// Past twice the average count, the tail halves within every 2 * dispersion claims.
+pub fn distant_total(rates: Rates, chance: Bounds) -> Int? {
+  require not chance.low.is_zero()
+
+  start = try rates.overall.high.scaled(1).whole_above()
+  per_halving = try count.dispersion(rates.overall, rates.contagion).high.scaled(1).whole_above()
+  halvings = max(-63 - chance.low.exponent, 0)
+  claims = try start.checked_add(try per_halving.checked_mul(halvings))
+  claims.checked_mul(rates.largest_size())
+}
+
 fn chance_above(edit recursion: Recursion) -> Bounds {
   proved require recursion.has_all_claims()
   spec total = old recursion.total

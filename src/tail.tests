@@ -191,3 +191,10 @@ test "a contagion makes a lone large claim rarer than its rate suggests" {
   expect distance_with_contagion(recursion, above, bounds.exactly(Float.of(65, -8))) == 1
   expect distance_with_contagion(recursion, above, bounds.exactly(Float.of(63, -8))) is none
 }
+
+test "a distant total is within the chance" (small: Small, contagion: Contagion, percent: Percent) {
+  rates = rates_like(small, contagion)
+  chance = bounds.whole(percent).over(bounds.whole(each(100, 100_000)))
+  total = distant_total(rates, chance) else panic("it's small")
+  expect timed_tail(rates, total).0.high <= chance.low
+}

@@ -81,7 +81,7 @@ fn search(edit recursion: Recursion, chance: Bounds) -> Threshold fails Threshol
     invariant recursion.is_at(rates, recursion.total) and recursion.has_given(rows, first)
     invariant holds_tail(above, rates, recursion.total) and may_skip(rates, chance, first)
 
-    if length_of_long_tie(recursion, above, chance) is some(length) {
+    if length_to_skip(recursion, above, chance) is some(length) {
       highest = recursion.total.checked_add(length) else fail :too_large
       tails = tail.chances_above(rows, edit recursion)
       prove holds_tails(tails, rates, first)
@@ -117,6 +117,13 @@ fn search(edit recursion: Recursion, chance: Bounds) -> Threshold fails Threshol
   found = choose(tails, chance, first, step)
   proof choice_includes_threshold(found, rates, chance, tails, first)
   found
+}
+
+// If going on wouldn't decide anything for a long time, returns how many more steps surely do.
+fn length_to_skip(recursion: Recursion, above: Bounds, chance: Bounds) -> Int?
+    fails ThresholdError {
+  if not tail.has_run_away(recursion) { return length_of_long_tie(recursion, above, chance) }
+  tail.distant_total(recursion.rates, chance) else fail :too_large
 }
 
 // If the chance of a rare, huge claim is too close to `chance` to call, so is every total up to

@@ -85,6 +85,23 @@ test "even if the huge claim's chance is subnormal, or it isn't rare at all" {
   expect_tie_is_left_early(Rates.new(average, sizes).with_contagion(100.0))
 }
 
+// Every reading of one weight gives the same portfolio as a weight of 1 does.
+test "a search ends even if subnormal weights keep its upper bounds from falling" {
+  (average, contagion) = each((100.0, 1.0), (21.0, 1.0), (3000.0, 0.01), (5.0, 100.0))
+  chance = each(0.3, 0.005, 1e-30)
+  weight = each(5e-324, 1e-322)
+  wide = Rates.new(average, [ClaimSize { amount: 1, weight }]).with_contagion(contagion)
+  narrow = Rates.new(average, [ClaimSize { amount: 1, weight: 1.0 }]).with_contagion(contagion)
+  :exactly(truth) = find(narrow, chance) else panic("it's no tie")
+  (found, steps) = timed_search(wide, chance)
+  (lowest, highest) = match found {
+    :exactly(total) => (total, total)
+    :between(low, high) => (low, high)
+  }
+
+  expect lowest <= truth <= highest and steps <= 100 * (lowest + 70)
+}
+
 // A step of the history or a row takes under 100 bytes, and a list asks for more as it grows.
 fn expect_little_memory(rates: Rates, chance: F64) {
   bytes = sim.bytes_allocated(() => { _ = find(rates, chance) })
