@@ -1,5 +1,6 @@
 // The distribution of a year's insurance claims, with a lower and an upper bound on every
-// probability. The number of claims is Poisson, and their sizes are independent.
+// probability. The number of claims is Poisson, or negative binomial if there's a contagion, and
+// their sizes are independent.
 
 pub module
 
@@ -15,6 +16,7 @@ pub type Digits = bounds.Digits
 
 pub type ClaimSize = rates.ClaimSize
 pub type InvalidPortfolio = rates.InvalidPortfolio
+pub type InvalidContagion = rates.InvalidContagion
 pub type Total = distribution.Total
 pub type Distribution = distribution.Distribution
 pub type Threshold = threshold.Threshold
@@ -69,6 +71,13 @@ pub fn Portfolio.new(average_claims: F64, sizes: [ClaimSize]) -> Portfolio fails
   }
 
   Portfolio { rates: rates.Rates.new(average_claims, sizes) }
+}
+
+// Returns this portfolio with good and bad years, in place of any contagion that it had. With an
+// average of m, its claim count has a variance of m + contagion * m^2. So a claim rate that varies
+// by 5% from year to year is a contagion of 0.0025. It has to be from 0, which is Poisson, to 100.
+pub fn Portfolio.with_contagion(self, contagion: F64) -> Portfolio fails InvalidContagion {
+  Portfolio { rates: @rates.with_contagion(contagion) }
 }
 
 // Works out the probabilities of the totals from `first` to `last`, including both. The recursion

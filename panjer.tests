@@ -1,4 +1,4 @@
-import ./model { Small }
+import ./model { Contagion, Small }
 import ./src/exact
 
 fn portfolio(average: F64, sizes: [(Int, F64)]) -> Portfolio {
@@ -135,3 +135,149 @@ test "a threshold that doesn't fit an Int is refused" {
   tied = portfolio(1.0, [(each(1, 7), 1.0), (Int.max_value(), 1e-30)])
   expect tied.threshold(1e-30) fails :too_large
 }
+
+test "with a contagion, the true chances lie between close bounds" (
+  small: Small,
+  contagion: Contagion,
+  a: Early,
+  b: Early,
+) {
+  (first, last) = (min(a, b), max(a, b))
+  totals = portfolio_like(small).with_contagion(contagion.double()).distribution(first, last)
+  truths = small.chances(last, contagion)
+  for total in first..=last {
+    expect truths[total].probability.is_within(totals.probability(total))
+    expect truths[total].at_most.is_within(totals.at_most(total))
+    expect truths[total].above().is_within(totals.above(total))
+    expect exact.is_narrow(totals.probability(total), 44)
+    expect exact.is_narrow(totals.at_most(total), 44)
+    expect exact.is_narrow(totals.above(total), 44)
+  }
+}
+
+// The model is too slow for a long tail, so each chance is a little above that of an early total.
+test "and the true threshold is one number" (small: Small, contagion: Contagion, at: Early) {
+  book = portfolio_like(small).with_contagion(contagion.double())
+  (_, high) = book.distribution(at, at).above(at).to_doubles() else panic("it's in range")
+  if high == 0.0 { return }
+  double = min(high * 1.000001, 1.0)
+  (digits, power) = double.decimal_digits() else panic("it's finite")
+  chance = exact.decimal(digits, power)
+  truth =
+    small.chances(at, contagion).find_where(chances => chances.above().high.is_at_most(chance))
+  expect book.threshold(double) == :exactly(truth else panic("the early total does"))
+}
+
+test "a contagion of 0 changes no answer" (small: Small, last: Early, zeros: Zeros) {
+  plain = portfolio_like(small)
+  book = each(plain, plain.with_contagion(3.0)).with_contagion(0.0)
+  (totals, expected) = (book.distribution(0, last), plain.distribution(0, last))
+  for total in 0..=last {
+    expect totals.probability(total) == expected.probability(total)
+    expect totals.at_most(total) == expected.at_most(total)
+    expect totals.above(total) == expected.above(total)
+  }
+
+  chance = F64.from_decimal(1, -zeros)
+  expect book.threshold(chance) == plain.threshold(chance)
+}
+
+test "a tiny contagion's bounds are as close as Poisson's" (small: Small, last: u8, zeros: Zeros) {
+  plain = portfolio_like(small)
+  book = plain.with_contagion(each(1e-300, 5e-324))
+  (totals, expected) = (book.distribution(last, last), plain.distribution(last, last))
+  for (found, poisson) in [
+    (totals.probability(last), expected.probability(last)),
+    (totals.above(last), expected.above(last)),
+  ] {
+    error = poisson.high.excess_over(poisson.low, :up).plus(poisson.low.scaled(-56), :up)
+    expect found.low <= poisson.high and poisson.low <= found.high
+    expect found.high.excess_over(found.low, :up) <= error.scaled(2)
+  }
+
+  chance = F64.from_decimal(3, -1 - zeros)
+  expect book.threshold(chance) == plain.threshold(chance)
+}
+
+test "with any contagion, just the totals that can't happen have no chance" {
+  book = portfolio(1e12, [(30, 1.0), (50, 5e-324)]).with_contagion(each(5e-324, 1e-9, 1.0, 100.0))
+  totals = book.distribution(0, 200)
+  for total in 0..=200 {
+    can_happen = total % 10 == 0 and not [10, 20, 40, 70].has(total)
+    chance = totals.probability(total)
+    expect if can_happen { not chance.low.is_zero() } else { chance == bounds.zero }
+  }
+}
+
+// Checks that the bounds agree to seven digits, and fit a true value that rounds to `digits`, the
+// last of which stands for 10^power.
+fn expect_rounds_to(found: Bounds, digits: Int, power: Int) {
+  low = bounds.whole(10 * digits - 5).times_power_of_ten(power - 1).low
+  high = bounds.whole(10 * digits + 5).times_power_of_ten(power - 1).high
+  expect low <= found.high and found.low <= high and exact.is_narrow(found, 24)
+}
+
+test "a contagion of 1 makes the count geometric" {
+  book = portfolio(2.0, [(100, 1.0)]).with_contagion(1.0)
+  totals = book.distribution(0, 200)
+  expect exact.ratio(1, 3).is_within(totals.probability(0))
+  expect exact.ratio(2, 9).is_within(totals.probability(100))
+  expect exact.ratio(4, 27).is_within(totals.probability(200))
+  expect exact.ratio(8, 27).is_within(totals.above(200))
+  expect totals.probability(150) == bounds.zero and book.threshold(0.005) == :exactly(1300)
+}
+
+test "a claim for nothing takes its share of a contagious count" {
+  book = portfolio(3.0, [(0, 1.0), (2, 1.0), (5, 1.0)]).with_contagion(2.0)
+  totals = book.distribution(0, 10)
+  expect_rounds_to(totals.probability(0), 4_472_135_955, -10)
+  expect_rounds_to(totals.probability(7), 5_366_563_146, -11)
+  expect_rounds_to(totals.probability(10), 2_795_979_399, -11)
+  expect_rounds_to(totals.at_most(10), 7_734_648_577, -10)
+  expect_rounds_to(totals.above(10), 2_265_351_423, -10)
+  expect totals.probability(3) == bounds.zero and book.threshold(0.005) == :exactly(62)
+}
+
+test "the very long tail of a large contagion doesn't make the recursion go far" {
+  book = portfolio(1e9, [(1, 1.0)]).with_contagion(100.0)
+  totals = book.distribution(0, 10)
+  expect_rounds_to(totals.probability(0), 7_762_471_166, -10)
+  expect_rounds_to(totals.above(10), 2_007_422_301, -10)
+  expect book.threshold(0.22) == :exactly(1)
+}
+
+test "nor does a huge claim, or a tie with it" {
+  book = portfolio(1.0, [(1, 999_999_998.0), (1_000_000_000_000, 1.0)]).with_contagion(1.0)
+  expect book.threshold(0.005) == :exactly(7)
+  expect_rounds_to(book.distribution(200, 200).above(200), 1_000_000_000, -18)
+  :between(lowest, highest) = book.threshold(1e-9) else panic("it's a tie")
+  expect 80 <= lowest <= 83 and 1_000_000_000_000 <= highest <= 1_000_000_000_200
+}
+
+test "a contagion that makes no sense is refused" {
+  bad = each(-0.01, 100.5, F64.infinity(), F64.nan())
+  expect portfolio(1.0, [(1, 1.0)]).with_contagion(bad) fails :bad_contagion
+}
+
+test "a portfolio that never pays has a total of 0, whatever its contagion" {
+  plain = each(portfolio(0.0, [(1_000_000, 1.0)]), portfolio(5.0, [(0, 1.0)]))
+  book = plain.with_contagion(each(1e-300, 5.0, 100.0))
+  totals = book.distribution(0, each(1_000_000_000, Int.max_value()))
+  expect totals.probability(0) == bounds.one and totals.above(0) == bounds.zero
+  expect totals.at_most(1_000_000_000) == bounds.one and book.threshold(0.005) == :exactly(0)
+}
+
+// This is how a program that gives no contagion may handle a refusal, and it has to keep building.
+fn reason_for(average: F64) -> Str fails InvalidPortfolio {
+  _ = Portfolio(average, []) catch reason {
+    return match reason {
+      :bad_average => "average"
+      :negative_amount(_) | :bad_weight(_) => fail reason
+      :no_weight => "table"
+    }
+  }
+
+  "none"
+}
+
+expect reason_for(-1.0) == "average"

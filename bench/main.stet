@@ -10,9 +10,12 @@ fn falling_table(count: Size, spacing: Int) -> List<ClaimSize> {
 }
 
 fn time(name: Str, average_claims: F64, sizes: [ClaimSize]) {
-  start = Clock.monotonic()
-  found = Portfolio(average_claims, sizes).threshold(0.005)
-  Console.print("{name}: {found} in {Clock.monotonic() - start}")
+  // This contagion is so small that both searches take about as many steps.
+  for contagion in [0.0, 1e-9] {
+    start = Clock.monotonic()
+    found = Portfolio(average_claims, sizes).with_contagion(contagion).threshold(0.005)
+    Console.print("{name}, contagion {contagion}: {found} in {Clock.monotonic() - start}")
+  }
 }
 
 fn main() {
