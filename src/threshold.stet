@@ -109,6 +109,13 @@ fn search(edit recursion: Recursion, chance: Bounds) -> Threshold fails Threshol
     }
 
     above = tail.rough_chance_above(recursion)
+
+    // The tails that are worked out later can be wider than this one, and bring back candidates
+    // that it has ruled out. A Poisson count's ranges are left as they've always been.
+    if above.low > chance.high and not recursion.rates.is_poisson() {
+      rows = [recursion.row]
+      first = recursion.total
+    }
   }
 
   // Unless the chance is tiny or nearly a tie, the first total that may do is sure to.

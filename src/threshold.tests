@@ -85,6 +85,19 @@ test "even if the huge claim's chance is subnormal, or it isn't rare at all" {
   expect_tie_is_left_early(Rates.new(average, sizes).with_contagion(100.0))
 }
 
+// The huge claim's chance is above this one by less than the rounding of a long run of totals.
+test "a search that has to go as far as a huge claim doesn't give an early candidate" {
+  sizes = [
+    ClaimSize { amount: 8, weight: 7.6 },
+    ClaimSize { amount: 1_000_001, weight: 0.013090734087375112 },
+  ]
+
+  rates = Rates.new(0.0034507520314593187, sizes).with_contagion(22.234382699193876)
+  (found, steps) = timed_search(rates, 5.933170280989169e-6)
+  (:exactly(lowest) | :between(lowest, _)) = found
+  expect steps <= 33 * (lowest + 70)
+}
+
 // Every reading of one weight gives the same portfolio as a weight of 1 does.
 test "a search ends even if subnormal weights keep its upper bounds from falling" {
   (average, contagion) = each((100.0, 1.0), (21.0, 1.0), (3000.0, 0.01), (5.0, 100.0))
