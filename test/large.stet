@@ -2,13 +2,18 @@
 // digits with Python's decimal module.
 import panjer { Bounds, ClaimSize, Float, Portfolio }
 
-// Checks that the bounds agree to nine digits, and fit a true value that begins with `digits`, the
-// last of which stands for 10^power.
-fn check(found: Bounds, digits: Int, power: Int) {
+// This many bits are over seven digits.
+const long_tail_bits = 24
+
+// Checks that the bounds agree to nine digits, or that many bits, and fit a true value that begins
+// with `digits`, the last of which stands for 10^power.
+fn check(found: Bounds, digits: Int, power: Int, bits: Int = 30) {
   range = Bounds { low: Float.of(u64(digits)), high: Float.of(u64(digits + 1)) }
   truth = range.times_power_of_ten(power)
   if found.high < truth.low or truth.high < found.low { panic("{found} doesn't hold {truth}") }
-  if found.high.excess_over(found.low, :up) > found.low.scaled(-30) { panic("{found} is too wide") }
+  if found.high.excess_over(found.low, :up) > found.low.scaled(-bits) {
+    panic("{found} is too wide")
+  }
 }
 
 fn check_threshold(portfolio: Portfolio, chance: F64, expected: Int) {
@@ -39,7 +44,54 @@ fn three_hundred_sizes() {
   check_threshold(portfolio, 1e-12, 241_507)
 }
 
+fn good_and_bad_years() {
+  sizes = [ClaimSize { amount: 100, weight: 0.7 }, ClaimSize { amount: 500, weight: 0.3 }]
+  plain = Portfolio(100_000.0, sizes)
+  varied = plain.with_contagion(0.0025)
+  totals = varied.distribution(0, 23_000_000)
+  check(totals.probability(0), 135_055_230_225_810_457, -977)
+  check(totals.above(22_233_700), 409_942_132_681_517_086, -18)
+  check(totals.above(23_000_000), 181_584_053_307_691_056, -18)
+  check_threshold(varied, 0.005, 24_946_600)
+
+  steady = plain.with_contagion(1e-300)
+  steady_totals = steady.distribution(0, 23_000_000)
+  check(steady_totals.probability(0), 356_294_956_530_937_312, -43_447)
+  check(steady_totals.above(23_000_000), 361_733_103_738_687_001, -45)
+  check_threshold(steady, 0.005, 22_233_700)
+
+  expected = plain.distribution(0, 23_000_000)
+  found = plain.with_contagion(0.0).distribution(0, 23_000_000)
+  for total in 0..=23_000_000 by 100 {
+    if found.probability(total) != expected.probability(total)
+        or found.at_most(total) != expected.at_most(total)
+        or found.above(total) != expected.above(total) {
+      panic("a contagion of 0 changed the bounds for {total}")
+    }
+  }
+}
+
+fn a_million_contagious_claims() {
+  sizes = [ClaimSize { amount: 1, weight: 1.0 }]
+  slight = Portfolio(1e6, sizes).with_contagion(0.0001)
+  check(slight.distribution(0, 0).probability(0), 611_310_947_876_208_186, -20_061)
+  totals = slight.distribution(1_500_000, 1_500_000)
+  check(totals.probability(1_500_000), 282_351_251_507_613_315, -429)
+  check(totals.above(1_500_000), 852_184_874_672_291_246, -427)
+
+  // The first of these tails has to be added up, and the second is far too long for that.
+  last = 10_000_000
+  strong = Portfolio(999_999.9, sizes).with_contagion(1.1).distribution(last, last)
+  check(strong.probability(last), 789_677_942_707_773_990, -28, long_tail_bits)
+  check(strong.above(last), 860_819_257_874_496_281, -22, long_tail_bits)
+  largest = Portfolio(1e6, sizes).with_contagion(100.0).distribution(last, last)
+  check(largest.probability(last), 889_286_749_082_002_491, -27)
+  check(largest.above(last), 181_353_156_463_618_811, -19)
+}
+
 fn main() {
   ten_million_equal_claims()
   three_hundred_sizes()
+  good_and_bad_years()
+  a_million_contagious_claims()
 }
