@@ -12,6 +12,8 @@ import ./src/ratio
 import ./src/theory
 import ./src/threshold
 
+pub type Measure = theory.Measure
+
 pub type Digits = bounds.Digits
 
 pub type ClaimSize = rates.ClaimSize
@@ -35,6 +37,9 @@ pub type Portfolio { rates: rates.Rates }
 
 // Says whether those may be this portfolio's true probabilities.
 pub spec fn Portfolio.allows(self, truth: Truth) -> Bool { @rates.allow(truth) }
+
+// Says whether they may be, if it's given their contagion.
+pub spec fn Portfolio.allows_rates_of(self, truth: Truth) -> Bool { @rates.allow_rates_of(truth) }
 
 // Every amount that can be paid is a multiple of this.
 pub spec fn Portfolio.step(self) -> Int { @rates.step }
@@ -70,6 +75,20 @@ pub fn Portfolio.new(average_claims: F64, sizes: [ClaimSize]) -> Portfolio fails
     }
   }
 
+  // So they are with any contagion that it's given.
+  claim every reading: Reading, truth: Truth {
+    if succeeds
+        and reading.is_of(average_claims, sizes)
+        and reading.gives_rates_of(sizes, truth)
+        and truth.step == result.step() {
+      result.allows_rates_of(truth)
+    }
+  } by {
+    if succeeds {
+      rates.true_rates_are_allowed(result.rates, reading, sizes, truth)
+    }
+  }
+
   Portfolio { rates: rates.Rates.new(average_claims, sizes) }
 }
 
@@ -77,6 +96,21 @@ pub fn Portfolio.new(average_claims: F64, sizes: [ClaimSize]) -> Portfolio fails
 // average of m, its claim count has a variance of m + contagion * m^2. So a claim rate that varies
 // by 5% from year to year is a contagion of 0.0025. It has to be from 0, which is Poisson, to 100.
 pub fn Portfolio.with_contagion(self, contagion: F64) -> Portfolio fails InvalidContagion {
+  claim succeeds == (0.0 <= contagion <= 100.0)
+  claim if succeeds { result.step() == @step() }
+  claim every truth: Truth {
+    if succeeds { result.allows_rates_of(truth) == @allows_rates_of(truth) }
+  }
+
+  // Its bounds are about the distribution for this contagion, whichever way that's read.
+  claim every truth: Truth {
+    if succeeds
+        and @allows_rates_of(truth)
+        and bounds.is_reading_of(truth.fraction(truth.contagion), contagion) {
+      result.allows(truth)
+    }
+  }
+
   Portfolio { rates: @rates.with_contagion(contagion) }
 }
 

@@ -210,6 +210,8 @@ pub fn Float.scaled(self, power: Int) -> Float {
 
 // Returns the next whole number above this, or none if that doesn't fit an Int.
 pub fn Float.whole_above(self) -> Int? {
+  claim if result is some(n) { n > 0 and @value().is_at_most(ratio.whole(n)) }
+
   if @exponent >= 0 { return none }
   Int(shifted(@mantissa, -@exponent).0).checked_add(1)
 }

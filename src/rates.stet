@@ -47,11 +47,19 @@ pub type Rates {
   pub readonly overall: Bounds,
   // The variance of a factor, with an average of 1, that multiplies all of a year's rates.
   pub readonly contagion: Bounds = bounds.zero,
-} where step > 0 and every i in 1..by_size.size { by_size[i - 1].size < by_size[i].size }
+}
+  where step > 0
+    and contagion.low.is_zero() == contagion.high.is_zero()
+    and every i in 1..by_size.size { by_size[i - 1].size < by_size[i].size }
 
-// Says whether that's the distribution for rates that lie between these bounds.
+// Says whether that's the distribution for rates and a contagion that lie between these bounds.
 pub spec fn Rates.allow(self, truth: Truth) -> Bool {
-  truth.is_compound_poisson()
+  @allow_rates_of(truth) and @contagion.are_faithful(truth.fraction(truth.contagion))
+}
+
+// The same, whatever its contagion is.
+pub spec fn Rates.allow_rates_of(self, truth: Truth) -> Bool {
+  truth.is_compound()
     and truth.step == @step
     and @overall.holds(truth.fraction(truth.rate_above(0)))
     and truth.rates.size == @by_size.size
@@ -78,7 +86,10 @@ pub spec fn ClaimSize.makes_sense(self) -> Bool {
 
 pub fn Rates.new(average_claims: F64, sizes: [ClaimSize]) -> Rates fails InvalidPortfolio {
   claim (succeeds or fails :no_weight) == makes_sense(average_claims, sizes)
-  claim if succeeds { result.have_largest_step() }
+  claim if succeeds {
+    result.have_largest_step() and result.contagion == bounds.zero
+  }
+
   claim every reading: Reading {
     if reading.is_of(average_claims, sizes) {
       if succeeds {
@@ -127,6 +138,17 @@ pub fn Rates.new(average_claims: F64, sizes: [ClaimSize]) -> Rates fails Invalid
 }
 
 pub fn Rates.with_contagion(self, contagion: F64) -> Rates fails InvalidContagion {
+  claim succeeds == (0.0 <= contagion <= max_contagion)
+  claim if succeeds {
+    identical(result, Rates { ..self, contagion: result.contagion })
+  }
+
+  claim every c: Ratio {
+    if succeeds and is_reading_of(c, contagion) { result.contagion.are_faithful(c) }
+  } by {
+    bounds.faithful_if_decided(result.contagion, c)
+  }
+
   found = Bounds.of_double(contagion) else fail :bad_contagion
   if contagion > max_contagion { fail :bad_contagion }
   Rates { ..self, contagion: found }

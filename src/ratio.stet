@@ -182,6 +182,42 @@ pub proof fn division_undoes(dividend: Ratio, divisor: Ratio, x: Ratio) {
   claim dividend.is_at_most(x.times(divisor)) == dividend.over(divisor).is_at_most(x)
 }
 
+pub proof fn excess_undoes(a: Ratio, b: Ratio) {
+  claim a.plus(b).excess_over(a).is_at_most(b)
+
+  prove a.plus(b).top * a.bottom - a.top * a.plus(b).bottom == b.top * a.bottom * a.bottom
+}
+
+pub proof fn quotient_moves(a: Ratio, b: Ratio, divisor: Ratio) {
+  claim a.times(b.over(divisor)) == a.over(divisor).times(b)
+}
+
+pub proof fn product_spreads(x: Ratio, a: Ratio, b: Ratio) {
+  claim x.times(a.plus(b)).equals(x.times(a).plus(x.times(b)))
+
+  (left, right) = (x.times(a.plus(b)), x.times(a).plus(x.times(b)))
+  prove right.top == left.top * x.bottom and right.bottom == left.bottom * x.bottom
+  same_in_finer_parts(left, right, x.bottom)
+}
+
+pub proof fn product_spreads_over_excess(x: Ratio, a: Ratio, b: Ratio) {
+  require not a.excess_over(b).is_zero()
+  claim x.times(a.excess_over(b)).equals(a.times(x).excess_over(b.times(x)))
+
+  (left, right) = (x.times(a.excess_over(b)), a.times(x).excess_over(b.times(x)))
+  gap = a.top * b.bottom - b.top * a.bottom
+  prove gap > 0 and left.top == x.top * gap
+  prove a.times(x).top * b.times(x).bottom - b.times(x).top * a.times(x).bottom
+    == left.top * x.bottom
+  prove right.top == left.top * x.bottom and right.bottom == left.bottom * x.bottom
+  same_in_finer_parts(left, right, x.bottom)
+}
+
+proof fn same_in_finer_parts(a: Ratio, b: Ratio, parts: Int) {
+  require b.top == a.top * parts, b.bottom == a.bottom * parts
+  claim a.equals(b)
+}
+
 pub proof fn ten_to_sum(a: Int, b: Int) {
   require a >= 0, b >= 0
   claim ten_to(a + b) == ten_to(a).times(ten_to(b))

@@ -56,9 +56,14 @@ pub spec fn Rates.hold(self, reading: Reading, sizes: [ClaimSize]) -> Bool {
     }
 }
 
-// Says whether that's the distribution for exactly these values.
+// Says whether that's the distribution for exactly these values, and a Poisson count.
 pub spec fn Reading.gives(self, sizes: [ClaimSize], truth: Truth) -> Bool {
-  truth.is_compound_poisson()
+  truth.is_compound_poisson() and @gives_rates_of(sizes, truth)
+}
+
+// The same, whatever its contagion is.
+pub spec fn Reading.gives_rates_of(self, sizes: [ClaimSize], truth: Truth) -> Bool {
+  truth.is_compound()
     and truth.fraction(truth.rate_above(0)).equals(@paid_rate(sizes))
     and (every i in 1..truth.rates.size { truth.rates[i - 1].size < truth.rates[i].size })
     and (every each in truth.rates {

@@ -19,7 +19,7 @@ import ./count
 import ./float { Direction, Float }
 import ./rates { Rate, Rates }
 import ./ratio { Ratio }
-import ./theory { Truth }
+import ./theory { Measure, Truth }
 
 // Old probabilities are dropped at least this many at a time.
 const drop_batch = 1024
@@ -111,6 +111,7 @@ pub fn Recursion.exclude_larger_claims(edit self) {
       truth.up_to(@reach(), @total) == truth.up_to(@size_limit, @total)
         and every total in 0..=@total {
           truth.chance(@reach(), total) == truth.chance(@size_limit, total)
+            and truth.others(@reach(), total) == truth.others(@size_limit, total)
         }
     }
   } by {
@@ -141,7 +142,7 @@ pub fn Recursion.earlier_high(self, back: Int) -> Float {
   require 0 <= back < @reach()
   claim every truth: Truth {
     if @rates.allow(truth) {
-      result.is_bound(truth.fraction(truth.chance(@reach(), @total - back)), :up)
+      result.is_bound(truth.fraction(truth.others(@reach(), @total - back)), :up)
     }
   }
 
@@ -155,6 +156,12 @@ type Side { direction: Direction, factors: Factors, feedback: Feedback?, history
 type Feedback { factors: Factors, contagion: Float, dispersion: Float }
 
 fn Feedback.new(rates: Rates, direction: Direction) -> Feedback {
+  claim every truth: Truth {
+    if rates.allow(truth) { result.is_true(truth, direction) }
+  } by {
+    theory.dispersion_is_exact(truth, 0)
+  }
+
   factors = rates.by_size.map(each => Factor { size: each.size, value: each.rate.end(direction) })
   Feedback {
     // allow(slow-guard): the order of the sizes is checked once for each run of the recursion.
@@ -172,7 +179,28 @@ fn Feedback.others(
   reach: Int,
   direction: Direction,
 ) -> Float {
+  claim every truth: Truth, limit: Int, total: Int {
+    if is_step(truth, limit, total, reach)
+        and @is_true(truth, direction)
+        and is_history(history, truth, limit, total - 1, direction)
+        and probability.is_faithful(truth.fraction(truth.chance(limit, total)), direction) {
+      result.is_faithful(truth.fraction(truth.others(limit, total)), direction)
+    }
+  } by {
+    others_from_inflow(truth, limit, total)
+  }
+
   sum = @factors.convolve(history, reach, direction)
+  prove every truth: Truth, limit: Int, total: Int {
+    if is_step(truth, limit, total, reach)
+        and @is_true(truth, direction)
+        and is_history(history, truth, limit, total - 1, direction) {
+      sum.is_faithful(inflow_of(truth, limit, total, :claims), direction)
+    }
+  } by {
+    sum_is_inflow(@factors, history, direction, sum, truth, limit, total, :claims)
+  }
+
   probability.plus(@contagion.times(sum, direction), direction).over(@dispersion, direction)
 }
 
@@ -189,6 +217,12 @@ fn Side.new(rates: Rates, start: Bounds, direction: Direction) -> Side {
 
   // allow(slow-guard): the order of the sizes is checked once for each run of the recursion.
   var side = Side { direction, factors: Factors.new(factors), feedback, history: Column.new() }
+  prove every truth: Truth {
+    if rates.allow(truth) {
+      side.follows(truth, truth.largest(), -1) and is_step(truth, truth.largest(), 0, 0)
+    }
+  }
+
   side.remember(start.end(direction), 0)
   side
 }
@@ -209,7 +243,9 @@ fn factor_for(each: Rate, direction: Direction) -> Factor {
 fn Side.next(edit self, total: Int, reach: Int) -> Float {
   claim @direction == old @direction
   claim every truth: Truth, limit: Int {
-    if is_step(truth, limit, total, reach) and (old self).follows(truth, limit, total - 1) {
+    if total >= 1
+        and is_step(truth, limit, total, reach)
+        and (old self).follows(truth, limit, total - 1) {
       result.is_faithful(truth.fraction(truth.chance(limit, total)), @direction)
         and @follows(truth, limit, total)
     }
@@ -218,11 +254,11 @@ fn Side.next(edit self, total: Int, reach: Int) -> Float {
   sum = @factors.convolve(@history, reach, @direction)
   probability = sum.over(Float.of(u64(total)), @direction)
   prove every truth: Truth, limit: Int {
-    if is_step(truth, limit, total, reach) and @follows(truth, limit, total - 1) {
+    if total >= 1 and is_step(truth, limit, total, reach) and @follows(truth, limit, total - 1) {
       probability.is_faithful(truth.fraction(truth.chance(limit, total)), @direction)
     }
   } by {
-    sum_is_inflow(self, sum, truth, limit, total)
+    sum_is_inflow(@factors, @history, @direction, sum, truth, limit, total, :steps)
     inflow_over_total(truth, limit, total)
   }
 
@@ -232,6 +268,15 @@ fn Side.next(edit self, total: Int, reach: Int) -> Float {
 
 // Adds the next total to the history, given its probability.
 inline fn Side.remember(edit self, probability: Float, reach: Int) {
+  claim @direction == old @direction
+  claim every truth: Truth, limit: Int, total: Int {
+    if is_step(truth, limit, total, reach)
+        and (old self).follows(truth, limit, total - 1)
+        and probability.is_faithful(truth.fraction(truth.chance(limit, total)), @direction) {
+      @follows(truth, limit, total)
+    }
+  }
+
   others = if @feedback is some(feedback) {
     feedback.others(probability, @history, reach, @direction)
   } else {

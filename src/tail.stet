@@ -3,7 +3,7 @@
 //
 // A total n is exceeded if some claim is above n, which has a closed form, or if the smaller claims
 // add up to more than n. Keeping those apart means that a rare, huge claim costs no time.
-part proofs/one_large_claim, proofs/tail
+part proofs/contagion, proofs/one_large_claim, proofs/tail
 
 import ./bounds { Bounds }
 import ./count
@@ -11,7 +11,7 @@ import ./float { Float }
 import ./rates { Rates, sizes_rise }
 import ./ratio { Ratio }
 import ./recursion { Recursion, Row, are_true }
-import ./theory { Truth }
+import ./theory { Measure, Truth }
 
 // Later totals are added until all the rest are below 2^-this of the answer.
 const precision = 56
@@ -148,16 +148,42 @@ pub fn distance_to_chance(rates: Rates, total: Int, above: Bounds, chance: Bound
 // damping.
 pub fn distance_with_contagion(recursion: Recursion, above: Bounds, chance: Bounds) -> Int? {
   require not recursion.rates.is_poisson()
+  proved require recursion.has_all_claims()
+  spec rates = recursion.rates
+  spec total = recursion.total
+  claim if result is some(distance) { is_far_enough(distance, rates, total, above, chance) }
 
   carried = recursion.rates.contagion.high.times(sums_within_reach(recursion).recent_claims, :up)
   within = above.complement().low.excess_over(carried, :down).over(damping(recursion).high, :down)
+  prove every truth: Truth {
+    if rates.allow(truth) and above.holds(truth.fraction(truth.above(total))) {
+      within.is_bound(others_within(truth, total), :down)
+    }
+  } by {
+    others_from_tail(truth, recursion.reach(), total)
+    prove carried.is_bound(carried_of(truth, recursion.reach(), total), :up)
+  }
+
   var flow = float.zero
-  for each in recursion.rates.by_size {
+  for at, each in recursion.rates.by_size {
+    invariant bounds_large_flow(flow, rates, total, at)
+
     if each.size <= recursion.total { continue }
     flow = flow.plus(each.rate.low.times(Float.of(u64(each.size)), :down), :down)
+    prove bounds_large_flow(flow, rates, total, at + 1) by { next_large_flow(rates, total, at) }
     end = Float.of(u64(recursion.total) + u64(each.size))
     later = above.high.excess_over(flow.times(within, :down).over(end, :down), :up)
-    if later <= chance.low { return each.size }
+    if later <= chance.low {
+      proof float.order_is_by_value(later, chance.low)
+      proof large_claims_lower_any_tail(rates, total, at)
+      prove every truth: Truth {
+        if rates.allow(truth) and above.holds(truth.fraction(truth.above(total))) {
+          later.is_bound(lowered_tail(truth, total, total + each.size, at + 1), :up)
+        }
+      }
+
+      return each.size
+    }
   }
 
   none
@@ -178,12 +204,26 @@ pub fn has_run_away(recursion: Recursion) -> Bool {
 // Past twice the average count, the tail halves within every 2 * dispersion claims.
 pub fn distant_total(rates: Rates, chance: Bounds) -> Int? {
   require not chance.low.is_zero()
+  claim if result is some(total) {
+    total >= 0 and every truth: Truth {
+      if rates.allow(truth) { chance.low.is_bound(truth.fraction(truth.above(total)), :up) }
+    }
+  }
 
   start = try rates.overall.high.scaled(1).whole_above()
   per_halving = try count.dispersion(rates.overall, rates.contagion).high.scaled(1).whole_above()
   halvings = max(-63 - chance.low.exponent, 0)
   claims = try start.checked_add(try per_halving.checked_mul(halvings))
-  claims.checked_mul(rates.largest_size())
+  total = try claims.checked_mul(rates.largest_size())
+  prove every truth: Truth {
+    if rates.allow(truth) { chance.low.is_bound(truth.fraction(truth.above(total)), :up) }
+  } by {
+    theory.dispersion_is_exact(truth, 0)
+    tail_halves(truth, start, per_halving, halvings)
+    power_is_below(chance.low, halvings)
+  }
+
+  total
 }
 
 fn chance_above(edit recursion: Recursion) -> Bounds {
@@ -296,19 +336,31 @@ fn bound_on_rest(recursion: Recursion) -> Float {
 
   sums = sums_within_reach(recursion)
   var mean = sums.mean, crossing = sums.crossing
+  proof poisson_sums_are_damped(sums, recursion)
   if not recursion.rates.is_poisson() {
     mean = mean.over(damping(recursion).low, :up)
     carried = recursion.rates.contagion.high.times(sums.recent_claims, :up)
     crossing = crossing.plus(mean.times(carried, :up), :up)
   }
 
+  prove bound_damped(mean, crossing, recursion)
   divisor = Float.of(u64(recursion.total + 1)).excess_over(mean, :down)
+  proof formula_bounds_rest(recursion, divisor)
   if divisor.is_zero() { float.one } else { crossing.over(divisor, :up) }
 }
 
 // A year with no claim beyond the recursion's reach tends to be a good one. Returns how many times
 // lower its rates are, on average.
 fn damping(recursion: Recursion) -> Bounds {
+  claim result.is_positive()
+  claim every truth: Truth {
+    if recursion.rates.allow(truth) {
+      result.holds(truth.product(truth.dispersion(recursion.reach())))
+    }
+  } by {
+    theory.dispersion_is_exact(truth, recursion.reach())
+  }
+
   count.dispersion(recursion.rates.sum_above(recursion.reach()), recursion.rates.contagion)
 }
 
@@ -326,6 +378,7 @@ data Sums {
 fn sums_within_reach(recursion: Recursion) -> Sums {
   spec reach = recursion.reach()
   spec total = recursion.total
+  claim result.are_bounds(recursion, recursion.rates.by_size.size)
 
   var mean = float.zero, crossing = float.zero, recent_claims = float.zero
   var recent = float.zero, counted = 0
@@ -334,7 +387,8 @@ fn sums_within_reach(recursion: Recursion) -> Sums {
     invariant done == at and 0 <= counted <= reach
     invariant counted == if at == 0 { 0 } else { recursion.rates.by_size[at - 1].size }
     invariant bounds_latest(recent, recursion, counted)
-      and bound_sums(mean, crossing, recursion, at)
+    invariant bounds_mean(mean, recursion, at) and bounds_crossing(crossing, recursion, at, :steps)
+    invariant recursion.rates.is_poisson() or bounds_crossing(recent_claims, recursion, at, :claims)
 
     if each.size > recursion.reach() { break }
     for back in counted..each.size {
@@ -346,16 +400,20 @@ fn sums_within_reach(recursion: Recursion) -> Sums {
 
     counted = each.size
     factor = each.rate.high.times(Float.of(u64(each.size)), :up)
-    prove bounds_flow(factor, recursion, at) by { flow_is_product(recursion, at) }
-    proof next_size_of_any(reach, total, at)
+    prove bounds_flow(factor, recursion, at, :steps) by { flow_is_product(recursion.rates, at) }
+    proof next_size_of_any(reach, total, at, :steps)
     mean = mean.plus(factor, :up)
     crossing = crossing.plus(factor.times(recent, :up), :up)
     if not recursion.rates.is_poisson() {
+      prove bounds_flow(each.rate.high, recursion, at, :claims)
+      proof next_size_of_any(reach, total, at, :claims)
       recent_claims = recent_claims.plus(each.rate.high.times(recent, :up), :up)
     }
 
     spec done += 1
   }
 
-  Sums { mean, crossing, recent_claims }
+  sums = Sums { mean, crossing, recent_claims }
+  proof sums_are_whole(sums, recursion, done)
+  sums
 }

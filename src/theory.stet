@@ -3,24 +3,32 @@
 // They aren't fractions, and there's no end to them, so a Truth stands in for them: a table of
 // fractions that ends at a horizon, past every total that an Int can hold. To get one, run Panjer's
 // recursion exactly, from the start that makes the table add up to 1. As the horizon grows, such
-// tables close in on the true probabilities, and meet `is_compound_poisson` from some point on. So
+// tables close in on the true probabilities, and meet `is_compound` from some point on. So
 // bounds that hold every Truth hold the true probabilities too.
-import ./exponential { is_decay }
+import ./count { is_chance_of_none }
+import ./exponential
 import ./ratio { Ratio }
 
 // Claims of `size` steps come `rate` times a year, on average.
 pub spec data TrueRate { size: Int, rate: Int } where size > 0 and rate > 0
 
-// Each rate and chance is a whole number, of which `scale` make one.
+// A sum over the sizes may count each claim's steps, or just the claims.
+pub spec type Measure = steps | claims
+
+// Each rate and chance is a whole number, of which `scale` make one, and so is the contagion.
 pub spec data Truth {
   scale: Int,
   step: Int,
   rates: List<TrueRate>,
   horizon: Int,
   chances: List<List<Int>>,
-} where scale > 0 and step > 0 and horizon >= Int.max_value()
+  contagion: Int = 0,
+  chances_of_others: List<List<Int>> = [],
+} where scale > 0 and step > 0 and horizon >= Int.max_value() and contagion >= 0
 
-pub spec fn Truth.is_compound_poisson(self) -> Bool {
+pub spec fn Truth.is_compound_poisson(self) -> Bool { @contagion == 0 and @is_compound() }
+
+pub spec fn Truth.is_compound(self) -> Bool {
   opaque
   (every each in @rates { each.size <= @largest() })
     and @up_to(@largest(), @horizon) == @scale
@@ -29,16 +37,40 @@ pub spec fn Truth.is_compound_poisson(self) -> Bool {
 
 pub spec fn Truth.is_right_within(self, limit: Int) -> Bool {
   // A total of 0 means no claim at all.
-  is_decay(@fraction(@chance(limit, 0)), @fraction(@rate_above(0)))
+  @is_chance_of_none_above(0, @chance(limit, 0))
     // Panjer's equation gives each later total.
     and (every total in 1..=@horizon {
-      total * @scale * @chance(limit, total) == @inflow(limit, total)
+      total * @scale * @chance(limit, total) == @inflow(limit, total, :steps)
     })
+    // A claim is a sign of a bad year, unless there's no contagion.
+    and (every total in 0..=@horizon { @others_follow(limit, total) })
     // The limit makes no difference to a total that's within it.
-    and (every total in 0..=limit { @chance(limit, total) == @probability(total) })
+    and (every total in 0..=limit {
+      @chance(limit, total) == @probability(total)
+        and @others(limit, total) == @others(@largest(), total)
+    })
     // The totals add up to the chance of no claim above the limit.
-    and is_decay(@fraction(@up_to(limit, @horizon)), @fraction(@rate_above(limit)))
+    and @is_chance_of_none_above(limit, @up_to(limit, @horizon))
     and @up_to(limit, @horizon) <= @scale
+}
+
+pub spec fn Truth.is_chance_of_none_above(self, size: Int, chance: Int) -> Bool {
+  is_chance_of_none(@fraction(chance), @fraction(@rate_above(size)), @fraction(@contagion))
+}
+
+// This is the second equation in src/recursion.stet. The two together are Panjer's equation for a
+// negative binomial count.
+pub spec fn Truth.others_follow(self, limit: Int, total: Int) -> Bool {
+  opaque
+  @dispersion(0) * @others(limit, total)
+    == @scale * @scale * @chance(limit, total) + @contagion * @inflow(limit, total, :claims)
+}
+
+// 1 + the contagion times the rate of claims above `size`, of which `scale` squared make one.
+pub spec fn Truth.dispersion(self, size: Int) -> Int {
+  claim result > 0
+
+  @scale * @scale + @contagion * @rate_above(size)
 }
 
 // The chance of this many steps, in a year with no claim above `limit` steps.
@@ -59,12 +91,38 @@ pub spec fn Truth.up_to(self, limit: Int, total: Int) -> Int {
   if total < 0 { 0 } else { @up_to(limit, total - 1) + @chance(limit, total) }
 }
 
-pub spec fn Truth.inflow(self, limit: Int, total: Int) -> Int {
-  @rates.sum(each => each.flow(limit) * @chance(limit, total - each.size))
+// The chance that the other claims in a given claim's year make this many steps, and that none of
+// them is above `limit`.
+pub spec fn Truth.others(self, limit: Int, total: Int) -> Int {
+  opaque
+
+  claim result >= 0 and (total >= 0 or result == 0)
+  claim @contagion != 0 or result == @chance(limit, total)
+
+  if @contagion == 0 { return @chance(limit, total) }
+  row = @chances_of_others.get(limit) else return 0
+  max(row.get(total) else 0, 0)
 }
 
-pub spec fn TrueRate.flow(self, limit: Int) -> Int {
-  if @size <= limit { @size * @rate } else { 0 }
+pub spec fn Truth.others_up_to(self, limit: Int, total: Int) -> Int {
+  claim result >= @others(limit, total)
+  decreases max(total + 1, 0)
+
+  if total < 0 { 0 } else { @others_up_to(limit, total - 1) + @others(limit, total) }
+}
+
+pub spec fn Truth.inflow(self, limit: Int, total: Int, measure: Measure) -> Int {
+  @rates.sum(each => each.flow(limit, measure) * @others(limit, total - each.size))
+}
+
+pub spec fn TrueRate.flow(self, limit: Int, measure: Measure) -> Int {
+  if @size <= limit { @weight(measure) } else { 0 }
+}
+
+pub spec fn TrueRate.weight(self, measure: Measure) -> Int {
+  claim result > 0
+
+  if measure is :steps { @size * @rate } else { @rate }
 }
 
 pub spec fn Truth.rate_above(self, limit: Int) -> Int { @rate_from(0, limit) }
@@ -111,10 +169,17 @@ pub proof fn up_to_grows(truth: Truth, limit: Int, first: Int, last: Int) {
   claim truth.up_to(limit, first) <= truth.up_to(limit, last)
 }
 
-// What `is_compound_poisson` says of one limit and one total.
+pub proof fn others_up_to_grows(truth: Truth, limit: Int, first: Int, last: Int) {
+  require first <= last
+  claim truth.others_up_to(limit, first) <= truth.others_up_to(limit, last)
+}
+
+// What `is_compound` says of one limit and one total.
 pub proof fn facts_at(truth: Truth, limit: Int, total: Int) {
-  require truth.is_compound_poisson(), 0 <= limit <= truth.largest(), 0 <= total <= truth.horizon
-  claim total == 0 or total * truth.scale * truth.chance(limit, total) == truth.inflow(limit, total)
+  require truth.is_compound(), 0 <= limit <= truth.largest(), 0 <= total <= truth.horizon
+  claim total == 0
+    or total * truth.scale * truth.chance(limit, total) == truth.inflow(limit, total, :steps)
+  claim truth.others_follow(limit, total)
   claim truth.up_to(limit, total) <= truth.up_to(limit, truth.horizon) <= truth.scale
   claim if total <= limit {
     truth.chance(limit, total) == truth.probability(total)
@@ -123,11 +188,12 @@ pub proof fn facts_at(truth: Truth, limit: Int, total: Int) {
 }
 
 pub proof fn same_within_reach(truth: Truth, limit: Int, total: Int) {
-  require truth.is_compound_poisson(), 0 <= limit <= truth.largest(), 0 <= total <= truth.horizon
+  require truth.is_compound(), 0 <= limit <= truth.largest(), 0 <= total <= truth.horizon
 
   spec reach = min(total, limit)
   claim truth.up_to(reach, total) == truth.up_to(limit, total)
   claim every n in 0..=total { truth.chance(reach, n) == truth.chance(limit, n) }
+  claim every n in 0..=total { truth.others(reach, n) == truth.others(limit, n) }
 }
 
 pub proof fn none_above(truth: Truth, count: Int, limit: Int) {
@@ -136,7 +202,7 @@ pub proof fn none_above(truth: Truth, count: Int, limit: Int) {
 }
 
 pub proof fn above_follows(truth: Truth, total: Int) {
-  require truth.is_compound_poisson(), 0 <= total <= truth.horizon
+  require truth.is_compound(), 0 <= total <= truth.horizon
 
   spec above = truth.fraction(truth.above(total))
   claim truth.above(total) >= 0
@@ -150,10 +216,19 @@ pub proof fn complement_of(truth: Truth, n: Int) {
   claim truth.fraction(n).complement() == truth.fraction(truth.scale - n)
 }
 
+pub proof fn dispersion_is_exact(truth: Truth, size: Int) {
+  claim count.exact_dispersion(
+    truth.fraction(truth.rate_above(size)),
+    truth.fraction(truth.contagion),
+  ) == truth.product(truth.dispersion(size))
+}
+
 // A check on the definition, by the one Truth that's short enough to write down.
 pub proof fn nothing_to_pay_is_a_truth() {
   spec truth = Truth { scale: 1, step: 1, rates: [], horizon: Int.max_value(), chances: [[1]] }
   claim truth.is_compound_poisson()
 
   exponential.nothing_decays()
+  prove count.is_poisson_average(ratio.whole(0), ratio.whole(0), ratio.whole(0))
+  prove is_chance_of_none(ratio.whole(1), ratio.whole(0), ratio.whole(0))
 }

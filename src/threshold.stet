@@ -113,6 +113,7 @@ fn search(edit recursion: Recursion, chance: Bounds) -> Threshold fails Threshol
     // The tails that are worked out later can be wider than this one, and bring back candidates
     // that it has ruled out. A Poisson count's ranges are left as they've always been.
     if above.low > chance.high and not recursion.rates.is_poisson() {
+      proof skips_a_likely_tail(recursion.rates, chance, above, recursion.total)
       rows = [recursion.row]
       first = recursion.total
     }
@@ -129,13 +130,25 @@ fn search(edit recursion: Recursion, chance: Bounds) -> Threshold fails Threshol
 // If going on wouldn't decide anything for a long time, returns how many more steps surely do.
 fn length_to_skip(recursion: Recursion, above: Bounds, chance: Bounds) -> Int?
     fails ThresholdError {
+  proved require recursion.has_all_claims()
+  claim never fails :bad_chance
+  claim if succeeds
+      and result is some(length)
+      and recursion.total + length <= Int.max_value()
+      and holds_tail(above, recursion.rates, recursion.total) {
+    surely_does(recursion.rates, chance, recursion.total + length)
+  }
+
   if not tail.has_run_away(recursion) { return length_of_long_tie(recursion, above, chance) }
-  tail.distant_total(recursion.rates, chance) else fail :too_large
+  length = tail.distant_total(recursion.rates, chance) else fail :too_large
+  proof later_total_does_too(recursion.rates, chance, length, recursion.total + length)
+  length
 }
 
 // If the chance of a rare, huge claim is too close to `chance` to call, so is every total up to
 // that claim's size. Returns how many steps are enough to get past such a tie.
 fn length_of_long_tie(recursion: Recursion, above: Bounds, chance: Bounds) -> Int? {
+  proved require recursion.has_all_claims()
   claim if result is some(length)
       and recursion.total + length <= Int.max_value()
       and holds_tail(above, recursion.rates, recursion.total) {

@@ -22,7 +22,7 @@ spec fn Split.small_flow(self, at: Int) -> Int {
   claim result >= 0
 
   each = @truth.rates.get(at) else return 0
-  each.flow(@limit)
+  each.flow(@limit, :steps)
 }
 
 spec fn Split.size(self, at: Int) -> Int {
@@ -93,7 +93,7 @@ proof fn small_totals_need_small_claims(split: Split, total: Int) {
 
   if 0 < total <= split.limit {
     theory.facts_at(truth, truth.largest(), total)
-    whole_inflow(truth, truth.largest(), total, truth.rates.size)
+    whole_inflow(truth, truth.largest(), total, :steps)
   }
 }
 
@@ -121,6 +121,7 @@ proof fn parts_are_in_inflow(split: Split, total: Int, large: Int, count: Int) {
 
   require 0 <= count <= truth.rates.size,
     large >= 0,
+    truth.contagion == 0,
     every each in truth.rates { each.size <= truth.largest() }
   require every each in truth.rates {
     split.by_one(total - each.size, large) <= truth.scale * truth.probability(total - each.size)
@@ -128,7 +129,7 @@ proof fn parts_are_in_inflow(split: Split, total: Int, large: Int, count: Int) {
 
   claim split.small_after_large(total, large, count)
       + truth.scale * split.large_after_small(total, min(count, large))
-    <= truth.scale * inflow_of(truth, truth.largest(), total, count)
+    <= truth.scale * inflow_of(truth, truth.largest(), total, count, :steps)
 
   if count > 0 {
     parts_are_in_inflow(split, total, large, count - 1)
@@ -165,7 +166,7 @@ proof fn one_claim_is_a_way(split: Split, total: Int, count: Int) {
 
     parts_are_in_inflow(split, total, count, truth.rates.size)
     parts_cover_one_claim(split, total, count)
-    whole_inflow(truth, truth.largest(), total, truth.rates.size)
+    whole_inflow(truth, truth.largest(), total, :steps)
     theory.facts_at(truth, truth.largest(), total)
     prove total * truth.scale * split.by_one(total, count)
       <= total * truth.scale * (truth.scale * truth.probability(total))
@@ -247,7 +248,7 @@ proof fn next_large_rate(rates: Rates, limit: Int, at: Int) {
 }
 
 proof fn one_claim_lowers_any_tail(rates: Rates, limit: Int, at: Int) {
-  require 0 <= at < rates.by_size.size, limit >= 0
+  require 0 <= at < rates.by_size.size, limit >= 0, rates.is_poisson()
 
   spec distance = rates.by_size[at].size
   claim every truth: Truth {

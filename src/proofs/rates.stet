@@ -269,11 +269,15 @@ pub proof fn true_rates_are_allowed(
   sizes: [ClaimSize],
   truth: Truth,
 ) {
-  claim if rates.hold(reading, sizes) and reading.gives(sizes, truth) and truth.step == rates.step {
-    rates.allow(truth)
+  claim if rates.hold(reading, sizes)
+      and reading.gives_rates_of(sizes, truth)
+      and truth.step == rates.step {
+    rates.allow_rates_of(truth)
   }
 
-  if rates.hold(reading, sizes) and reading.gives(sizes, truth) and truth.step == rates.step {
+  if rates.hold(reading, sizes)
+      and reading.gives_rates_of(sizes, truth)
+      and truth.step == rates.step {
     prove every each in rates.by_size {
       any other in truth.rates { other.size == each.size }
     } by {

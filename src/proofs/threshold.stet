@@ -67,6 +67,39 @@ proof fn skips_earlier_totals(recursion: Recursion, chance: Bounds) {
   }
 }
 
+proof fn tails_fall(truth: Truth, first: Int, last: Int) {
+  require first <= last
+  claim truth.fraction(truth.above(last)).is_at_most(truth.fraction(truth.above(first)))
+
+  theory.up_to_grows(truth, truth.largest(), first, last)
+  ratio.with_one_bottom(truth.fraction(truth.above(last)), truth.fraction(truth.above(first)))
+}
+
+proof fn skips_a_likely_tail(rates: Rates, chance: Bounds, above: Bounds, total: Int) {
+  require holds_tail(above, rates, total), above.low > chance.high
+  claim may_skip(rates, chance, total)
+
+  float.order_is_by_value(above.low, chance.high)
+  prove every truth: Truth {
+    if rates.allow(truth) {
+      not chance.high.is_bound(truth.fraction(truth.above(total - 1)), :up)
+    }
+  } by {
+    tails_fall(truth, total - 1, total)
+  }
+}
+
+proof fn later_total_does_too(rates: Rates, chance: Bounds, first: Int, last: Int) {
+  require first <= last, surely_does(rates, chance, first)
+  claim surely_does(rates, chance, last)
+
+  prove every truth: Truth {
+    if rates.allow(truth) { chance.low.is_bound(truth.fraction(truth.above(last)), :up) }
+  } by {
+    tails_fall(truth, first, last)
+  }
+}
+
 proof fn skips_tails(rates: Rates, chance: Bounds, tails: [Bounds], first: Int, count: Int) {
   require first >= 0, may_skip(rates, chance, first), holds_tails(tails, rates, first)
   require 0 <= count <= tails.size, every i in 0..count { tails[i].low > chance.high }
