@@ -83,10 +83,6 @@ pub fn Portfolio.new(average_claims: F64, sizes: [ClaimSize]) -> Portfolio fails
         and truth.step == result.step() {
       result.allows_rates_of(truth)
     }
-  } by {
-    if succeeds {
-      rates.true_rates_are_allowed(result.rates, reading, sizes, truth)
-    }
   }
 
   Portfolio { rates: rates.Rates.new(average_claims, sizes) }

@@ -58,7 +58,6 @@ pub fn dispersion(average: Bounds, contagion: Bounds) -> Bounds {
 
   claim result.is_positive()
 
-  proof float.constants_are_exact()
   bounds.one.plus(contagion.times(average))
 }
 
@@ -134,7 +133,6 @@ fn small_logarithm(x: Bounds) -> Bounds {
 
   claim if x.low.exponent > -63 { result.is_positive() }
 
-  proof float.constants_are_exact()
   u = bounds.one.over(x).complement()
   u.times(log_bracket(u, x))
 }
@@ -153,13 +151,8 @@ fn log_bracket(u: Bounds, x: Bounds, terms: Int = series_terms) -> Bounds {
 
   // The innermost bracket stands for the rest of the series, which is at most 1 + u + u^2 + … = x.
   var bracket = Bounds { low: float.zero, high: x.high }
-  proof float.constants_are_exact()
-  prove every value: Ratio {
-    if x.holds(value) { bracket.holds(value) and bracket.holds(ratio.whole(0)) }
-  }
 
   for n in reverse 1..terms + 1 {
-    invariant n > terms or bracket.is_positive()
     invariant every value: Ratio, direction: Direction {
       if x.holds(value) and u.holds(argument(value)) {
         bracket.holds(logarithm.bracket(value, n, terms, direction))

@@ -213,7 +213,6 @@ pub fn Rates.sum_above(self, size: Int) -> Bounds {
   claim result.is_positive() or result.is_zero()
 
   var sum = bounds.zero
-  prove every truth: Truth { sum.holds(truth.fraction(0)) }
   for at, each in reverse @by_size {
     invariant every truth: Truth {
       if @allow(truth) { sum.holds(truth.fraction(truth.rate_from(at, size))) }

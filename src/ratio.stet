@@ -106,6 +106,8 @@ proof fn differences_grow(a: Ratio, b: Ratio, x: Ratio, y: Ratio) {
 
   // Multiply each requirement by the other two denominators, and subtract.
   prove a.top * x.bottom * (b.bottom * y.bottom) <= x.top * a.bottom * (b.bottom * y.bottom)
+
+  // This is the second of them.
   prove y.top * b.bottom * (a.bottom * x.bottom) <= b.top * y.bottom * (a.bottom * x.bottom)
 }
 
@@ -194,10 +196,6 @@ pub proof fn quotient_moves(a: Ratio, b: Ratio, divisor: Ratio) {
 
 pub proof fn product_spreads(x: Ratio, a: Ratio, b: Ratio) {
   claim x.times(a.plus(b)).equals(x.times(a).plus(x.times(b)))
-
-  (left, right) = (x.times(a.plus(b)), x.times(a).plus(x.times(b)))
-  prove right.top == left.top * x.bottom and right.bottom == left.bottom * x.bottom
-  same_in_finer_parts(left, right, x.bottom)
 }
 
 pub proof fn product_spreads_over_excess(x: Ratio, a: Ratio, b: Ratio) {
@@ -209,13 +207,6 @@ pub proof fn product_spreads_over_excess(x: Ratio, a: Ratio, b: Ratio) {
   prove gap > 0 and left.top == x.top * gap
   prove a.times(x).top * b.times(x).bottom - b.times(x).top * a.times(x).bottom
     == left.top * x.bottom
-  prove right.top == left.top * x.bottom and right.bottom == left.bottom * x.bottom
-  same_in_finer_parts(left, right, x.bottom)
-}
-
-proof fn same_in_finer_parts(a: Ratio, b: Ratio, parts: Int) {
-  require b.top == a.top * parts, b.bottom == a.bottom * parts
-  claim a.equals(b)
 }
 
 pub proof fn ten_to_sum(a: Int, b: Int) {

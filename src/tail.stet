@@ -201,7 +201,7 @@ pub fn has_run_away(recursion: Recursion) -> Bool {
 // Returns a total that's surely exceeded with at most this chance, or none if it doesn't fit an
 // Int. It needs no recursion, but takes every claim to be of the largest size.
 //
-// Past twice the average count, the tail halves within every 2 * dispersion claims.
+// Past twice the average count, a bound on the tail halves with every 2 * dispersion claims.
 pub fn distant_total(rates: Rates, chance: Bounds) -> Int? {
   require not chance.low.is_zero()
   claim if result is some(total) {

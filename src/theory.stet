@@ -229,6 +229,4 @@ pub proof fn nothing_to_pay_is_a_truth() {
   claim truth.is_compound_poisson()
 
   exponential.nothing_decays()
-  prove count.is_poisson_average(ratio.whole(0), ratio.whole(0), ratio.whole(0))
-  prove is_chance_of_none(ratio.whole(1), ratio.whole(0), ratio.whole(0))
 }

@@ -61,11 +61,9 @@ proof fn large_claims_flow_in(truth: Truth, total: Int, last: Int, large: Int, c
     large_claims_flow_in(truth, total, last, large, count - 1)
     inflows_of_one_size(truth, limit, total, last, count - 1)
     each = truth.rates[count - 1]
-    prove each.flow(limit, :steps) == each.weight(:steps)
     theory.others_up_to_grows(truth, limit, total - each.size, last - each.size)
     if count <= large and each.size > total {
       theory.others_up_to_grows(truth, limit, total, last - each.size)
-      prove truth.others_up_to(limit, total - each.size) == 0
       prove each.weight(:steps) * truth.others_up_to(limit, total)
         <= each.weight(:steps) * truth.others_up_to(limit, last - each.size)
     }
@@ -114,7 +112,6 @@ proof fn large_claims_lower_any_tail(rates: Rates, total: Int, at: Int) {
     }
   } by {
     if rates.allow(truth) and last <= Int.max_value() {
-      sizes_rise(rates)
       large_claims_lower_tail(truth, total, last, at + 1)
     }
   }
@@ -131,12 +128,7 @@ proof fn solve_for_others(others: Int, damping: Int, within: Int, carried: Int, 
 
   (a, b) =
     (Ratio { top: scale * scale * within, bottom: cube }, Ratio { top: carried, bottom: cube })
-  prove Ratio { top: within, bottom: scale }.is_at_most(a)
   ratio.excess_grows(Ratio { top: within, bottom: scale }, b, a, b)
-  ratio.with_one_bottom(a, b)
-  prove Ratio { top: others, bottom: scale }.times(divisor)
-    == Ratio { top: damping * others, bottom: cube }
-  ratio.division_undoes(left, divisor, Ratio { top: others, bottom: scale })
 }
 
 proof fn others_from_tail(truth: Truth, limit: Int, total: Int) {
@@ -186,13 +178,7 @@ proof fn no_size_is_above_largest(truth: Truth, total: Int, count: Int) {
   if count > 0 {
     no_size_is_above_largest(truth, total, count - 1)
     each = truth.rates[count - 1]
-    prove each.size <= limit
-    prove each.size * each.rate <= limit * each.rate
     theory.others_up_to_grows(truth, limit, total - limit, total - each.size)
-    prove every measure: Measure {
-      each.weight(measure) * latest(truth, limit, total, each.size)
-        <= each.weight(measure) * latest(truth, limit, total, limit)
-    }
   }
 }
 
@@ -205,7 +191,6 @@ proof fn all_after_is_a_chance(truth: Truth, total: Int) {
   limit = truth.largest()
   theory.none_above(truth, truth.rates.size, limit)
   rates_split(truth, limit, truth.rates.size)
-  theory.others_up_to_grows(truth, limit, total, truth.horizon)
   others_add_up(truth, limit, truth.horizon)
   crossing_is_positive(truth, limit, truth.horizon, truth.rates.size, :claims)
   prove truth.up_to(limit, truth.horizon) == truth.scale
@@ -228,12 +213,8 @@ proof fn tail_is_half_of_others(truth: Truth, total: Int) {
   no_size_is_above_largest(truth, total, truth.rates.size)
   all_after_is_a_chance(truth, total - limit)
   (mean, before) = (whole_mean(truth, limit, :steps), all_after(truth, total - limit))
-  prove rest_of(truth, limit, total) == truth.above(total)
-  prove before == all_after(truth, total) + latest(truth, limit, total, limit)
   prove (total + 1) * truth.scale * truth.above(total) <= mean * before
   prove 2 * mean <= (total + 1) * truth.scale
-  prove 2 * mean * before <= (total + 1) * truth.scale * before
-  prove (total + 1) * truth.scale * (2 * truth.above(total)) <= (total + 1) * truth.scale * before
 }
 
 proof fn others_fall(truth: Truth, total: Int) {
@@ -294,14 +275,12 @@ proof fn others_halve(truth: Truth, first: Int, claims: Int, halvings: Int) {
     middle = first + (halvings - 1) * claims * limit
     prove first <= middle <= last and last == middle + claims * limit
     others_halve(truth, first, claims, halvings - 1)
-    prove (first + limit) * truth.scale <= (middle + limit) * truth.scale
     others_keep_falling(truth, middle, claims)
     (before, after) = (all_after(truth, middle), all_after(truth, last))
-    prove 2 * truth.dispersion(0) * after <= claims * (truth.scale * truth.scale) * after
-    prove 2 * truth.dispersion(0) * after <= 2 * truth.dispersion(0) * (before - after)
+
+    // That many claims are enough to halve it.
     prove 2 * after <= before
     ratio.two_to_sum(halvings - 1, 1)
-    prove ratio.two_to(halvings - 1) * (2 * after) <= ratio.two_to(halvings - 1) * before
   }
 }
 
@@ -315,18 +294,9 @@ proof fn tail_halves(truth: Truth, start: Int, per_halving: Int, halvings: Int) 
 
   claim truth.fraction(truth.above(total)).is_at_most(ratio.binary(1, -halvings))
 
-  prove ratio.binary(1, 1) == ratio.whole(2)
   prove 2 * truth.rate_above(0) <= start * truth.scale
-  prove 2 * truth.dispersion(0) <= per_halving * (truth.scale * truth.scale)
-  prove 0 <= start * limit <= total
-  prove limit * (2 * truth.rate_above(0)) <= limit * (start * truth.scale)
-  prove start * limit * truth.scale <= total * truth.scale
   others_halve(truth, start * limit - limit, per_halving, halvings)
   tail_is_half_of_others(truth, total)
-  theory.above_follows(truth, total)
-  prove ratio.two_to(halvings) * truth.above(total)
-    <= ratio.two_to(halvings) * all_after(truth, total - limit)
-  prove ratio.binary(1, -halvings) == Ratio { top: 1, bottom: ratio.two_to(halvings) }
 }
 
 proof fn power_is_below(x: Float, halvings: Int) {

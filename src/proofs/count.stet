@@ -41,7 +41,6 @@ proof fn factor_keeps_order(c: Ratio, a: Ratio, b: Ratio) {
   require not c.is_zero()
   claim if c.times(a).is_at_most(c.times(b)) { a.is_at_most(b) }
 
-  quotients_undo_products()
   ratio.quotient_grows(c.times(a), c, c.times(b), c)
 }
 
@@ -49,14 +48,7 @@ proof fn no_halvings(x: Ratio, direction: Direction) {
   require x.scaled(0) == x
   claim logarithm.estimate(x, series_terms, 0, direction)
     .equals(logarithm.series(x, series_terms, direction))
-
-  zero_adds_nothing(
-    logarithm.series(ratio.whole(2), series_terms, direction),
-    logarithm.series(x, series_terms, direction),
-  )
 }
-
-proof fn zero_adds_nothing(a: Ratio, b: Ratio) { claim ratio.whole(0).times(a).plus(b).equals(b) }
 
 proof fn contagion_cancels(x: Ratio, m: Ratio, c: Ratio) {
   require not c.is_zero(), is_poisson_average(x, m, c)
@@ -66,7 +58,6 @@ proof fn contagion_cancels(x: Ratio, m: Ratio, c: Ratio) {
   claim cancelled(m, c, :down).is_at_most(x) and x.is_at_most(cancelled(m, c, :up))
 
   argument_of_dispersion(m, c)
-  prove logarithm.is_in_range(c.times(x), growth, series_terms, 0)
   no_halvings(growth, :down)
   no_halvings(growth, :up)
   prove c.times(m).over(growth) == c.times(m.over(growth))
@@ -88,7 +79,6 @@ proof fn average_is_its_own(average: Bounds, contagion: Bounds) {
     if not c.is_zero() {
       contagion_cancels(x, m, c)
       float.bound_on_zero(average.high, m)
-      prove cancelled(m, c, :up).is_zero()
       prove x.is_zero()
     }
   }

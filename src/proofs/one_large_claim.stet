@@ -91,10 +91,7 @@ proof fn small_totals_need_small_claims(split: Split, total: Int) {
   claim total * truth.scale * split.small_total(total)
     <= split.small_after_small(total, truth.rates.size)
 
-  if 0 < total <= split.limit {
-    theory.facts_at(truth, truth.largest(), total)
-    whole_inflow(truth, truth.largest(), total, :steps)
-  }
+  if 0 < total <= split.limit { whole_inflow(truth, truth.largest(), total, :steps) }
 }
 
 proof fn parts_cover_one_claim(split: Split, total: Int, count: Int) {
@@ -217,7 +214,6 @@ proof fn one_claim_lowers_tail(split: Split, distance: Int, count: Int) {
   }
 
   one_claim_adds_up(split, total, count)
-  theory.above_follows(truth, split.limit)
   drop = truth.fraction(truth.at_most(total) - within)
   prove passed.is_at_most(drop)
   ratio.with_one_bottom(above, drop)

@@ -105,7 +105,6 @@ proof fn term_is_faithful(
     float.bound_in_units(earlier, truth.fraction(chance))
     (a, b) = (factor.value.units() * truth.scale, earlier.units() * truth.scale)
     (x, y) = (each.weight(measure) * float.units_in_one(), chance * float.units_in_one())
-    prove a >= 0 and b >= 0 and x >= 0 and y >= 0
     if direction is :down {
       prove a <= x and b <= y
       prove a * b <= x * y
@@ -180,9 +179,7 @@ proof fn others_from_inflow(truth: Truth, limit: Int, total: Int) {
   claim not dispersion.is_zero()
 
   theory.facts_at(truth, limit, total)
-  prove truth.inflow(limit, total, :claims) >= 0
   prove dispersion.top * others.top
     == truth.scale * truth.scale * chance.top + contagion.top * inflow.top
-  prove chance.plus(contagion.times(inflow)).equals(others.times(dispersion))
   ratio.division_undoes(chance.plus(contagion.times(inflow)), dispersion, others)
 }

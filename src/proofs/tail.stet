@@ -129,7 +129,6 @@ proof fn next_size(truth: Truth, limit: Int, total: Int, at: Int, measure: Measu
   theory.others_up_to_grows(truth, limit, total - each.size, total)
   crossing_is_positive(truth, limit, total, at, measure)
   prove flow.times(truth.fraction(recent)) == truth.product(each.flow(limit, measure) * recent)
-  ratio.with_one_bottom(truth.fraction(mean_of(truth, limit, at, measure)), flow)
   ratio.with_one_bottom(
     truth.product(crossing_of(truth, limit, total, at, measure)),
     truth.product(each.flow(limit, measure) * recent),
@@ -151,7 +150,6 @@ proof fn crossing_is_positive(truth: Truth, limit: Int, total: Int, count: Int, 
 
   if 0 < count <= truth.rates.size {
     crossing_is_positive(truth, limit, total, count - 1, measure)
-    theory.others_up_to_grows(truth, limit, total - truth.rates[count - 1].size, total)
   }
 }
 
@@ -217,12 +215,6 @@ proof fn crossing_moves(truth: Truth, limit: Int, total: Int, count: Int, measur
 proof fn whole_inflow(truth: Truth, limit: Int, total: Int, measure: Measure) {
   claim inflow_of(truth, limit, total, truth.rates.size, measure)
     == truth.inflow(limit, total, measure)
-
-  prove every n in 0..truth.rates.size + 1 {
-    inflow_of(truth, limit, total, n, measure) == truth.rates[..n].sum(
-      each => each.flow(limit, measure) * truth.others(limit, total - each.size)
-    )
-  }
 }
 
 // The sum of the inflows of the totals after `total` up to `last`, from the first `count` sizes.
@@ -300,8 +292,6 @@ proof fn rest_adds_up(truth: Truth, limit: Int, total: Int) {
     <= truth.scale * truth.scale * rest
       + truth.contagion * whole_crossing(truth, limit, total, :claims)
 
-  theory.facts_at(truth, limit, total)
-  theory.others_up_to_grows(truth, limit, total, truth.horizon)
   later_totals_add_up(truth, limit, total, truth.horizon)
   others_add_up(truth, limit, total)
   others_add_up(truth, limit, truth.horizon)
@@ -407,13 +397,6 @@ proof fn first_in_fractions(
   spec right = Ratio { top: mean, bottom: scale }.times(Ratio { top: others, bottom: scale })
     .plus(Ratio { top: crossing, bottom: scale * scale })
   claim left.is_at_most(right)
-
-  (a, b) = (
-    Ratio { top: next * scale * rest, bottom: scale * scale },
-    Ratio { top: mean * others + crossing, bottom: scale * scale },
-  )
-  ratio.with_one_bottom(a, b)
-  prove left.equals(a) and right.equals(b)
 }
 
 proof fn second_in_fractions(others: Int, damping: Int, rest: Int, carried: Int, scale: Int) {
@@ -425,10 +408,6 @@ proof fn second_in_fractions(others: Int, damping: Int, rest: Int, carried: Int,
     Ratio { top: others, bottom: scale }.times(Ratio { top: damping, bottom: scale * scale })
   spec right = Ratio { top: rest, bottom: scale }.plus(Ratio { top: carried, bottom: cube })
   claim left.is_at_most(right)
-
-  sum = Ratio { top: scale * scale * rest + carried, bottom: cube }
-  ratio.with_one_bottom(left, sum)
-  prove right.equals(sum)
 }
 
 proof fn rest_is_bounded(truth: Truth, limit: Int, total: Int) {

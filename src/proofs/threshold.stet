@@ -70,9 +70,6 @@ proof fn skips_earlier_totals(recursion: Recursion, chance: Bounds) {
 proof fn tails_fall(truth: Truth, first: Int, last: Int) {
   require first <= last
   claim truth.fraction(truth.above(last)).is_at_most(truth.fraction(truth.above(first)))
-
-  theory.up_to_grows(truth, truth.largest(), first, last)
-  ratio.with_one_bottom(truth.fraction(truth.above(last)), truth.fraction(truth.above(first)))
 }
 
 proof fn skips_a_likely_tail(rates: Rates, chance: Bounds, above: Bounds, total: Int) {
@@ -95,8 +92,6 @@ proof fn later_total_does_too(rates: Rates, chance: Bounds, first: Int, last: In
 
   prove every truth: Truth {
     if rates.allow(truth) { chance.low.is_bound(truth.fraction(truth.above(last)), :up) }
-  } by {
-    tails_fall(truth, first, last)
   }
 }
 
