@@ -134,3 +134,10 @@ test "nor does any chance or table" (small: Small, amount: Large, rarity: Few, z
   rates = Rates.new(small.average_claims(), small.sizes() + [large])
   expect_little_memory(rates, F64.from_decimal(1, -zeros))
 }
+
+test "with a contagion, a search only keeps the totals near its answer" {
+  sizes = [ClaimSize { amount: 1, weight: 1.0 }, ClaimSize { amount: 500, weight: 1.0 }]
+  expect_little_memory(Rates.new(1.0, sizes).with_contagion(1.0), each(0.005, 1e-300))
+  (average, chance) = each((60_000.0, 0.005), (100.0, 1e-300))
+  expect_little_memory(Rates.new(average, sizes[..1]).with_contagion(1.0), chance)
+}
