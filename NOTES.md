@@ -1,7 +1,7 @@
 # Notes
 
 ## Open questions about the spec
-None.
+- **Do seven digits have to hold for a table of any size?** Rounding can cost each claim up to 7e-19 for each row of the table. With 10,000 rows and ten million claims the bounds were 3e-8 apart, so a table several times as large would pass 1e-7, in a call of over ten minutes. A Poisson count loses as much, and its answers mustn't change, so this is left as it is. The alternative is a slower, wider sum for portfolios with a contagion.
 
 ## Rules that must always hold
 1. With any contagion or none, the true probability lies between the bounds that I'm given, and still does when they're printed or turned into doubles.
@@ -15,6 +15,7 @@ None.
 ## Other rules
 - The claim count is Poisson, unless the portfolio is given a contagion c above 0. With an average of m, it's then negative binomial, with variance m + c × m².
 - A contagion is any number from 0 to 100. Any other is refused, with a reason that names the contagion.
+- Giving a portfolio a second contagion replaces the first.
 - A program that gives no contagion builds as it did before there was one, even if it matches every reason for a refusal.
 - A step with a contagion takes at most about three times as long as one without.
 - The bounds hold whether each number that's passed in is read as its decimal or as its double.
@@ -27,3 +28,4 @@ None.
 - A threshold's range includes both of its ends.
 - If the chance that I ask about is too close to call against that of a huge claim, more than 65,536 steps on, the range ends at that claim's amount plus a total that the smaller claims almost never reach. That end surely does, but may not be the first total that surely does. If it doesn't fit an Int, the call is refused.
 - A subnormal double, such as 5e-324, is far from the decimal that it prints as, so it gives wide bounds. If a table's main weights are that small, the upper bound from `probability` can be far above 1.
+- With such weights and a contagion, the upper bounds may never fall. A threshold's range then ends at a total that surely does even if every claim is of the largest amount, which can be far too high. If it doesn't fit an Int, the call is refused.

@@ -30,6 +30,7 @@ fn main() {
 | Call | What it gives |
 |-|-|
 | `Portfolio(average_claims, sizes)` | A portfolio with a Poisson count of claims. Amounts are whole numbers, and weights needn't add up to 1. It fails on a negative, infinite or NaN number, an average above 1e17, or a table with no positive weight. |
+| `portfolio.with_contagion(c)` | The same portfolio with good and bad years (see below), in place of any contagion that it had. It fails with `InvalidContagion` unless 0 ≤ c ≤ 100. |
 | `portfolio.distribution(first, last)` | The totals in that range. Ask it for `probability(total)`, `at_most(total)` or `above(total)`, each of which is a `Bounds`. A total outside the range panics. |
 | `portfolio.threshold(chance)` | The smallest total that's exceeded with at most that chance: `:exactly(total)`, or `:between(low, high)` if the bounds disagree. It fails unless 0 < chance ≤ 1, or if a candidate doesn't fit an Int. |
 | `"{bounds}"`, `bounds.to_decimal(digits)` | Both bounds as text, rounded outward. |
@@ -40,6 +41,23 @@ The bounds hold whether `0.1` means a tenth or the double nearest to it. They wi
 
 demo/main.stet is a longer example: `stet run demo/main.stet`.
 
+## Good and bad years
+With a Poisson count, a large portfolio's years all look alike. If its claim rate varies from year to year, give it a *contagion* c. Its count is then negative binomial, with the same average m and a variance of m + c × m². You ask it the same questions.
+
+```stet
+// The claim rate has a standard deviation of 5%, and 0.05² is 0.0025.
+varied = portfolio.with_contagion(0.0025)
+Console.print("{varied.threshold(0.005)}")  // exactly(24946600)
+
+// The Poisson threshold for one year in 200 is exceeded in 41% of years.
+chance = varied.distribution(22_233_700, 22_233_700).above(22_233_700)
+Console.print(chance.to_decimal(4))  // [4.099e-1, 4.100e-1]
+```
+
+**From a count's average m and variance v,** the contagion is (v − m) / m². An average of 100,000 and a variance of 25,100,000 give 0.0025. Count the same claims in both, including any of amount 0. If v is below m, no contagion fits, and 0 is the nearest.
+
+A contagion of 0 gives the very same answers as none, and a tiny one is as accurate. Up to a million claims a year and ten million steps, the bounds agree to seven digits or more, unless a number that you gave is subnormal. A very large table can fall short of that, with or without a contagion: each claim in a total can widen its bounds by up to 7e-19 for each row, so it takes about ten thousand rows and ten million claims.
+
 ## Time and memory
 The recursion goes through every total from 0 to the one that you ask about, and somewhat past it, in steps of the amounts' greatest common divisor. So round the amounts to the coarsest unit that will do. Each step takes about 50 ns, plus 0.6 ns for each row of a full table or 6 ns for each row of a scattered one. bench/main.stet measured these times for a threshold, on one core with AVX-512:
 
@@ -49,33 +67,36 @@ The recursion goes through every total from 0 to the one that you ask about, and
 | 100,000 | 1,000 | 480,000 | 0.3 s |
 | 10,000 | 10,000 | 84,000 | 0.5 s |
 
+With a contagion, a step takes about twice as long. The tail is longer too: it falls by a factor of e in about c times the average total. Where that's far beyond the total that you ask about, the tail isn't added up, and costs nothing. Otherwise the recursion may go several times as far as that total, and never more than about 33 times.
+
 A rare, huge claim costs no time unless the answer reaches its amount. If its chance is too close to the one that you ask about to call, every total up to its amount is a candidate. When such a *long tie* has more than 65,536 steps to go, `threshold` returns at once, with a range that ends at that amount plus a total that the smaller claims almost never reach.
 
-The recursion only remembers about as many steps as the largest claim has. A distribution also keeps 96 bytes for each step from `first` to `last`. A threshold keeps as much for the steps around its answer, back to the last total whose own probability is above the chance that you ask about. If the answer is a rare, huge claim, that can be every step up to its amount. Nothing limits a call's time or memory, so limit the inputs yourself if they come from strangers.
+The recursion only remembers about as many steps as the largest claim has. A distribution also keeps 96 bytes for each step from `first` to `last`. A threshold keeps as much for the steps around its answer, back to the last total whose own probability is above the chance that you ask about. If the answer is a rare, huge claim, that can be every step up to its amount, and a contagion's long tail makes it many steps too. Nothing limits a call's time or memory, so limit the inputs yourself if they come from strangers.
 
 ## What's proved, and what's tested
-**Proved,** for every call that returns:
-- The bounds from `probability`, `at_most` and `above` hold the true chance, for the average and the table that you gave. Both are positive if that chance is, and both are zero if it isn't.
-- The true threshold is the one number that you're given, or is in the range. That covers the totals that the search skips, and the end of a long tie.
-- From the bounds that it has for a run of totals, the search gives one number exactly when the lower and the upper bounds pick the same total. Otherwise the range runs from the one's pick to the other's, unless it's a long tie.
+**Proved,** for every call that returns, with any contagion or none:
+- The bounds from `probability`, `at_most` and `above` hold the true chance, for the average, the table and the contagion that you gave. Both are positive if that chance is, and both are zero if it isn't.
+- The true threshold is the one number that you're given, or is in the range. That covers the totals that the search skips, and the end of a range that it doesn't go through.
+- From the bounds that it has for a run of totals, the search gives one number exactly when the lower and the upper bounds pick the same total. Otherwise the range runs from the one's pick to the other's, unless it's a long tie, or subnormal weights and a contagion make the search stop early.
 - The recursion counts in the largest step that divides every amount that can be paid.
 - Each operation on floats and on `Bounds` rounds outward. So does the rounding to 53 bits for a double, and to the digits that are printed.
-- A negative, infinite or NaN number, an average above 1e17, and a chance outside 0 < chance ≤ 1 are refused. The only other portfolio that's refused is one with no weight.
+- A negative, infinite or NaN number, an average above 1e17, and a chance outside 0 < chance ≤ 1 are refused. The only other portfolio that's refused is one with no weight. A contagion is refused exactly when it isn't from 0 to 100.
 
 **Where the proofs stop:**
-- They take the true chances to be what src/theory.stet and src/exponential.stet define: Panjer's equation, with e^-x by its series for the chance of no claims, or of none above a size. That a Poisson portfolio has those chances is textbook mathematics, and isn't proved here.
-- The claims are about tables of fractions that close in on the true chances. That there are such tables, and the step to their limit, is argued in a comment. The bound on the far tail and the end of a long tie are derived from Panjer's equation, and aren't assumed.
+- They take the true chances to be what src/theory.stet defines: Panjer's equation, and the chance of no claims, or of none above a size, by the series for e^-x and ln(x). With a contagion, that equation is split into the two that src/recursion.stet explains. That a Poisson or negative binomial portfolio has those chances is textbook mathematics, and isn't proved here.
+- The claims are about tables of fractions that close in on the true chances. That there are such tables, and the step to their limit, is argued in a comment. The bound on the far tail and the end of a range are derived from Panjer's equation, and aren't assumed.
 - They take std's word for a double's binary and decimal parts, and for making a double from 53 bits.
 - They say nothing about a call that panics or doesn't end.
 
 **Only tested:**
-- That the definitions above are the right ones. Small portfolios are compared with exact fractions, worked out without Panjer's recursion, and large ones with 50-digit numbers from Python.
-- That the bounds are close, and that a threshold is one number unless there's a tie.
-- That the loops end, and soon. On generated tables, with amounts up to 1e18 and weights down to 1e-323, a tail takes at most about 24 times as many steps as its total. A threshold has the same kind of limit on small tables, and in a tie with a huge claim.
-- That a threshold's memory is in proportion to the largest claim, on small tables.
+- That the definitions above are the right ones. Small portfolios are compared with exact fractions, worked out without Panjer's recursion, and large ones with 50-digit numbers from Python. Both are done with contagions too, and the two equations are compared with the textbook's one.
+- That the bounds are close, as in the seven digits above, and that a threshold is one number unless there's a tie.
+- That a contagion of 0 changes no bit of an answer, and that a tiny one costs no accuracy.
+- That the loops end, and soon. On generated tables, with amounts up to 1e18 and weights down to 1e-323, a tail takes at most about 24 times as many steps as its total, or with a contagion 33 times and 2,100 more. A threshold has the same kind of limit on small tables, and in a tie with a huge claim.
+- That a threshold's memory is in proportion to the largest claim, on small tables. With a contagion, that's only tried on a few examples, and a step's time is only measured by the benchmark.
 - Taking a double apart and making one, when `to_doubles` gives none, and writing the digits as text.
 - Which reason and row a refusal names, that a table with no weight is refused, and that a threshold is only refused as too large when a candidate doesn't fit.
 
-**Checked as it runs:** a lower bound is never above its upper one, an exponent stays within ±2^59, the rates are positive and in order of size, and an average that may be above a half gives a positive chance of some claim. A breach would panic, and not return a wrong number.
+**Checked as it runs:** a lower bound is never above its upper one, an exponent stays within ±2^59, the rates are positive and in order of size, a contagion's bounds are both positive or both zero, and an average that may be above a half gives a positive chance of some claim. A breach would panic, and not return a wrong number.
 
 The lemmas are in src/proofs/. `stet doc FILE --code` prints a source file without its proofs.

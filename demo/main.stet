@@ -1,5 +1,12 @@
 // A motor insurer expects 25,000 claims a year, and asks how much it has to be able to pay.
-import panjer { ClaimSize, Portfolio }
+import panjer { ClaimSize, Portfolio, Threshold }
+
+fn described(threshold: Threshold) -> Text {
+  match threshold {
+    :exactly(total) => total.with_commas()
+    :between(low, high) => "from {low.with_commas()} to {high.with_commas()}"
+  }
+}
 
 fn main() {
   // The weights are how many of 1,000 past claims had each amount.
@@ -17,11 +24,12 @@ fn main() {
   Console.print("More than 80,000,000: {totals.above(80_000_000)}")
 
   for chance in [0.005, 1e-30] {
-    amount = match portfolio.threshold(chance) {
-      :exactly(total) => total.with_commas()
-      :between(low, high) => "from {low.with_commas()} to {high.with_commas()}"
-    }
-
+    amount = described(portfolio.threshold(chance))
     Console.print("Exceeded with a chance of at most {chance}: {amount}")
   }
+
+  // Its yearly counts have had a variance of 1,587,500, which is far more than Poisson's 25,000.
+  contagion = (1_587_500.0 - 25_000.0) / (25_000.0 * 25_000.0)
+  varied = portfolio.with_contagion(contagion)
+  Console.print("With a contagion of {contagion}, for 0.005: {described(varied.threshold(0.005))}")
 }
