@@ -40,7 +40,7 @@ pub spec fn Truth.is_right_within(self, limit: Int) -> Bool {
   @is_chance_of_none_above(0, @chance(limit, 0))
     // Panjer's equation gives each later total.
     and (every total in 1..=@horizon {
-      total * @scale * @chance(limit, total) == @inflow(limit, total, :steps)
+      total * @scale * @chance(limit, total) == @inflow(limit, total)
     })
     // A claim is a sign of a bad year, unless there's no contagion.
     and (every total in 0..=@horizon { @others_follow(limit, total) })
@@ -63,7 +63,7 @@ pub spec fn Truth.is_chance_of_none_above(self, size: Int, chance: Int) -> Bool 
 pub spec fn Truth.others_follow(self, limit: Int, total: Int) -> Bool {
   opaque
   @dispersion(0) * @others(limit, total)
-    == @scale * @scale * @chance(limit, total) + @contagion * @inflow(limit, total, :claims)
+    == @scale * @scale * @chance(limit, total) + @contagion * @inflow_in(limit, total, :claims)
 }
 
 // 1 + the contagion times the rate of claims above `size`, of which `scale` squared make one.
@@ -111,11 +111,15 @@ pub spec fn Truth.others_up_to(self, limit: Int, total: Int) -> Int {
   if total < 0 { 0 } else { @others_up_to(limit, total - 1) + @others(limit, total) }
 }
 
-pub spec fn Truth.inflow(self, limit: Int, total: Int, measure: Measure) -> Int {
-  @rates.sum(each => each.flow(limit, measure) * @others(limit, total - each.size))
+pub spec fn Truth.inflow(self, limit: Int, total: Int) -> Int { @inflow_in(limit, total, :steps) }
+
+pub spec fn Truth.inflow_in(self, limit: Int, total: Int, measure: Measure) -> Int {
+  @rates.sum(each => each.flow_in(limit, measure) * @others(limit, total - each.size))
 }
 
-pub spec fn TrueRate.flow(self, limit: Int, measure: Measure) -> Int {
+pub spec fn TrueRate.flow(self, limit: Int) -> Int { @flow_in(limit, :steps) }
+
+pub spec fn TrueRate.flow_in(self, limit: Int, measure: Measure) -> Int {
   if @size <= limit { @weight(measure) } else { 0 }
 }
 
@@ -177,8 +181,7 @@ pub proof fn others_up_to_grows(truth: Truth, limit: Int, first: Int, last: Int)
 // What `is_compound` says of one limit and one total.
 pub proof fn facts_at(truth: Truth, limit: Int, total: Int) {
   require truth.is_compound(), 0 <= limit <= truth.largest(), 0 <= total <= truth.horizon
-  claim total == 0
-    or total * truth.scale * truth.chance(limit, total) == truth.inflow(limit, total, :steps)
+  claim total == 0 or total * truth.scale * truth.chance(limit, total) == truth.inflow(limit, total)
   claim truth.others_follow(limit, total)
   claim truth.up_to(limit, total) <= truth.up_to(limit, truth.horizon) <= truth.scale
   claim if total <= limit {

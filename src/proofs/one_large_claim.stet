@@ -22,7 +22,7 @@ spec fn Split.small_flow(self, at: Int) -> Int {
   claim result >= 0
 
   each = @truth.rates.get(at) else return 0
-  each.flow(@limit, :steps)
+  each.flow(@limit)
 }
 
 spec fn Split.size(self, at: Int) -> Int {

@@ -68,7 +68,7 @@ spec fn is_faithful_sum(sum: Int, truth: Truth, inflow: Int, direction: Directio
 }
 
 spec fn inflow_of(truth: Truth, limit: Int, total: Int, measure: Measure) -> Ratio {
-  truth.product(truth.inflow(limit, total, measure))
+  truth.product(truth.inflow_in(limit, total, measure))
 }
 
 proof fn term_is_faithful(
@@ -94,7 +94,7 @@ proof fn term_is_faithful(
   claim is_faithful_sum(
     convolution.exact_term(factor, past),
     truth,
-    each.flow(limit, measure) * chance,
+    each.flow_in(limit, measure) * chance,
     direction,
   )
 
@@ -140,7 +140,7 @@ proof fn sum_is_inflow(
       convolution.exact_sum(factors.given[..n], past),
       truth,
       truth.rates[..n].sum(
-        each => each.flow(limit, measure) * truth.others(limit, total - each.size)
+        each => each.flow_in(limit, measure) * truth.others(limit, total - each.size)
       ),
       direction,
     )
@@ -150,7 +150,7 @@ proof fn sum_is_inflow(
     }
   }
 
-  prove is_faithful_sum(exact, truth, truth.inflow(limit, total, measure), direction)
+  prove is_faithful_sum(exact, truth, truth.inflow_in(limit, total, measure), direction)
   prove direction.is_beyond(convolution.in_products(exact), inflow_of(truth, limit, total, measure))
 }
 

@@ -21,21 +21,21 @@ spec fn mean_of(truth: Truth, limit: Int, count: Int, measure: Measure) -> Int {
   claim result >= 0
 
   if not (0 < count <= truth.rates.size) { return 0 }
-  mean_of(truth, limit, count - 1, measure) + truth.rates[count - 1].flow(limit, measure)
+  mean_of(truth, limit, count - 1, measure) + truth.rates[count - 1].flow_in(limit, measure)
 }
 
 spec fn crossing_of(truth: Truth, limit: Int, total: Int, count: Int, measure: Measure) -> Int {
   if not (0 < count <= truth.rates.size) { return 0 }
   each = truth.rates[count - 1]
   crossing_of(truth, limit, total, count - 1, measure)
-    + each.flow(limit, measure) * latest(truth, limit, total, each.size)
+    + each.flow_in(limit, measure) * latest(truth, limit, total, each.size)
 }
 
 spec fn inflow_of(truth: Truth, limit: Int, total: Int, count: Int, measure: Measure) -> Int {
   if not (0 < count <= truth.rates.size) { return 0 }
   each = truth.rates[count - 1]
   inflow_of(truth, limit, total, count - 1, measure)
-    + each.flow(limit, measure) * truth.others(limit, total - each.size)
+    + each.flow_in(limit, measure) * truth.others(limit, total - each.size)
 }
 
 // These two are over all of the sizes.
@@ -83,7 +83,7 @@ spec fn Sums.are_bounds(self, recursion: Recursion, count: Int) -> Bool {
 spec fn bounds_flow(factor: Float, recursion: Recursion, at: Int, measure: Measure) -> Bool {
   every truth: Truth {
     if recursion.rates.allow(truth) and 0 <= at < truth.rates.size {
-      factor.is_bound(truth.fraction(truth.rates[at].flow(recursion.reach(), measure)), :up)
+      factor.is_bound(truth.fraction(truth.rates[at].flow_in(recursion.reach(), measure)), :up)
     }
   }
 }
@@ -111,7 +111,7 @@ proof fn next_latest(limit: Int, total: Int, back: Int) {
 
 spec fn is_next_size(truth: Truth, limit: Int, total: Int, at: Int, measure: Measure) -> Bool {
   each = truth.rates.get(at) else return false
-  flow = truth.fraction(each.flow(limit, measure))
+  flow = truth.fraction(each.flow_in(limit, measure))
   term = flow.times(truth.fraction(latest(truth, limit, total, each.size)))
   truth.fraction(mean_of(truth, limit, at + 1, measure))
       .is_at_most(truth.fraction(mean_of(truth, limit, at, measure)).plus(flow))
@@ -124,14 +124,14 @@ proof fn next_size(truth: Truth, limit: Int, total: Int, at: Int, measure: Measu
   claim is_next_size(truth, limit, total, at, measure)
 
   each = truth.rates[at]
-  flow = truth.fraction(each.flow(limit, measure))
+  flow = truth.fraction(each.flow_in(limit, measure))
   recent = latest(truth, limit, total, each.size)
   theory.others_up_to_grows(truth, limit, total - each.size, total)
   crossing_is_positive(truth, limit, total, at, measure)
-  prove flow.times(truth.fraction(recent)) == truth.product(each.flow(limit, measure) * recent)
+  prove flow.times(truth.fraction(recent)) == truth.product(each.flow_in(limit, measure) * recent)
   ratio.with_one_bottom(
     truth.product(crossing_of(truth, limit, total, at, measure)),
-    truth.product(each.flow(limit, measure) * recent),
+    truth.product(each.flow_in(limit, measure) * recent),
   )
 }
 
@@ -214,7 +214,7 @@ proof fn crossing_moves(truth: Truth, limit: Int, total: Int, count: Int, measur
 
 proof fn whole_inflow(truth: Truth, limit: Int, total: Int, measure: Measure) {
   claim inflow_of(truth, limit, total, truth.rates.size, measure)
-    == truth.inflow(limit, total, measure)
+    == truth.inflow_in(limit, total, measure)
 }
 
 // The sum of the inflows of the totals after `total` up to `last`, from the first `count` sizes.
