@@ -1,13 +1,13 @@
 # Notes
 
 ## Open questions about the spec
-- **Do seven digits have to hold for a table of any size?** Rounding can cost each claim up to 7e-19 for each row of the table. With 10,000 rows and ten million claims the bounds were 3e-8 apart, so a table several times as large would pass 1e-7, in a call of over ten minutes. A Poisson count loses as much, and its answers mustn't change, so this is left as it is. The alternative is a slower, wider sum for portfolios with a contagion.
+None.
 
 ## Rules that must always hold
 1. With any contagion or none, the true probability lies between the bounds that I'm given, and still does when they're printed or turned into doubles.
 2. A total that can happen never has a bound of zero, however large my portfolio is. One that can't happen has exactly zero.
 3. I'm given a single threshold only when the lower and the upper bounds agree on it. Otherwise I get a range, and the true threshold is in it.
-4. The bounds are close enough to use, even far out in the tail. Up to a million claims a year and ten million steps, they agree to seven digits or more, unless a number that I gave is subnormal.
+4. The bounds are close enough to use, even far out in the tail. Up to a million claims a year and ten million steps, they agree to seven digits or more, unless a number that I gave is subnormal or my table is very large (see below).
 5. Input that makes no sense is refused with the reason, and never answered.
 6. A call's time follows the total that I ask about, or the lowest candidate that I'm given. A rare, huge claim far beyond it doesn't make me wait, nor does a tie with its chance, nor does the very long tail of a large contagion.
 7. A contagion of 0 changes no answer, to the last bit, and a tiny one costs me no accuracy to speak of.
@@ -27,5 +27,6 @@
 - An average of 0, or a table whose amounts are all 0, gives a total of 0 for certain, whatever the contagion. Its distribution takes no time or memory to speak of, and its `step` is the largest Int.
 - A threshold's range includes both of its ends.
 - If the chance that I ask about is too close to call against that of a huge claim, more than 65,536 steps on, the range ends at that claim's amount plus a total that the smaller claims almost never reach. That end surely does, but may not be the first total that surely does. If it doesn't fit an Int, the call is refused.
+- A very large table can fall short of seven digits, with or without a contagion. Each claim in a total can widen its bounds by up to 7e-19 for each row, so it takes about ten thousand rows and ten million claims.
 - A subnormal double, such as 5e-324, is far from the decimal that it prints as, so it gives wide bounds. If a table's main weights are that small, the upper bound from `probability` can be far above 1.
 - With such weights and a contagion, the upper bounds may never fall. A threshold's range then ends at a total that surely does even if every claim is of the largest amount, which can be far too high. If it doesn't fit an Int, the call is refused.
