@@ -4,10 +4,10 @@
 None.
 
 ## Rules that must always hold
-1. With any contagion or none, the true probability lies between the bounds that I'm given, and still does when they're printed or turned into doubles.
-2. A total that can happen never has a bound of zero, however large my portfolio is. One that can't happen has exactly zero.
+1. With any contagion or none, the true probability, of a total or of a band of totals, lies between the bounds that I'm given, and still does when they're printed or turned into doubles.
+2. A total that can happen never has a bound of zero, however large my portfolio is. One that can't happen has exactly zero. The same goes for a band, which can happen if any total in it can.
 3. I'm given a single threshold only when the lower and the upper bounds agree on it. Otherwise I get a range, and the true threshold is in it.
-4. The bounds are close enough to use, even far out in the tail. Up to a million claims a year and ten million steps, they agree to seven digits or more, unless a number that I gave is subnormal or my table is very large (see below).
+4. The bounds are close enough to use, even far out in the tail, or for a band that's far less likely than the totals on each side of it. Up to a million claims a year and ten million steps, they agree to seven digits or more, unless a number that I gave is subnormal or my table is very large (see below).
 5. Input that makes no sense is refused with the reason, and never answered.
 6. A call's time follows the total that I ask about, or the lowest candidate that I'm given. A rare, huge claim far beyond it doesn't make me wait, nor does a tie with its chance, nor does the very long tail of a large contagion.
 7. A contagion of 0 changes no answer, to the last bit, and a tiny one costs me no accuracy to speak of.
@@ -19,6 +19,11 @@ None.
 - A program that gives no contagion builds as it did before there was one, even if it matches every reason for a refusal.
 - A step with a contagion takes at most about three times as long as one without.
 - The bounds hold whether each number that's passed in is read as its decimal or as its double.
+- A band includes both of its ends. They may be the same total, and needn't be totals that can happen.
+- A band panics if an end is outside the distribution's range, or if its lowest total is above its highest.
+- Asking about a band doesn't run the recursion again. It takes time in proportion to the steps in the band, and no memory.
+- A band's upper bound is never above 1.
+- A program that asks about no band pays nothing for them, in time or in memory.
 - The table holds weights, and each is divided by their exact sum, so claim counts or percentages do as well as probabilities.
 - A threshold is the smallest total `t` for which P(total > `t`) is at most the given chance.
 - No call is refused for being slow. A threshold that really is a trillion steps out takes a trillion steps, even if it's then refused as too large for an Int.
