@@ -1,3 +1,5 @@
+import sim
+import tasks
 import ./model { Contagion, Small }
 import ./src/exact
 
@@ -281,3 +283,47 @@ fn reason_for(average: F64) -> Str fails InvalidPortfolio {
 }
 
 expect reason_for(-1.0) == "average"
+
+test "a band includes both of its ends, which needn't be totals that can happen" {
+  totals = portfolio(2.0, [(100, 1.0)]).distribution(0, 500)
+  expect_rounds_to(totals.between(100, 300), 7_217_881_773, -10)
+  expect_rounds_to(totals.between(50, 350), 7_217_881_773, -10)
+  expect_rounds_to(totals.between(101, 300), 4_511_176_108, -10)
+  expect_rounds_to(totals.between(100, 299), 5_413_411_329, -10)
+  expect_rounds_to(totals.between(200, 200), 2_706_705_665, -10)
+  expect_rounds_to(totals.between(0, 200), 6_766_764_162, -10)
+  expect totals.between(101, 199) == bounds.zero and totals.between(150, 150) == bounds.zero
+}
+
+test "a band works with a contagion, and may be the whole range" {
+  totals = portfolio(2.0, [(100, 1.0)]).with_contagion(1.0).distribution(0, 500)
+  (some_totals, all_totals) = (totals.between(100, 200), totals.between(0, 500))
+  expect exact.ratio(10, 27).is_within(some_totals) and exact.is_narrow(some_totals, 44)
+  expect exact.ratio(665, 729).is_within(all_totals) and exact.is_narrow(all_totals, 44)
+}
+
+test "a band may begin where a range that isn't from 0 does" {
+  book = portfolio(3.0, [(0, 1.0), (2, 1.0), (5, 1.0)]).with_contagion(2.0)
+  totals = book.distribution(3, 20)
+  expect_rounds_to(totals.between(3, 10), 2_368_085_431, -10)
+  expect_rounds_to(totals.between(5, 20), 3_349_746_981, -10)
+}
+
+test "a large portfolio's bands" {
+  book = portfolio(100_000.0, [(100, 0.7), (500, 0.3)])
+  plain = book.distribution(21_900_000, 24_000_000)
+  expect_rounds_to(plain.between(21_900_000, 22_100_000), 7_307_832, -7)
+  varied = book.with_contagion(0.0025).distribution(21_900_000, 24_000_000)
+  expect_rounds_to(varied.between(21_900_000, 22_100_000), 7_221_308, -8)
+  expect_rounds_to(varied.between(22_000_000, 24_000_000), 4_555_548, -7)
+}
+
+test "a band that's out of range or backward panics" {
+  sim.allow_panics(1)
+  totals = portfolio(2.0, [(100, 1.0)]).distribution(100, 500)
+  (lowest, highest) = each((99, 200), (200, 501), (300, 200), (201, 200))
+  expect tasks.isolated(() => totals.between(lowest, highest)) fails tasks.StopReport {
+    reason: :panic,
+    ..,
+  }
+}

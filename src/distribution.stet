@@ -76,4 +76,18 @@ pub fn Distribution.above(self, total: Int) -> Bounds {
   @tails[@index(total)]
 }
 
+// Returns the chance that they add up to a total from `lowest` to `highest`, including both. It
+// takes time in proportion to the steps between them.
+pub fn Distribution.between(self, lowest: Int, highest: Int) -> Bounds {
+  require @first <= lowest <= highest <= @last
+
+  // The totals are added up, because a difference of two `at_most` or two `above` would lose every
+  // digit of a band that's far less likely than the totals on each side of it.
+  start = lowest.ceil_div(@step) - @first / @step
+  var sum = bounds.zero
+  for row in @rows[start..@index(highest) + 1] { sum = sum.plus(row.probability) }
+
+  sum.intersection(bounds.any_chance)
+}
+
 fn Distribution.index(self, total: Total) -> Int { total / @step - @first / @step }
