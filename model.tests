@@ -63,6 +63,17 @@ pub fn Small.chances(self, last: Int, contagion: Contagion = :zero) -> List<Chan
   })
 }
 
+// Returns the chance of a total from `lowest` to `highest`, including both.
+pub fn Small.chance_between(self, lowest: Int, highest: Int, contagion: Contagion) -> Truth {
+  (low, high) = @chance_of_no_claims(contagion)
+  (numerators, bottom) = @sums_over_counts(highest, contagion)
+  var top = Nat.zero()
+  for total in lowest..=highest { top = top.add(numerators[total]) }
+
+  sum = Fraction { top, bottom }
+  Truth { low: sum.times(low), high: sum.times(high) }
+}
+
 // Claims for nothing are left out, so that only counts up to a total matter to it. The count of the
 // rest has the same contagion, and an average of this much over `unit`.
 fn Small.paid(self) -> Int { @average * (@weights.sum() - @weights[0]) }

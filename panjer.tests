@@ -327,3 +327,61 @@ test "a band that's out of range or backward panics" {
     ..,
   }
 }
+
+test "a band's true chance lies between close bounds" (
+  small: Small,
+  contagion: Contagion,
+  ends: [Early; 4],
+) {
+  [first, lowest, highest, last] = ends.sorted() else panic("there are four")
+  totals = portfolio_like(small).with_contagion(contagion.double()).distribution(first, last)
+  found = totals.between(lowest, highest)
+  expect small.chance_between(lowest, highest, contagion).is_within(found)
+  expect exact.is_narrow(found, 44)
+}
+
+test "a band has no chance just if no total in it can happen" {
+  book = portfolio(1e12, [(9, 1.0), (15, 5e-324)]).with_contagion(each(0.0, 1.0))
+  first = each(0, 1, 8, 9)
+  totals = book.distribution(first, 31)
+  for lowest in first..=31 {
+    for highest in lowest..=31 {
+      can_happen = [0, 9, 15, 18, 24, 27, 30].any(total => lowest <= total <= highest)
+      chance = totals.between(lowest, highest)
+      expect if can_happen { not chance.low.is_zero() } else { chance == bounds.zero }
+    }
+  }
+}
+
+test "a band agrees with the other chances" (small: Small, contagion: Contagion, total: Early) {
+  totals = portfolio_like(small).with_contagion(contagion.double()).distribution(0, 24)
+  expect totals.between(total, total) == totals.probability(total)
+  expect totals.between(0, total) == totals.at_most(total)
+}
+
+// These digits are from Python's decimal module.
+test "a band is closely bounded in either tail, and between two peaks" {
+  tails = portfolio(1000.0, [(1, 1.0)]).distribution(0, 3000)
+  expect_rounds_to(tails.between(10, 20), 2_128_915_280, -402)
+  expect_rounds_to(tails.between(2900, 3000), 1_813_612_650, -527)
+
+  // Both `at_most` and `above` are the same at each end of this band, to over 150 digits.
+  peaks = portfolio(2.0, [(1, 1.0), (1000, 1.0)]).distribution(0, 2000)
+  expect_rounds_to(peaks.between(100, 999), 1_464_631_363, -168)
+}
+
+test "a band's upper bound is never above 1" {
+  book = portfolio(20.0, [(1, each(0.1, 5e-324)), (2, 5e-324)])
+  expect book.distribution(0, 200).between(0, 200).high == float.one
+}
+
+test "a band may reach the largest total" {
+  largest = Int.max_value()
+  never_pays = portfolio(0.0, [(3, 1.0)]).distribution(0, largest)
+  expect never_pays.between(0, largest) == bounds.one
+  expect never_pays.between(1, largest) == bounds.zero
+
+  totals = portfolio(2.0, [(largest - 1, 1.0)]).distribution(1, largest)
+  expect_rounds_to(totals.between(1, largest), 2_706_705_665, -10)
+  expect totals.between(largest, largest) == bounds.zero
+}
