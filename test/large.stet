@@ -1,6 +1,6 @@
 // Runs large portfolios through the built package. The expected numbers were worked out to 50
 // digits with Python's decimal module.
-import panjer { Bounds, ClaimSize, Float, Portfolio }
+import panjer { Bounds, ClaimSize, Distribution, Float, Portfolio }
 
 // This many bits are over seven digits.
 const long_tail_bits = 24
@@ -28,6 +28,8 @@ fn ten_million_equal_claims() {
   totals = portfolio.distribution(10_000_000, 10_100_000)
   check(totals.probability(10_000_000), 126_156_625_049_702_789, -21)
   check(totals.above(10_100_000), 469_134_602_070_921_861, -236)
+  check(totals.between(10_000_000, 10_001_000), 124_205_232_931_649_125, -18)
+  check(totals.between(10_090_000, 10_100_000), 608_302_338_632_218_974, -195)
   check_threshold(portfolio, 0.005, 10_008_146)
   check_threshold(portfolio, 1e-12, 10_022_253)
   check_threshold(portfolio, 1e-300, 10_117_382)
@@ -81,12 +83,25 @@ fn a_million_contagious_claims() {
 
   // The first of these tails has to be added up, and the second is far too long for that.
   last = 10_000_000
-  strong = Portfolio(999_999.9, sizes).with_contagion(1.1).distribution(last, last)
+  strong = Portfolio(999_999.9, sizes).with_contagion(1.1).distribution(9_000_000, last)
   check(strong.probability(last), 789_677_942_707_773_990, -28, long_tail_bits)
   check(strong.above(last), 860_819_257_874_496_281, -22, long_tail_bits)
+  bands_in_a_million_steps(strong)
   largest = Portfolio(1e6, sizes).with_contagion(100.0).distribution(last, last)
   check(largest.probability(last), 889_286_749_082_002_491, -27)
   check(largest.above(last), 181_353_156_463_618_811, -19)
+}
+
+fn bands_in_a_million_steps(totals: Distribution) {
+  check(totals.between(9_000_000, 10_000_000), 129_439_426_708_618_886, -21, long_tail_bits)
+  check(totals.between(9_999_990, 10_000_000), 868_649_724_863_589_802, -27, long_tail_bits)
+
+  // This would take hours if each band ran the recursion, or went through the whole range.
+  for total in 9_000_000..=10_000_000 {
+    if totals.between(total, total) != totals.probability(total) {
+      panic("the band of just {total} doesn't have that total's bounds")
+    }
+  }
 }
 
 fn main() {
