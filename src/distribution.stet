@@ -1,6 +1,8 @@
 // The bounded probabilities of a range of totals.
 import ./bounds { Bounds }
+import ./float
 import ./rates { Rates }
+import ./ratio
 import ./recursion { Recursion, Row, are_true }
 import ./tail
 import ./theory { Truth }
@@ -80,12 +82,43 @@ pub fn Distribution.above(self, total: Int) -> Bounds {
 // takes time in proportion to the steps between them.
 pub fn Distribution.between(self, lowest: Int, highest: Int) -> Bounds {
   require @first <= lowest <= highest <= @last
+  claim every truth: Truth {
+    if @allows(truth) {
+      result.are_faithful(truth.chance_of_between(lowest, highest))
+    }
+  } by {
+    theory.band_in_steps(truth, lowest, highest)
+    theory.facts_at(truth, truth.largest(), highest / @step)
+    bounds.is_a_chance(truth.chance_of_between(lowest, highest))
+  }
+
+  claim result.high <= float.one
 
   // The totals are added up, because a difference of two `at_most` or two `above` would lose every
   // digit of a band that's far less likely than the totals on each side of it.
-  start = lowest.ceil_div(@step) - @first / @step
+  (start, end) = (lowest.ceil_div(@step), highest / @step + 1)
   var sum = bounds.zero
-  for row in @rows[start..@index(highest) + 1] { sum = sum.plus(row.probability) }
+  for total in start..end {
+    invariant every truth: Truth {
+      if @allows(truth) {
+        sum.are_faithful(truth.fraction(truth.at_most(total - 1) - truth.at_most(start - 1)))
+      }
+    }
+
+    probability = @rows[total - @first / @step].probability
+    sum = sum.plus(probability)
+    prove every truth: Truth {
+      if @allows(truth) {
+        sum.are_faithful(truth.fraction(truth.at_most(total) - truth.at_most(start - 1)))
+      }
+    } by {
+      theory.up_to_grows(truth, truth.largest(), start - 1, total - 1)
+      before = truth.fraction(truth.at_most(total - 1) - truth.at_most(start - 1))
+      now = truth.fraction(truth.probability(total))
+      prove probability.are_faithful(now)
+      ratio.with_one_bottom(before, now)
+    }
+  }
 
   sum.intersection(bounds.any_chance)
 }

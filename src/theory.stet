@@ -155,7 +155,7 @@ pub spec fn Truth.at_most(self, total: Int) -> Int { @up_to(@largest(), total) }
 
 pub spec fn Truth.above(self, total: Int) -> Int { @scale - @at_most(total) }
 
-// These three take an amount of money, and not a number of steps.
+// These five take amounts of money, and not numbers of steps.
 pub spec fn Truth.chance_of_exactly(self, amount: Int) -> Ratio {
   @fraction(if amount % @step == 0 { @probability(amount / @step) } else { 0 })
 }
@@ -166,6 +166,27 @@ pub spec fn Truth.chance_of_at_most(self, amount: Int) -> Ratio {
 
 pub spec fn Truth.chance_of_more_than(self, amount: Int) -> Ratio {
   @fraction(@above(amount / @step))
+}
+
+pub spec fn Truth.chance_of_between(self, lowest: Int, highest: Int) -> Ratio {
+  @fraction(@in_band(lowest, highest))
+}
+
+// Adds up the chance of every amount from `lowest` to `highest`, whether or not it can happen.
+pub spec fn Truth.in_band(self, lowest: Int, highest: Int) -> Int {
+  decreases max(highest - lowest + 1, 0)
+
+  if highest < lowest { return 0 }
+  @in_band(lowest, highest - 1) + @chance_of_exactly(highest).top
+}
+
+pub proof fn band_in_steps(truth: Truth, lowest: Int, highest: Int) {
+  require 0 <= lowest <= highest
+  claim truth.in_band(lowest, highest)
+    == truth.at_most(highest / truth.step) - truth.at_most(lowest.ceil_div(truth.step) - 1)
+  decreases highest - lowest
+
+  if lowest < highest { band_in_steps(truth, lowest, highest - 1) }
 }
 
 pub proof fn up_to_grows(truth: Truth, limit: Int, first: Int, last: Int) {
