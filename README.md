@@ -32,6 +32,7 @@ fn main() {
 | `Portfolio(average_claims, sizes)` | A portfolio with a Poisson count of claims. Amounts are whole numbers, and weights needn't add up to 1. It fails on a negative, infinite or NaN number, an average above 1e17, or a table with no positive weight. |
 | `portfolio.with_contagion(c)` | The same portfolio with good and bad years (see below), in place of any contagion that it had. It fails with `InvalidContagion` unless 0 ≤ c ≤ 100. |
 | `portfolio.distribution(first, last)` | The totals in that range. Ask it for `probability(total)`, `at_most(total)` or `above(total)`, each of which is a `Bounds`. A total outside the range panics. |
+| `totals.between(lowest, highest)` | The chance of a total in that band, including both ends, as a `Bounds` (see below). |
 | `portfolio.threshold(chance)` | The smallest total that's exceeded with at most that chance: `:exactly(total)`, or `:between(low, high)` if the bounds disagree. It fails unless 0 < chance ≤ 1, or if a candidate doesn't fit an Int. |
 | `"{bounds}"`, `bounds.to_decimal(digits)` | Both bounds as text, rounded outward. |
 | `bounds.to_doubles()` | Both bounds as doubles, rounded outward, or none if they're too small for that. |
@@ -40,6 +41,18 @@ fn main() {
 The bounds hold whether `0.1` means a tenth or the double nearest to it. They widen with the number of claims, and agree to about nine digits at a million. At 1e17 they may be several times apart.
 
 demo/main.stet is a longer example: `stet run demo/main.stet`.
+
+## A band of totals
+A reinsurance layer or a budget turns on the chance that the total lands between two amounts.
+
+```stet
+year = portfolio.distribution(21_900_000, 24_000_000)
+Console.print("{year.between(21_900_000, 22_100_000)}")  // [7.307832219e-1, 7.307832220e-1]
+```
+
+A band includes both of its ends. They may be the same total, and needn't be totals that can happen. An end outside the distribution's range panics, and so does a lowest total above the highest.
+
+It adds up the probabilities that the distribution already has, so its bounds are about as close as theirs. That holds far out in a tail or between two peaks, where subtracting one `at_most` from another would lose every digit.
 
 ## Good and bad years
 With a Poisson count, a large portfolio's years all look alike. If its claim rate varies from year to year, give it a *contagion* c. Its count is then negative binomial, with the same average m and a variance of m + c × m². You ask it the same questions.
@@ -69,6 +82,8 @@ The recursion goes through every total from 0 to the one that you ask about, and
 
 With a contagion, a step takes about twice as long. The tail is longer too: it falls by a factor of e in about c times the average total. Where that's far beyond the total that you ask about, the tail isn't added up, and costs nothing. Otherwise the recursion may go several times as far as that total, and never more than about 33 times.
 
+A band doesn't run the recursion again. It takes about 20 ns for each step in the band, so 0.2 s for ten million, and no memory.
+
 A rare, huge claim costs no time unless the answer reaches its amount. If its chance is too close to the one that you ask about to call, every total up to its amount is a candidate. When such a *long tie* has more than 65,536 steps to go, `threshold` returns at once, with a range that ends at that amount plus a total that the smaller claims almost never reach.
 
 The recursion only remembers about as many steps as the largest claim has. A distribution also keeps 96 bytes for each step from `first` to `last`. A threshold keeps as much for the steps around its answer, back to the last total whose own probability is above the chance that you ask about. If the answer is a rare, huge claim, that can be every step up to its amount, and a contagion's long tail makes it many steps too. Nothing limits a call's time or memory, so limit the inputs yourself if they come from strangers.
@@ -76,6 +91,7 @@ The recursion only remembers about as many steps as the largest claim has. A dis
 ## What's proved, and what's tested
 **Proved,** for every call that returns, with any contagion or none:
 - The bounds from `probability`, `at_most` and `above` hold the true chance, for the average, the table and the contagion that you gave. Both are positive if that chance is, and both are zero if it isn't.
+- The same goes for `between`, whose true chance is the sum of those of every total from the lowest to the highest. Its upper bound is never above 1.
 - The true threshold is the one number that you're given, or is in the range. That covers the totals that the search skips, and the end of a range that it doesn't go through.
 - From the bounds that it has for a run of totals, the search gives one number exactly when the lower and the upper bounds pick the same total. Otherwise the range runs from the one's pick to the other's, unless it's a long tie, or subnormal weights and a contagion make the search stop early.
 - The recursion counts in the largest step that divides every amount that can be paid.
@@ -91,6 +107,7 @@ The recursion only remembers about as many steps as the largest claim has. A dis
 **Only tested:**
 - That the definitions above are the right ones. Small portfolios are compared with exact fractions, worked out without Panjer's recursion, and large ones with 50-digit numbers from Python. Both are done with contagions too, and the two equations are compared with the textbook's one.
 - That the bounds are close, as in the seven digits above, and that a threshold is one number unless there's a tie.
+- That a band's bounds are close too, in the tails and between two peaks as well. That a band in the range is answered, that one outside it or backward panics, and that a narrow band is quick however large the range is.
 - That a contagion of 0 changes no bit of an answer, and that a tiny one costs no accuracy.
 - That the loops end, and soon. On generated tables, with amounts up to 1e18 and weights down to 1e-323, a tail takes at most about 24 times as many steps as its total, or with a contagion 33 times and 2,100 more. A threshold has the same kind of limit on small tables, and in a tie with a huge claim.
 - That a threshold's memory is in proportion to the largest claim, on small tables. With a contagion, that's only tried on a few examples, and a step's time is only measured by the benchmark.
