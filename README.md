@@ -91,27 +91,27 @@ The recursion only remembers about as many steps as the largest claim has. A dis
 ## What's proved, and what's tested
 **Proved,** for every call that returns, with any contagion or none:
 - The bounds from `probability`, `at_most` and `above` hold the true chance, for the average, the table and the contagion that you gave. Both are positive if that chance is, and both are zero if it isn't.
-- The same goes for `between`, whose true chance is the sum of those of every total from the lowest to the highest. Its upper bound is never above 1.
-- The true threshold is the one number that you're given, or is in the range. That covers the totals that the search skips, and the end of a range that it doesn't go through.
-- From the bounds that it has for a run of totals, the search gives one number exactly when the lower and the upper bounds pick the same total. Otherwise the range runs from the one's pick to the other's, unless it's a long tie, or subnormal weights and a contagion make the search stop early.
+- The same goes for `between` and the chance of a total in its band, including both ends. Its upper bound is never above 1.
+- If `threshold` gives one number, that's the true threshold. If it gives a range, the true threshold is in it, even in a long tie.
+- A threshold is one number when the lower and the upper bounds pick the same total, and otherwise the range between their picks. That's proved of the step that picks. A long tie skips that step and can give a wider range, and so can subnormal weights with a contagion. That nothing else skips it is only tested.
 - The recursion counts in the largest step that divides every amount that can be paid.
-- Each operation on floats and on `Bounds` rounds outward. So does the rounding to 53 bits for a double, and to the digits that are printed.
+- Arithmetic on `Bounds` rounds outward, and so does `to_doubles`. Printed bounds are rounded outward too, but only the rounding of one number, down or up, is proved. That the lower bound is the one that goes down, and the text itself, are only tested.
 - A negative, infinite or NaN number, an average above 1e17, and a chance outside 0 < chance ≤ 1 are refused. The only other portfolio that's refused is one with no weight. A contagion is refused exactly when it isn't from 0 to 100.
 
 **Where the proofs stop:**
-- They take the true chances to be what src/theory.stet defines: Panjer's equation, and the chance of no claims, or of none above a size, by the series for e^-x and ln(x). With a contagion, that equation is split into the two that src/recursion.stet explains. That a Poisson or negative binomial portfolio has those chances is textbook mathematics, and isn't proved here.
-- The claims are about tables of fractions that close in on the true chances. That there are such tables, and the step to their limit, is argued in a comment. The bound on the far tail and the end of a range are derived from Panjer's equation, and aren't assumed.
-- They take std's word for a double's binary and decimal parts, and for making a double from 53 bits.
+- A "true chance" is one that follows Panjer's equation, with the usual formulas for the chance of no claims, and of none above a given size. src/theory.stet defines it. That a Poisson or negative binomial portfolio has those chances is textbook mathematics, and isn't proved here.
+- The true chances aren't fractions, so the proofs use tables of fractions that come ever closer to them. That such tables exist, and that bounds on them hold the true chances too, is only argued in a comment in that file.
+- They trust Stet's standard library to take a double apart, into its binary and its decimal digits, and to make one.
 - They say nothing about a call that panics or doesn't end.
 
 **Only tested:**
-- That the definitions above are the right ones. Small portfolios are compared with exact fractions, worked out without Panjer's recursion, and large ones with 50-digit numbers from Python. Both are done with contagions too, and the two equations are compared with the textbook's one.
-- That the bounds are close, as in the seven digits above, and that a threshold is one number unless there's a tie.
+- That the definitions above are the right ones. Small portfolios are compared with exact fractions, worked out without Panjer's recursion, and large ones with 50-digit numbers from Python. Both are done with contagions too, where the recursion is also compared with the textbook's.
+- That the bounds are close, as in the seven digits above, and that a threshold is one number unless there's a tie. With a contagion, chances that agree to about seven digits can count as a tie, so a large portfolio may give a short range for an ordinary chance.
 - That a band's bounds are close too, in the tails and between two peaks as well. That a band in the range is answered, that one outside it or backward panics, and that a narrow band is quick however large the range is.
 - That a contagion of 0 changes no bit of an answer, and that a tiny one costs no accuracy.
 - That the loops end, and soon. On generated tables, with amounts up to 1e18 and weights down to 1e-323, a tail takes at most about 24 times as many steps as its total, or with a contagion 33 times and 2,100 more. A threshold has the same kind of limit on small tables, and in a tie with a huge claim.
 - That a threshold's memory is in proportion to the largest claim, on small tables. With a contagion, that's only tried on a few examples, and a step's time is only measured by the benchmark.
-- Taking a double apart and making one, when `to_doubles` gives none, and writing the digits as text.
+- That `to_doubles` gives none only if a bound is outside the range of normal doubles.
 - Which reason and row a refusal names, that a table with no weight is refused, and that a threshold is only refused as too large when a candidate doesn't fit.
 
 **Checked as it runs:** a lower bound is never above its upper one, an exponent stays within ±2^59, the rates are positive and in order of size, a contagion's bounds are both positive or both zero, and an average that may be above a half gives a positive chance of some claim. A breach would panic, and not return a wrong number.
