@@ -34,6 +34,16 @@ pub fn compute(rates: Rates, first: Total, last: Total) -> Distribution {
   claim every truth: Truth { result.allows(truth) == rates.allow(truth) }
 
   var recursion = Recursion.new(rates)
+  tabulate(edit recursion, first, last)
+}
+
+fn tabulate(edit recursion: Recursion, first: Total, last: Total) -> Distribution {
+  require first <= last
+  proved require recursion.has_all_claims() and recursion.total == 0
+  claim result.first == first and result.last == last
+  claim every truth: Truth { result.allows(truth) == (old recursion.rates).allow(truth) }
+
+  rates = recursion.rates
   for _ in 0..first / rates.step { recursion.advance() }
 
   var rows: List<Row> = [recursion.row]
