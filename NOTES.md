@@ -1,7 +1,7 @@
 # Notes
 
 ## Open questions about the spec
-None.
+1. With up to 100 claims and a tail of 1 in 1,000 or more, a distribution is to be quick, and its bounds may only widen for that if they keep seven digits. Subnormal weights, millions of rows or hundreds of millions of steps can make it impossible to have both. It then keeps the closer bounds, and adds up the tail. Should it be quick instead?
 
 ## Rules that must always hold
 1. With any contagion or none, the true probability, of a total or of a band of totals, lies between the bounds that I'm given, and still does when they're printed or turned into doubles.
@@ -17,6 +17,8 @@ None.
 - A contagion is any number from 0 to 100. Any other is refused, with a reason that names the contagion.
 - Giving a portfolio a second contagion replaces the first.
 - A program that gives no contagion builds as it did before there was one, even if it matches every reason for a refusal.
+- With up to 100 claims a year, and a chance of 1 in 1,000 or more above its last total, a distribution takes at most about twice as long as reaching that total, with any contagion or none. Its `above` may have just seven digits. Claims of amount 0 don't count toward the 100.
+- A threshold never gives up digits for time in that way, so it can be one number where a distribution's bounds couldn't tell.
 - A step with a contagion takes at most about three times as long as one without.
 - The bounds hold whether each number that's passed in is read as its decimal or as its double.
 - A band includes both of its ends. They may be the same total, and needn't be totals that can happen.

@@ -72,7 +72,7 @@ Console.print(chance.to_decimal(4))  // [4.099e-1, 4.100e-1]
 A contagion of 0 gives the very same answers as none, and a tiny one is as accurate. Up to a million claims a year and ten million steps, the bounds agree to seven digits or more, unless a number that you gave is subnormal. A very large table can fall short of that, with or without a contagion: each claim in a total can widen its bounds by up to 7e-19 for each row, so it takes about ten thousand rows and ten million claims.
 
 ## Time and memory
-The recursion goes through every total from 0 to the one that you ask about, and somewhat past it, in steps of the amounts' greatest common divisor. So round the amounts to the coarsest unit that will do. Each step takes about 50 ns, plus 0.6 ns for each row of a full table or 6 ns for each row of a scattered one. bench/main.stet measured these times for a threshold, on one core with AVX-512:
+The recursion goes through every total from 0 to the one that you ask about, and often past it (see below), in steps of the amounts' greatest common divisor. So round the amounts to the coarsest unit that will do. Each step takes about 50 ns, plus 0.6 ns for each row of a full table or 6 ns for each row of a scattered one. bench/main.stet measured these times for a threshold, on one core with AVX-512:
 
 | Claims a year | Sizes | Totals | Time |
 |-:|-:|-:|-:|
@@ -80,7 +80,15 @@ The recursion goes through every total from 0 to the one that you ask about, and
 | 100,000 | 1,000 | 480,000 | 0.3 s |
 | 10,000 | 10,000 | 84,000 | 0.5 s |
 
-With a contagion, a step takes about twice as long. The tail is longer too: it falls by a factor of e in about c times the average total. Where that's far beyond the total that you ask about, the tail isn't added up, and costs nothing. Otherwise the recursion may go several times as far as that total, and never more than about 33 times.
+With a contagion, a step takes about twice as long.
+
+**How far a distribution goes past its last total** depends on the chance above that total:
+- If the bounds show that it's over a half, it goes no further.
+- With up to 100 claims a year, it goes no further for any chance of 1 in 1,000 or more, with any contagion or none. Storing the totals then makes it take at most about twice as long as reaching the last one. `above` is one minus the rest, and may have just seven digits. If it would have fewer, the next case applies. That takes subnormal weights, millions of rows or hundreds of millions of steps.
+- Otherwise it adds up the later totals. With no contagion and many claims of like sizes, that's only a little further. If the total turns on a few large claims, it's up to about 24 times as far, and subnormal weights can make it more.
+- A contagion's tail falls by a factor of e in about c times the average total. Where that's far beyond the last total, the tail isn't added up, and costs nothing. Otherwise the recursion may go several times as far, and never more than about 33 times and 2,100 steps.
+
+A step only pays for the rows up to its own total, or up to the last total once it's past that. So with a large table the later steps are the slowest, and the time can grow by more than the distance does. A threshold adds up the later totals too, if its chance is tiny or nearly a tie.
 
 A band doesn't run the recursion again. It takes about 20 ns for each step in the band, so 0.2 s for ten million, and no memory.
 
@@ -109,6 +117,7 @@ The recursion only remembers about as many steps as the largest claim has. A dis
 - That the bounds are close, as in the seven digits above, and that a threshold is one number unless there's a tie. With a contagion, chances that agree to about seven digits can count as a tie, so a large portfolio may give a short range for an ordinary chance.
 - That a band's bounds are close too, in the tails and between two peaks as well. That a band in the range is answered, that one outside it or backward panics, and that a narrow band is quick however large the range is.
 - That a contagion of 0 changes no bit of an answer, and that a tiny one costs no accuracy.
+- That a distribution with up to 100 claims and a likely tail stops at its last total, and takes at most twice as long as reaching it.
 - That the loops end, and soon. On generated tables, with amounts up to 1e18 and weights down to 1e-323, a tail takes at most about 24 times as many steps as its total, or with a contagion 33 times and 2,100 more. A threshold has the same kind of limit on small tables, and in a tie with a huge claim.
 - That a threshold's memory is in proportion to the largest claim, on small tables. With a contagion, that's only tried on a few examples, and a step's time is only measured by the benchmark.
 - That `to_doubles` gives none only if a bound is outside the range of normal doubles.

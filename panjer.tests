@@ -11,6 +11,11 @@ fn portfolio_like(small: Small) -> Portfolio { Portfolio(small.average_claims(),
 
 type Early = Int where 0 <= it <= 24
 
+// A tail of 1 in 1,000 or more may be one minus the rest, which loses up to ten bits.
+fn bits_in_tails(totals: Distribution) -> Int {
+  if exact.ratio(1, 1000).is_bounded_by(totals.above(totals.last).high, :up) { 34 } else { 44 }
+}
+
 test "the true chances lie between close bounds" (small: Small, a: Early, b: Early) {
   (first, last) = (min(a, b), max(a, b))
   totals = portfolio_like(small).distribution(first, last)
@@ -23,7 +28,7 @@ test "the true chances lie between close bounds" (small: Small, a: Early, b: Ear
     // A narrow pair of bounds is either positive or exactly zero.
     expect exact.is_narrow(totals.probability(total), 44)
     expect exact.is_narrow(totals.at_most(total), 44)
-    expect exact.is_narrow(totals.above(total), 44)
+    expect exact.is_narrow(totals.above(total), bits_in_tails(totals))
   }
 }
 
@@ -78,7 +83,9 @@ test "the true threshold is given as one number" (small: Small, percent: Percent
 
 test "a chance that's too close to call gives both candidates" (small: Small, at: Early) {
   book = portfolio_like(small)
-  totals = book.distribution(0, at)
+
+  // A range that ends far out in the tail has the closest bounds.
+  totals = book.distribution(0, 200)
   if totals.probability(at) == bounds.zero or totals.above(at) == bounds.zero { return }
   (low, high) = totals.above(at).to_doubles() else panic("it's in range")
   truths = small.chances(at + small.weights.size)
@@ -94,6 +101,13 @@ test "a chance that's too close to call gives both candidates" (small: Small, at
       }
     }
   }
+}
+
+// By Python's decimal module, the chance above 11 is 0.0020979131413571060.
+test "a threshold uses more of a likely tail's digits than a distribution does" {
+  book = portfolio(2.1, [(1, 1.0), (1_000_000_000_000, 0.001)])
+  expect book.threshold(0.00209791314135712) == :exactly(11)
+  expect book.threshold(0.00209791314135710) == :exactly(12)
 }
 
 test "a tie's range runs to the next total that can happen" {
@@ -153,7 +167,7 @@ test "with a contagion, the true chances lie between close bounds" (
     expect truths[total].above().is_within(totals.above(total))
     expect exact.is_narrow(totals.probability(total), 44)
     expect exact.is_narrow(totals.at_most(total), 44)
-    expect exact.is_narrow(totals.above(total), 44)
+    expect exact.is_narrow(totals.above(total), bits_in_tails(totals))
   }
 }
 

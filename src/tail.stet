@@ -23,6 +23,16 @@ const long_precision = 25
 // happens if the bounds are wide anyway, and then the upper ones may never fall.
 const max_stretch = 32
 
+// With up to this many claims a year, adding up even a likely tail can take many times as long as
+// reaching its total did.
+const few_claims = Float.of(100)
+
+// A tail is likely if it comes at least once in this many years.
+const likely_years = Float.of(1000)
+
+// A threshold may turn on a tail's last digits, but a distribution needn't wait for them.
+pub type Accuracy = closest | seven_digits
+
 // Says whether these are the chances of exceeding `first` steps, `first` + 1 steps and so on.
 pub spec fn are_tails(tails: [Bounds], truth: Truth, first: Int) -> Bool {
   every i in 0..tails.size {
@@ -32,7 +42,7 @@ pub spec fn are_tails(tails: [Bounds], truth: Truth, first: Int) -> Bool {
 
 // Returns the chance of exceeding each of the rows' totals, which are the latest that the recursion
 // has gone through. This uses the recursion up.
-pub fn chances_above(rows: [Row], edit recursion: Recursion) -> List<Bounds> {
+pub fn chances_above(rows: [Row], edit recursion: Recursion, accuracy: Accuracy) -> List<Bounds> {
   proved require recursion.has_all_claims()
   spec first = old recursion.total + 1 - rows.size
   claim result.size == rows.size
@@ -42,7 +52,7 @@ pub fn chances_above(rows: [Row], edit recursion: Recursion) -> List<Bounds> {
     }
   }
 
-  var above = chance_above(edit recursion)
+  var above = chance_above(edit recursion, accuracy)
   var chances = List.filled(rows.size, bounds.zero)
   for at, row in reverse rows {
     invariant chances.size == rows.size
@@ -226,7 +236,7 @@ pub fn distant_total(rates: Rates, chance: Bounds) -> Int? {
   total
 }
 
-fn chance_above(edit recursion: Recursion) -> Bounds {
+fn chance_above(edit recursion: Recursion, accuracy: Accuracy) -> Bounds {
   proved require recursion.has_all_claims()
   spec total = old recursion.total
   spec reach = (old recursion).reach()
@@ -239,6 +249,7 @@ fn chance_above(edit recursion: Recursion) -> Bounds {
 
   rough = rough_chance_above(recursion)
   if rough.low >= float.half { return rough }
+  if accuracy is :seven_digits and is_not_worth_adding_up(recursion.rates, rough) { return rough }
 
   large = chance_of_larger_claim(recursion)
   effort = effort_for(recursion, rough, large)
@@ -271,6 +282,13 @@ fn chance_above(edit recursion: Recursion) -> Bounds {
       proof sum_grows_by_a_total(total, recursion.total)
     }
   }
+}
+
+// Says whether this is a likely tail with few claims, whose rough bounds have seven digits already.
+fn is_not_worth_adding_up(rates: Rates, rough: Bounds) -> Bool {
+  rates.overall.low <= few_claims
+    and rough.high.times(likely_years, :up) >= float.one
+    and rough.high.excess_over(rough.low, :up) <= rough.low.scaled(-long_precision)
 }
 
 // How far to go in adding up the later totals.
