@@ -1,27 +1,10 @@
 // Runs large portfolios through the built package. The expected numbers were worked out to 50
 // digits with Python's decimal module.
-import panjer { Bounds, ClaimSize, Distribution, Float, Portfolio }
+import panjer { ClaimSize, Distribution, Portfolio }
+import ./checks { check, check_threshold }
 
 // This many bits are over seven digits.
 const long_tail_bits = 24
-
-// Checks that the bounds agree to nine digits, or that many bits, and fit a true value that begins
-// with `digits`, the last of which stands for 10^power.
-fn check(found: Bounds, digits: Int, power: Int, bits: Int = 30) {
-  range = Bounds { low: Float.of(u64(digits)), high: Float.of(u64(digits + 1)) }
-  truth = range.times_power_of_ten(power)
-  if found.high < truth.low or truth.high < found.low { panic("{found} doesn't hold {truth}") }
-  if found.high.excess_over(found.low, :up) > found.low.scaled(-bits) {
-    panic("{found} is too wide")
-  }
-}
-
-fn check_threshold(portfolio: Portfolio, chance: F64, expected: Int) {
-  found = portfolio.threshold(chance)
-  if found != :exactly(expected) {
-    panic("the threshold for {chance} is {found}, not {expected}")
-  }
-}
 
 fn ten_million_equal_claims() {
   portfolio = Portfolio(1e7, [ClaimSize { amount: 1, weight: 1.0 }])
@@ -104,41 +87,7 @@ fn bands_in_a_million_steps(totals: Distribution) {
   }
 }
 
-// Returns a portfolio with every amount from 1 to `largest`, all equally likely.
-fn even_portfolio(average: F64, largest: Size) -> Portfolio {
-  Portfolio(average, List.filled_by(largest, i => ClaimSize { amount: i + 1, weight: 1.0 }))
-}
-
-// Returns the distribution from 0 to `last`, which is the threshold for `chance`, and checks that
-// it takes at most twice as long as that threshold. A busy machine gets several tries.
-fn quick_distribution(portfolio: Portfolio, last: Int, chance: F64) -> Distribution {
-  for _ in 0..5 {
-    start = Clock.monotonic()
-    check_threshold(portfolio, chance, last)
-    reached = Clock.monotonic()
-    totals = portfolio.distribution(0, last)
-    if Clock.monotonic() - reached <= (reached - start) * 2 { return totals }
-  }
-
-  panic("the distribution up to {last} takes over twice as long as reaching that total")
-}
-
-fn few_claims_and_many_sizes() {
-  plain = quick_distribution(even_portfolio(2.0, 20_000), 20_000, 0.42452)
-  check(plain.above(20_000), 424_519_458_401_868_204, -18)
-  check(plain.above(18_000), 486_872_696_741_961_071, -18)
-  varied = quick_distribution(even_portfolio(1.0, 20_000).with_contagion(0.1), 40_000, 0.025028)
-  check(varied.above(40_000), 250_276_198_742_923_230, -19)
-
-  // These tails are far too small to be one minus the rest.
-  far = even_portfolio(2.0, 2000).distribution(0, 40_000)
-  check(far.above(40_000), 263_665_075_473_768_911, -43)
-  varied_far = even_portfolio(1.0, 2000).with_contagion(0.1).distribution(0, 40_000)
-  check(varied_far.above(40_000), 436_354_930_988_264_440, -43)
-}
-
 fn main() {
-  few_claims_and_many_sizes()
   ten_million_equal_claims()
   three_hundred_sizes()
   good_and_bad_years()
