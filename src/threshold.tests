@@ -98,6 +98,37 @@ test "a search that has to go as far as a huge claim doesn't give an early candi
   expect steps <= 33 * (lowest + 70)
 }
 
+type Bits = Int where 1 <= it <= 64
+
+// No total below that claim's amount can be the threshold, however close the chances are.
+test "a chance below a huge claim's gives no candidate below half its amount" (
+  small: Small,
+  contagion: Contagion,
+  rarity: Uncommon,
+  bits: Bits,
+) {
+  huge = 1009
+  rare = ClaimSize { amount: huge, weight: F64.from_decimal(1, -rarity) }
+  plain = Rates.new(small.average_claims() + 0.1, small.sizes() + [rare])
+  rates = plain.with_contagion(each(0.0, contagion.double()))
+  largest = rates.by_size.last() else panic("it pays")
+  its_chance = count.chance_of_some(largest.rate, rates.contagion).low
+  chance = bounds.exactly(its_chance.excess_over(its_chance.scaled(-bits), :down))
+  var recursion = Recursion.new(rates)
+  (:exactly(lowest) | :between(lowest, _)) = search(edit recursion, chance)
+  expect 2 * lowest >= huge and recursion.total <= 33 * (lowest / rates.step + 70)
+}
+
+test "on each side of a long tie, and in it, a search's time follows its lowest candidate" {
+  sizes = [ClaimSize { amount: 1, weight: 0.7 }, ClaimSize { amount: 70_001, weight: 3.3e-7 }]
+  rates = Rates.new(32.6, sizes).with_contagion(each(0.0, 1e-300, 0.3))
+  its_chance = count.chance_of_some(rates.by_size[1].rate, rates.contagion)
+  (low, _) = its_chance.to_doubles() else panic("it's in range")
+  (found, steps) = timed_search(rates, F64.from_bits(low.bits() - 2 + u64(each(0..7))))
+  (:exactly(lowest) | :between(lowest, _)) = found
+  expect steps <= 33 * (lowest + 70)
+}
+
 // Every reading of one weight gives the same portfolio as a weight of 1 does.
 test "a search ends even if subnormal weights keep its upper bounds from falling" {
   (average, contagion) = each((100.0, 1.0), (21.0, 1.0), (3000.0, 0.01), (5.0, 100.0))
