@@ -111,8 +111,8 @@ fn search(edit recursion: Recursion, chance: Bounds) -> Threshold fails Threshol
     above = tail.rough_chance_above(recursion)
 
     // The tails that are worked out later can be wider than this one, and bring back candidates
-    // that it has ruled out. A Poisson count's ranges are left as they've always been.
-    if above.low > chance.high and not recursion.rates.is_poisson() {
+    // that it has ruled out.
+    if above.low > chance.high {
       proof skips_a_likely_tail(recursion.rates, chance, above, recursion.total)
       rows = [recursion.row]
       first = recursion.total
