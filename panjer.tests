@@ -389,6 +389,18 @@ test "a band's upper bound is never above 1" {
   expect book.distribution(0, 200).between(0, 200).high == float.one
 }
 
+test "nor is a total's, even if subnormal weights make its bounds wide" {
+  (contagion, digits) = each((0.0, 7_978_047_723), (0.01, 2_521_000_571))
+  book = portfolio(1000.0, [(1, 5e-324), (2, 5e-324)]).with_contagion(contagion)
+  totals = book.distribution(0, 3000)
+  found = totals.probability(1500)
+  expect exact.decimal(digits, -12).is_within(found) and found == totals.between(1500, 1500)
+  for total in 0..=3000 {
+    expect not totals.probability(total).low.is_zero()
+    expect totals.probability(total).high <= float.one
+  }
+}
+
 test "a band may reach the largest total" {
   largest = Int.max_value()
   never_pays = portfolio(0.0, [(3, 1.0)]).distribution(0, largest)
