@@ -103,3 +103,10 @@ expect whole(Int.max_value()).to_decimal(18) == "[9.22337203685477580e18, 9.2233
 
 expect exactly(Float.of(1, -1_000_000_000)).to_decimal(5)
   == "[2.1677e-301029996, 2.1678e-301029996]"
+
+test "a chance's upper bound stays within 1 when it's printed or turned into a double" (gap: u8) {
+  high = float.one.excess_over(Float.of(gap, -64), :up)
+  (kept, power) = to_digits(high, :up, each(1..=18))
+  expect exact.decimal(Int(kept), power).is_at_most(exact.whole(1))
+  expect to_double(high, :up) is some(double) and double <= 1.0
+}

@@ -32,7 +32,7 @@ pub fn chance_of_none(average: Bounds, contagion: Bounds) -> Bounds {
     }
   }
 
-  claim result.is_positive()
+  claim result.is_positive() and result.high <= float.one
 
   poisson.chance_of_none(poisson_average(average, contagion))
 }

@@ -19,6 +19,7 @@ pub type Distribution {
   rates: ProofOnly<Rates>,
 } where step > 0
   claim @step == @rates.step and @tails.size == @rows.size
+  claim every above in @tails { above.high <= float.one }
   claim every truth: Truth {
     if @rates.allow(truth) {
       are_true(@rows, truth, @first / @step) and tail.are_tails(@tails, truth, @first / @step)
@@ -65,6 +66,8 @@ pub fn Distribution.probability(self, total: Int) -> Bounds {
     if @allows(truth) { result.are_faithful(truth.chance_of_exactly(total)) }
   }
 
+  claim result.high <= float.one
+
   if total % @step == 0 { @rows[@index(total)].probability } else { bounds.zero }
 }
 
@@ -75,6 +78,8 @@ pub fn Distribution.at_most(self, total: Int) -> Bounds {
     if @allows(truth) { result.are_faithful(truth.chance_of_at_most(total)) }
   }
 
+  claim result.high <= float.one
+
   @rows[@index(total)].at_most
 }
 
@@ -84,6 +89,8 @@ pub fn Distribution.above(self, total: Int) -> Bounds {
   claim every truth: Truth {
     if @allows(truth) { result.are_faithful(truth.chance_of_more_than(total)) }
   }
+
+  claim result.high <= float.one
 
   @tails[@index(total)]
 }

@@ -13,7 +13,7 @@ pub fn chance_of_none(average: Bounds) -> Bounds {
     if average.holds(x) and is_decay(p, x) { result.holds(p) }
   }
 
-  claim result.is_positive()
+  claim result.is_positive() and result.high <= float.one
 
   // e^x is e^(x / 2^n), squared n times.
   halvings = if average.high <= half { 0 } else { average.high.exponent + 65 }
@@ -22,7 +22,7 @@ pub fn chance_of_none(average: Bounds) -> Bounds {
   proof float.constants_are_exact()
   proof float.order_is_by_value(small.high, half)
   for done in 0..halvings {
-    invariant growth.is_positive()
+    invariant growth.low >= float.one
     invariant every x: Ratio, rest: Ratio {
       if average.holds(x) and (rest == ratio.whole(1) or rest == ratio.whole(2)) {
         growth.holds(

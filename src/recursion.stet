@@ -25,7 +25,8 @@ import ./theory { Measure, Truth }
 const drop_batch = 1024
 
 // A total's probability, and the chance of that total or less.
-pub data Row { probability: Bounds, at_most: Bounds }
+pub type Row { pub readonly probability: Bounds, pub readonly at_most: Bounds }
+  claim @at_most.high <= float.one
 
 // Says whether these are the total's chances, in a year with no claim above `limit`.
 pub spec fn Row.is_true(self, truth: Truth, limit: Int, total: Int) -> Bool {

@@ -45,7 +45,7 @@ pub spec fn are_tails(tails: [Bounds], truth: Truth, first: Int) -> Bool {
 pub fn chances_above(rows: [Row], edit recursion: Recursion, accuracy: Accuracy) -> List<Bounds> {
   proved require recursion.has_all_claims()
   spec first = old recursion.total + 1 - rows.size
-  claim result.size == rows.size
+  claim result.size == rows.size and every chance in result { chance.high <= float.one }
   claim every truth: Truth {
     if (old recursion.rates).allow(truth) and are_true(rows, truth, first) {
       are_tails(result, truth, first)
