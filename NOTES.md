@@ -11,6 +11,7 @@
 5. Input that makes no sense is refused with the reason, and never answered.
 6. A call's time follows the total that I ask about, or the lowest candidate that I'm given. A rare, huge claim far beyond it doesn't make me wait, nor does a tie with its chance, nor does the very long tail of a large contagion.
 7. A contagion of 0 changes no answer, to the last bit, and a tiny one costs me no accuracy to speak of.
+8. No chance that I'm given has an upper bound above 1.
 
 ## Other rules
 - The claim count is Poisson, unless the portfolio is given a contagion c above 0. With an average of m, it's then negative binomial, with variance m + c × m².
@@ -24,7 +25,6 @@
 - A band includes both of its ends. They may be the same total, and needn't be totals that can happen.
 - A band panics if an end is outside the distribution's range, or if its lowest total is above its highest.
 - Asking about a band doesn't run the recursion again. It takes time in proportion to the steps in the band, and no memory.
-- A band's upper bound is never above 1.
 - A program that asks about no band pays nothing for them, in time or in memory.
 - The table holds weights, and each is divided by their exact sum, so claim counts or percentages do as well as probabilities.
 - A threshold is the smallest total `t` for which P(total > `t`) is at most the given chance.
@@ -36,5 +36,5 @@
 - If the chance that I ask about is surely below that of a huge claim, however slightly, no candidate is below half that claim's amount, with any contagion or none.
 - If the chance that I ask about is too close to call against that of a huge claim, more than 65,536 steps on, the range ends at that claim's amount plus a total that the smaller claims almost never reach. That end surely does, but may not be the first total that surely does. If it doesn't fit an Int, the call is refused.
 - A very large table can fall short of seven digits, with or without a contagion. Each claim in a total can widen its bounds by up to 7e-19 for each row, so it takes about ten thousand rows and ten million claims.
-- A subnormal double, such as 5e-324, is far from the decimal that it prints as, so it gives wide bounds. If a table's main weights are that small, the upper bound from `probability` can be far above 1.
+- A subnormal double, such as 5e-324, is far from the decimal that it prints as, so it gives wide bounds. It isn't refused for that.
 - With such weights and a contagion, the upper bounds may never fall. A threshold's range then ends at a total that surely does even if every claim is of the largest amount, which can be far too high. If it doesn't fit an Int, the call is refused.

@@ -99,11 +99,12 @@ The recursion only remembers about as many steps as the largest claim has. A dis
 ## What's proved, and what's tested
 **Proved,** for every call that returns, with any contagion or none:
 - The bounds from `probability`, `at_most` and `above` hold the true chance, for the average, the table and the contagion that you gave. Both are positive if that chance is, and both are zero if it isn't.
-- The same goes for `between` and the chance of a total in its band, including both ends. Its upper bound is never above 1.
+- The same goes for `between` and the chance of a total in its band, including both ends.
+- None of those four gives an upper bound above 1.
 - If `threshold` gives one number, that's the true threshold. If it gives a range, the true threshold is in it, even in a long tie.
 - A threshold is one number when the lower and the upper bounds pick the same total, and otherwise the range between their picks. That's proved of the step that picks. A long tie skips that step and can give a wider range, and so can subnormal weights with a contagion. That nothing else skips it is only tested.
 - The recursion counts in the largest step that divides every amount that can be paid.
-- Arithmetic on `Bounds` rounds outward, and so does `to_doubles`. Printed bounds are rounded outward too, but only the rounding of one number, down or up, is proved. That the lower bound is the one that goes down, and the text itself, are only tested.
+- Arithmetic on `Bounds` rounds outward, and so does `to_doubles`. Printed bounds are rounded outward too, but only the rounding of one number, down or up, is proved. That the lower bound is the one that goes down, that a chance stays within 1 as text or as a double, and the text itself, are only tested.
 - A negative, infinite or NaN number, an average above 1e17, and a chance outside 0 < chance ≤ 1 are refused. The only other portfolio that's refused is one with no weight. A contagion is refused exactly when it isn't from 0 to 100.
 
 **Where the proofs stop:**

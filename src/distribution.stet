@@ -68,7 +68,10 @@ pub fn Distribution.probability(self, total: Int) -> Bounds {
 
   claim result.high <= float.one
 
-  if total % @step == 0 { @rows[@index(total)].probability } else { bounds.zero }
+  if total % @step != 0 { return bounds.zero }
+
+  // Wide rates can take the recursion's upper bound above 1.
+  @rows[@index(total)].probability.intersection(bounds.any_chance)
 }
 
 // Returns the chance that they add up to this total or less.
