@@ -38,7 +38,9 @@ fn main() {
 | `bounds.to_doubles()` | Both bounds as doubles, rounded outward, or none if they're too small for that. |
 | `bounds.low`, `bounds.high` | Floats that you can compare. Each is `mantissa * 2^exponent`. |
 
-The bounds hold whether `0.1` means a tenth or the double nearest to it. They widen with the number of claims, and agree to about nine digits at a million. At 1e17 they may be several times apart.
+The bounds hold whether `0.1` means a tenth or the double nearest to it. They widen with the number of claims, and agree to about nine digits at a million.
+
+Near the largest average, they have no digits left. From 1e12 claims up, the upper bound can be as much as e^(average × (3e-16 + 1e-19 × rows)) times the lower. For a small table, that limit is about 1.35 times at an average of 1e15, 20 times at 1e16 and 1e13 times at 1e17, where the widest pair that's been found is a billion times apart. A table of 100,000 rows has given 1e56 times. Subnormal weights can be far beyond the limit.
 
 demo/main.stet is a longer example: `stet run demo/main.stet`.
 
@@ -116,6 +118,7 @@ The recursion only remembers about as many steps as the largest claim has. A dis
 **Only tested:**
 - That the definitions above are the right ones. Small portfolios are compared with exact fractions, worked out without Panjer's recursion, and large ones with 50-digit numbers from Python. Both are done with contagions too, where the recursion is also compared with the textbook's.
 - That the bounds are close, as in the seven digits above, and that a threshold is one number unless there's a tie. With a contagion, chances that agree to about seven digits can count as a tie, so a large portfolio may give a short range for an ordinary chance.
+- The limit on how far apart a huge average's bounds are.
 - That a band's bounds are close too, in the tails and between two peaks as well. That a band in the range is answered, that one outside it or backward panics, and that a narrow band is quick however large the range is.
 - That a contagion of 0 changes no bit of an answer, and that a tiny one costs no accuracy.
 - That a distribution with up to 100 claims and a likely tail stops at its last total, and takes at most twice as long as reaching it.

@@ -1,3 +1,4 @@
+import random
 import sim
 import tasks
 import ./model { Contagion, Small }
@@ -223,6 +224,46 @@ test "with any contagion, just the totals that can't happen have no chance" {
     chance = totals.probability(total)
     expect if can_happen { not chance.low.is_zero() } else { chance == bounds.zero }
   }
+}
+
+// Returns the natural logarithm of how many times apart the bounds are.
+fn log_of_width(found: Bounds) -> F64 {
+  width = found.high.over(found.low, :up)
+  F64(width.mantissa).ln() + F64(width.exponent) * F64(2).ln()
+}
+
+// This is the limit that README.md gives, in the same terms.
+fn log_of_widest(average: F64, rows: Int) -> F64 { average * (3e-16 + 1e-19 * F64(rows)) }
+
+type Huge = Int where 12 <= it <= 16
+
+// The widest bounds come with claims for nothing, and a contagion of about 1 / average.
+test "a huge average's bounds are within README.md's limit" (seed: u64, power: Huge, last: Early) {
+  var rng = random.new(seed)
+  average = F64.from_decimal(1, power) * (1.0 + 9.0 * rng.float())
+  rows = each(2, 5, 300)
+  var sizes: List<(Int, F64)> = [(0, F64(rows) * rng.float())]
+  for amount in 1..rows { sizes.push((amount, 0.1 + rng.float())) }
+  book = portfolio(average, sizes).with_contagion(each(0.0, 4.0 / average, 100.0) * rng.float())
+  totals = book.distribution(last, last)
+  for found in [totals.probability(last), totals.at_most(last), totals.above(last)] {
+    expect log_of_width(found) <= log_of_widest(average, rows)
+  }
+}
+
+test "near the largest average, they can be a billion times apart, or more with many rows" {
+  many_rows = [(0, 70_000.0)] + List.filled_by(100_000, i => (i + 1, 0.7))
+  paid: List<(Int, F64)> = [(1, 0.7), (0, 0.3)]
+  widest: List<(Int, F64)> = [(1, 3.522895920888908e305), (0, 1.756573870536835e305)]
+  (average, sizes, contagion, times) = each(
+    (9.876543210987654e16, paid, 0.0, 130.0),
+    (9.876543210987654e16, paid, 1e-17, 24_000.0),
+    (9.91513874939846e16, widest, 1.446997878200927e-17, 1e9),
+    (1e17, many_rows, 1e-17, 1e56),
+  )
+
+  found = portfolio(average, sizes).with_contagion(contagion).distribution(0, 0).probability(0)
+  expect times.ln() <= log_of_width(found) <= log_of_widest(average, sizes.size)
 }
 
 // Checks that the bounds agree to seven digits, and fit a true value that rounds to `digits`, the
