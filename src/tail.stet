@@ -55,7 +55,6 @@ pub fn chances_above(rows: [Row], edit recursion: Recursion, accuracy: Accuracy)
   var above = chance_above(edit recursion, accuracy)
   var chances = List.filled(rows.size, bounds.zero)
   for at, row in reverse rows {
-    invariant chances.size == rows.size
     invariant every truth: Truth {
       if (old recursion.rates).allow(truth) and are_true(rows, truth, first) {
         above.are_faithful(truth.fraction(truth.above(first + at - 1)))

@@ -193,7 +193,6 @@ proof fn all_after_is_a_chance(truth: Truth, total: Int) {
   rates_split(truth, limit, truth.rates.size)
   others_add_up(truth, limit, truth.horizon)
   crossing_is_positive(truth, limit, truth.horizon, truth.rates.size, :claims)
-  prove truth.up_to(limit, truth.horizon) == truth.scale
   prove truth.scale * truth.scale * truth.others_up_to(limit, truth.horizon)
     <= truth.scale * truth.scale * truth.scale
 }
@@ -280,7 +279,6 @@ proof fn others_halve(truth: Truth, first: Int, claims: Int, halvings: Int) {
 
     // That many claims are enough to halve it.
     prove 2 * after <= before
-    ratio.two_to_sum(halvings - 1, 1)
   }
 }
 

@@ -40,8 +40,6 @@ proof fn factor_cancels(c: Ratio, u: Ratio, v: Ratio, bracket: Ratio, x: Ratio) 
 proof fn factor_keeps_order(c: Ratio, a: Ratio, b: Ratio) {
   require not c.is_zero()
   claim if c.times(a).is_at_most(c.times(b)) { a.is_at_most(b) }
-
-  ratio.quotient_grows(c.times(a), c, c.times(b), c)
 }
 
 proof fn no_halvings(x: Ratio, direction: Direction) {
@@ -60,7 +58,6 @@ proof fn contagion_cancels(x: Ratio, m: Ratio, c: Ratio) {
   argument_of_dispersion(m, c)
   no_halvings(growth, :down)
   no_halvings(growth, :up)
-  prove c.times(m).over(growth) == c.times(m.over(growth))
   least = logarithm.bracket(growth, 1, series_terms, :down)
   most = logarithm.bracket(growth, 1, series_terms, :up)
   factor_cancels(c, argument(growth), m.over(growth), least, x)

@@ -181,5 +181,4 @@ proof fn others_from_inflow(truth: Truth, limit: Int, total: Int) {
   theory.facts_at(truth, limit, total)
   prove dispersion.top * others.top
     == truth.scale * truth.scale * chance.top + contagion.top * inflow.top
-  ratio.division_undoes(chance.plus(contagion.times(inflow)), dispersion, others)
 }

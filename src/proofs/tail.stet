@@ -124,11 +124,9 @@ proof fn next_size(truth: Truth, limit: Int, total: Int, at: Int, measure: Measu
   claim is_next_size(truth, limit, total, at, measure)
 
   each = truth.rates[at]
-  flow = truth.fraction(each.flow_in(limit, measure))
   recent = latest(truth, limit, total, each.size)
   theory.others_up_to_grows(truth, limit, total - each.size, total)
   crossing_is_positive(truth, limit, total, at, measure)
-  prove flow.times(truth.fraction(recent)) == truth.product(each.flow_in(limit, measure) * recent)
   ratio.with_one_bottom(
     truth.product(crossing_of(truth, limit, total, at, measure)),
     truth.product(each.flow_in(limit, measure) * recent),
