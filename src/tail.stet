@@ -279,6 +279,16 @@ fn chance_above(edit recursion: Recursion, accuracy: Accuracy) -> Bounds {
       recursion.advance()
       sum = sum.plus(recursion.row.probability)
       proof sum_grows_by_a_total(total, recursion.total)
+      prove every truth: Truth {
+        if rates.allow(truth) {
+          sum.are_faithful(truth.fraction(summed(truth, total, recursion.total)))
+        }
+      } by {
+        before = truth.fraction(summed(truth, total, recursion.total - 1))
+        added = truth.fraction(truth.chance(reach, recursion.total))
+        prove recursion.row.probability.are_faithful(added)
+        prove sum.holds(before.plus(added))
+      }
     }
   }
 }
