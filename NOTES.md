@@ -33,7 +33,7 @@
 - A claim may have an amount of 0. It takes its share of the average count, and adds nothing to the total.
 - An average of 0, or a table whose amounts are all 0, gives a total of 0 for certain, whatever the contagion. Its distribution takes no time or memory to speak of, and its `step` is the largest Int.
 - A threshold's range includes both of its ends.
-- If the chance that I ask about is surely below that of a huge claim, however slightly, no candidate is below half that claim's amount, with any contagion or none.
+- If the chance that I ask about is surely below that of a huge claim, however slightly, no candidate is below half that claim's amount, with any contagion or none. Subnormal weights with a contagion may instead give a lower one, without the wait.
 - If the chance that I ask about is too close to call against that of a huge claim, more than 65,536 steps on, the range ends at that claim's amount plus a total that the smaller claims almost never reach. That end surely does, but may not be the first total that surely does. If it doesn't fit an Int, the call is refused.
 - A very large table can fall short of seven digits, with or without a contagion. Each claim in a total can widen its bounds by up to 7e-19 for each row, so it takes about ten thousand rows and ten million claims.
 - A subnormal double, such as 5e-324, is far from the decimal that it prints as, so it gives wide bounds. It isn't refused for that.

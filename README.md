@@ -94,7 +94,7 @@ A step only pays for the rows up to its own total, or up to the last total once 
 
 A band doesn't run the recursion again. It takes about 20 ns for each step in the band, so 0.2 s for ten million, and no memory.
 
-A rare, huge claim costs no time unless the answer reaches its amount. If its chance is too close to the one that you ask about to call, every total up to its amount is a candidate. When such a *long tie* has more than 65,536 steps to go, `threshold` returns at once, with a range that ends at that amount plus a total that the smaller claims almost never reach. If its chance is surely above yours, however slightly, the search goes as far as its amount, and no candidate is below half of that.
+A rare, huge claim costs no time unless the answer reaches its amount. If its chance is too close to the one that you ask about to call, every total up to its amount is a candidate. When such a *long tie* has more than 65,536 steps to go, `threshold` returns at once, with a range that ends at that amount plus a total that the smaller claims almost never reach. If its chance is surely above yours, however slightly, the search goes as far as its amount, and no candidate is below half of that. Only subnormal weights with a contagion can end it early, with a lower candidate.
 
 The recursion only remembers about as many steps as the largest claim has. A distribution also keeps 96 bytes for each step from `first` to `last`. A threshold keeps as much for the steps around its answer, back to the last total whose own probability is above the chance that you ask about. If the answer is a rare, huge claim, that can be a large share of the steps up to its amount, and a contagion's long tail makes it many steps too. Nothing limits a call's time or memory, so limit the inputs yourself if they come from strangers.
 
@@ -123,7 +123,7 @@ The recursion only remembers about as many steps as the largest claim has. A dis
 - That a contagion of 0 changes no bit of an answer, and that a tiny one costs no accuracy.
 - That a distribution with up to 100 claims and a likely tail stops at its last total, and takes at most twice as long as reaching it.
 - That the loops end, and soon. On generated tables, with amounts up to 1e18 and weights down to 1e-323, a tail takes at most about 24 times as many steps as its total, or with a contagion 33 times and 2,100 more. A threshold has the same kind of limit on small tables, and in or near a tie with a huge claim.
-- That a chance below a huge claim's gives no candidate below half its amount.
+- That a chance below a huge claim's gives no candidate below half its amount, with ordinary weights.
 - That a threshold's memory is in proportion to the largest claim, on small tables. With a contagion, that's only tried on a few examples, and a step's time is only measured by the benchmark.
 - That `to_doubles` gives none only if a bound is outside the range of normal doubles.
 - Which reason and row a refusal names, that a table with no weight is refused, and that a threshold is only refused as too large when a candidate doesn't fit.
