@@ -307,8 +307,7 @@ test "nor does a huge claim, or a tie with it" {
   book = portfolio(1.0, [(1, 999_999_998.0), (1_000_000_000_000, 1.0)]).with_contagion(1.0)
   expect book.threshold(0.005) == :exactly(7)
   expect_rounds_to(book.distribution(200, 200).above(200), 1_000_000_000, -18)
-  :between(lowest, highest) = book.threshold(1e-9) else panic("it's a tie")
-  expect 80 <= lowest <= 83 and 1_000_000_000_000 <= highest <= 1_000_000_000_200
+  expect book.threshold(1e-9) == :between(83, 1_000_000_000_099)
 }
 
 test "a contagion that makes no sense is refused" {
@@ -374,13 +373,9 @@ test "a large portfolio's bands" {
 }
 
 test "a band that's out of range or backward panics" {
-  sim.allow_panics(1)
   totals = portfolio(2.0, [(100, 1.0)]).distribution(100, 500)
   (lowest, highest) = each((99, 200), (200, 501), (300, 200), (201, 200))
-  expect tasks.isolated(() => totals.between(lowest, highest)) fails tasks.StopReport {
-    reason: :panic,
-    ..,
-  }
+  expect_panic(() => { _ = totals.between(lowest, highest) })
 }
 
 test "a band's true chance lies between close bounds" (
@@ -451,4 +446,78 @@ test "a band may reach the largest total" {
   totals = portfolio(2.0, [(largest - 1, 1.0)]).distribution(1, largest)
   expect_rounds_to(totals.between(1, largest), 2_706_705_665, -10)
   expect totals.between(largest, largest) == bounds.zero
+}
+
+test "a second contagion replaces the first" {
+  plain = portfolio(2.0, [(100, 1.0)])
+  book = plain.with_contagion(3.0).with_contagion(0.5)
+  (totals, expected) = (book.distribution(0, 300), plain.with_contagion(0.5).distribution(0, 300))
+  for (total, sixteenths) in [(0, 4), (100, 4), (200, 3), (300, 2)] {
+    expect exact.ratio(sixteenths, 16).is_within(totals.probability(total))
+    expect totals.probability(total) == expected.probability(total)
+    expect totals.at_most(total) == expected.at_most(total)
+    expect totals.above(total) == expected.above(total)
+  }
+
+  expect exact.ratio(3, 16).is_within(totals.above(300))
+  expect book.threshold(0.005) == :exactly(1000)
+}
+
+test "rows with the same amount add their weights, and a row with no weight is ignored" {
+  book = portfolio(4.0, [(500, 1.0), (7, 0.0), (300, 2.0), (500, 1.0), (9, -0.0)])
+  totals = book.distribution(750, 1150)
+  expect totals.step == 100 and totals.probability(750) == bounds.zero
+  expect_rounds_to(totals.probability(800), 7_326_255_555, -11)
+  expect_rounds_to(totals.between(750, 1150), 2_075_772_407, -10)
+  expect book.threshold(0.005) == :exactly(4100)
+}
+
+// Returns the words in which the portfolio, or else its threshold for that chance, is refused.
+fn refusal(average: F64, sizes: [(Int, F64)], chance: F64 = 0.5) -> Text {
+  book = portfolio(average, sizes) catch reason { return "{reason}" }
+  _ = book.threshold(chance) catch reason { return "{reason}" }
+  "not refused"
+}
+
+test "a refusal names the first thing that's wrong" {
+  nan = F64.nan()
+  expect refusal(-1.0, [(-5, nan)]) == "the average claim count has to be from 0 to 1e17"
+  expect refusal(1.0, [(1, 1.0), (5, nan), (-5, 1.0)])
+    == "the claim size at index 1 has a negative, infinite or NaN weight"
+  expect refusal(1.0, [(1, 1.0), (-5, nan)]) == "the claim size at index 1 has a negative amount"
+  expect refusal(1.0, [(5, 0.0)]) == "no claim size has a positive weight"
+  expect refusal(1.0, [(1, 1.0)], -0.0) == "the chance has to be above 0 and at most 1"
+  expect refusal(0.1, [(Int.max_value(), 1.0)], 0.001)
+    == "the threshold may be too large for a 64-bit integer"
+}
+
+fn expect_panic(ask: concurrent fn()) {
+  sim.allow_panics(1)
+  expect tasks.isolated(ask) fails tasks.StopReport { reason: :panic, .. }
+}
+
+test "a total outside a distribution's range panics" {
+  totals = portfolio(2.0, [(100, 1.0)]).distribution(100, 500)
+  total = each(99, 501)
+  expect_panic(() => {
+    _ = each(totals.probability(total), totals.at_most(total), totals.above(total))
+  })
+}
+
+test "a distribution whose range is backward panics" {
+  book = portfolio(2.0, [(100, 1.0)])
+  (first, last) = (5, 4)
+  expect_panic(() => { _ = book.distribution(first, last) })
+}
+
+test "a distribution that can't have both speed and seven digits keeps the closer bounds" {
+  totals = portfolio(2.0, [(1, 5e-324)]).distribution(0, 3)
+  expect exact.decimal(1_428_765_395, -10).is_within(totals.above(3))
+  expect "{totals.above(3)}" == "[1.353671059e-1, 1.508169945e-1]"
+  expect "{totals.at_most(3).complement()}" == "[1.265035958e-1, 1.588250062e-1]"
+}
+
+test "subnormal weights with a contagion can end a threshold's range far too high" {
+  expect portfolio(100.0, [(1, 1.0)]).with_contagion(1.0).threshold(0.005) == :exactly(532)
+  expect portfolio(100.0, [(1, 5e-324)]).with_contagion(1.0).threshold(0.005) == :between(96, 1920)
 }

@@ -48,3 +48,10 @@ test "that holds right up to 100 claims and a chance of 1 in 1,000" {
   (above, extra_steps) = timed_above(rates, too_far - 1)
   expect extra_steps == 0 and exact.is_narrow(above, 24)
 }
+
+test "claims for nothing don't count toward the 100" {
+  paid = List.filled_by(20_000, i => ClaimSize { amount: i + 1, weight: 1.0 })
+  rates = Rates.new(1000.0, [ClaimSize { amount: 0, weight: 9_980_000.0 }] + paid)
+  (above, extra_steps) = timed_above(rates, 20_000)
+  expect extra_steps == 0 and above.to_decimal(10) == "[4.245194584e-1, 4.245194585e-1]"
+}
