@@ -55,7 +55,7 @@ fn tabulate(edit recursion: Recursion, first: Total, last: Total) -> Distributio
     rows.push(recursion.row)
   }
 
-  tails = tail.chances_above(rows, edit recursion, :seven_digits)
+  tails = tail.chances_above(rows, edit recursion, :distribution)
   Distribution { first, last, step: rates.step, rows, tails, rates: proof_only(rates) }
 }
 

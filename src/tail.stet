@@ -1,9 +1,9 @@
 // The chance that a total is exceeded. One minus the chance that it isn't would lose every digit
-// far out in the tail, so there the later totals are added up.
+// far out in the tail, so there the later totals are added up. src/effort.stet decides how far.
 //
 // A total n is exceeded if some claim is above n, which has a closed form, or if the smaller claims
 // add up to more than n. Keeping those apart means that a rare, huge claim costs no time.
-part proofs/contagion, proofs/one_large_claim, proofs/tail
+part effort, proofs/contagion, proofs/one_large_claim, proofs/tail
 
 import ./bounds { Bounds }
 import ./count
@@ -12,26 +12,6 @@ import ./rates { Rates, sizes_rise }
 import ./ratio { Ratio }
 import ./recursion { Recursion, Row, are_true }
 import ./theory { Measure, Truth }
-
-// Later totals are added until all the rest are below 2^-this of the answer.
-const precision = 56
-
-// A long tail makes do with this many bits, which are over seven digits.
-const long_precision = 25
-
-// With a contagion, a sum stops at about this many times its total, whatever is left. That only
-// happens if the bounds are wide anyway, and then the upper ones may never fall.
-const max_stretch = 32
-
-// With up to this many claims a year, adding up even a likely tail can take many times as long as
-// reaching its total did.
-const few_claims = Float.of(100)
-
-// A tail is likely if it comes at least once in this many years.
-const likely_years = Float.of(1000)
-
-// A threshold may turn on a tail's last digits, but a distribution needn't wait for them.
-pub type Accuracy = closest | seven_digits
 
 // Says whether these are the chances of exceeding `first` steps, `first` + 1 steps and so on.
 pub spec fn are_tails(tails: [Bounds], truth: Truth, first: Int) -> Bool {
@@ -42,7 +22,7 @@ pub spec fn are_tails(tails: [Bounds], truth: Truth, first: Int) -> Bool {
 
 // Returns the chance of exceeding each of the rows' totals, which are the latest that the recursion
 // has gone through. This uses the recursion up.
-pub fn chances_above(rows: [Row], edit recursion: Recursion, accuracy: Accuracy) -> List<Bounds> {
+pub fn chances_above(rows: [Row], edit recursion: Recursion, purpose: Purpose) -> List<Bounds> {
   proved require recursion.has_all_claims()
   spec first = old recursion.total + 1 - rows.size
   claim result.size == rows.size and every chance in result { chance.high <= float.one }
@@ -52,7 +32,7 @@ pub fn chances_above(rows: [Row], edit recursion: Recursion, accuracy: Accuracy)
     }
   }
 
-  var above = chance_above(edit recursion, accuracy)
+  var above = chance_above(edit recursion, purpose)
   var chances = List.filled(rows.size, bounds.zero)
   for at, row in reverse rows {
     invariant every truth: Truth {
@@ -90,15 +70,23 @@ pub fn rough_chance_above(recursion: Recursion) -> Bounds {
     if recursion.rates.allow(truth) { result.holds(truth.fraction(truth.above(recursion.total))) }
   }
 
-  large = chance_of_larger_claim(recursion)
+  rough_chance_given(chance_of_larger_claim(recursion), recursion)
+}
+
+// The same, for a caller that already has the chance of a larger claim.
+fn rough_chance_given(large: Bounds, recursion: Recursion) -> Bounds {
+  proved require recursion.has_all_claims()
+  spec total = recursion.total
+  claim every truth: Truth {
+    if recursion.rates.allow(truth) and large.holds(truth.fraction(summed(truth, total, total))) {
+      result.holds(truth.fraction(truth.above(total)))
+    }
+  }
+
   either = Bounds { low: large.low, high: large.high.plus(bound_on_rest(recursion), :up) }
   proof tail_has_two_parts(recursion.total, recursion.total)
   either.intersection(recursion.row.at_most.complement())
 }
-
-// Returns how many totals to go through between two looks at the tail, so that looking takes little
-// of the time and doesn't overshoot by much.
-pub fn stride(recursion: Recursion) -> Int { 4 + recursion.reach() / 4 }
 
 // Says whether the smaller claims have so little part in the chance of exceeding the recursion's
 // total that going on can't lower it, until the total gets to a larger claim's size.
@@ -235,7 +223,7 @@ pub fn distant_total(rates: Rates, chance: Bounds) -> Int? {
   total
 }
 
-fn chance_above(edit recursion: Recursion, accuracy: Accuracy) -> Bounds {
+fn chance_above(edit recursion: Recursion, purpose: Purpose) -> Bounds {
   proved require recursion.has_all_claims()
   spec total = old recursion.total
   spec reach = (old recursion).reach()
@@ -246,22 +234,17 @@ fn chance_above(edit recursion: Recursion, accuracy: Accuracy) -> Bounds {
     bounds.faithful_if_decided(result, truth.fraction(truth.above(total)))
   }
 
-  rough = rough_chance_above(recursion)
-  if rough.low >= float.half { return rough }
-  if accuracy is :seven_digits and is_not_worth_adding_up(recursion.rates, rough) { return rough }
-
   large = chance_of_larger_claim(recursion)
-  effort = effort_for(recursion, rough, large)
-  if effort is :none_needed and not rough.low.is_zero() { return rough }
+  rough = rough_chance_given(large, recursion)
+  goal = goal_for(purpose, recursion, rough, large) else return rough
 
   var sum = large
-  start = recursion.total
   recursion.exclude_larger_claims()
   loop {
     invariant is_summed(sum, recursion, rates, total)
 
     rest = bound_on_rest(recursion)
-    if effort.is_done(sum, large, rest, start, recursion.total) {
+    if goal.is_met(sum, rest, large, recursion.total) {
       later = Bounds { low: float.zero, high: rest }
       proof tail_has_two_parts(total, recursion.total)
       prove every truth: Truth {
@@ -291,41 +274,6 @@ fn chance_above(edit recursion: Recursion, accuracy: Accuracy) -> Bounds {
       }
     }
   }
-}
-
-// Says whether this is a likely tail with few claims, whose rough bounds have seven digits already.
-fn is_not_worth_adding_up(rates: Rates, rough: Bounds) -> Bool {
-  rates.overall.low <= few_claims
-    and rough.high.times(likely_years, :up) >= float.one
-    and rough.high.excess_over(rough.low, :up) <= rough.low.scaled(-long_precision)
-}
-
-// How far to go in adding up the later totals.
-type Effort = poisson | short_tail | long_tail | none_needed
-
-// With a contagion, the tail only falls by a factor of e in about contagion * mean steps. If that's
-// much more than the total, the tail is large, and one minus the rest loses few digits.
-fn effort_for(recursion: Recursion, rough: Bounds, large: Bounds) -> Effort {
-  if recursion.rates.is_poisson() { return :poisson }
-  mean = sums_within_reach(recursion).mean.over(damping(recursion).low, :up)
-  length = recursion.rates.contagion.high.times(mean, :up)
-  if length <= Float.of(u64(32 + recursion.total / 32)) { return :short_tail }
-  if length > Float.of(u64(recursion.total), 1) { return :none_needed }
-  error = rough.high.excess_over(rough.low, :up)
-  if is_close_enough(error, rough, large) { :none_needed } else { :long_tail }
-}
-
-// `sum` is `large`, plus the totals after `start` up to `total`. `rest` bounds those that are left.
-fn Effort.is_done(self, sum: Bounds, large: Bounds, rest: Float, start: Int, total: Int) -> Bool {
-  if rest <= sum.low.scaled(-precision) { return true }
-  if self is :poisson or sum.low.is_zero() { return false }
-  total / max_stretch > start + 64
-    or (self is not :short_tail and is_close_enough(rest, sum, large))
-}
-
-// Only the smaller claims' part of the tail counts here, since a threshold may turn on it alone.
-fn is_close_enough(error: Float, above: Bounds, large: Bounds) -> Bool {
-  error <= above.low.excess_over(large.low, :down).scaled(-long_precision)
 }
 
 fn chance_of_larger_claim(recursion: Recursion) -> Bounds {

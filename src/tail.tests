@@ -92,7 +92,7 @@ fn WildRow.size(self) -> ClaimSize {
 fn expect_quick_tail(rates: Rates, total: Int) {
   var recursion = Recursion.new(rates)
   for _ in 0..total { recursion.advance() }
-  _ = chance_above(edit recursion, :closest)
+  _ = chance_above(edit recursion, :threshold)
   expect recursion.total <= 24 * total + 4
 }
 
@@ -109,7 +109,7 @@ test "so does the tail just past the median, which is the slowest" {
 fn timed_tail(rates: Rates, total: Int) -> (Bounds, Int) {
   var recursion = Recursion.new(rates)
   for _ in 0..total { recursion.advance() }
-  found = chance_above(edit recursion, :closest)
+  found = chance_above(edit recursion, :threshold)
   (found, recursion.total)
 }
 

@@ -83,7 +83,7 @@ fn search(edit recursion: Recursion, chance: Bounds) -> Threshold fails Threshol
 
     if length_to_skip(recursion, above, chance) is some(length) {
       highest = recursion.total.checked_add(length) else fail :too_large
-      tails = tail.chances_above(rows, edit recursion, :closest)
+      tails = tail.chances_above(rows, edit recursion, :threshold)
       prove holds_tails(tails, rates, first)
       prove surely_does(rates, chance, highest)
       found = choose_in_tie(tails, chance, first, highest, step)
@@ -120,7 +120,12 @@ fn search(edit recursion: Recursion, chance: Bounds) -> Threshold fails Threshol
   }
 
   // Unless the chance is tiny or nearly a tie, the first total that may do is sure to.
-  tails = if rows.size == 1 { [above] } else { tail.chances_above(rows, edit recursion, :closest) }
+  tails = if rows.size == 1 {
+    [above]
+  } else {
+    tail.chances_above(rows, edit recursion, :threshold)
+  }
+
   prove holds_tails(tails, rates, first)
   found = choose(tails, chance, first, step)
   proof choice_includes_threshold(found, rates, chance, tails, first)
