@@ -3,7 +3,7 @@
 //
 // A total n is exceeded if some claim is above n, which has a closed form, or if the smaller claims
 // add up to more than n. Keeping those apart means that a rare, huge claim costs no time.
-part effort, proofs/contagion, proofs/one_large_claim, proofs/tail
+part effort, proofs/tail
 
 import ./bounds { Bounds }
 import ./count
@@ -88,141 +88,6 @@ fn rough_chance_given(large: Bounds, recursion: Recursion) -> Bounds {
   either.intersection(recursion.row.at_most.complement())
 }
 
-// Says whether the smaller claims have so little part in the chance of exceeding the recursion's
-// total that going on can't lower it, until the total gets to a larger claim's size.
-pub fn is_level(recursion: Recursion) -> Bool {
-  bound_on_rest(recursion) <= chance_of_larger_claim(recursion).low.scaled(-64)
-}
-
-// Says whether the total at that distance is surely within the chance, if `above` is true.
-pub spec fn is_far_enough(
-  distance: Int,
-  rates: Rates,
-  total: Int,
-  above: Bounds,
-  chance: Bounds,
-) -> Bool {
-  total + distance > Int.max_value() or every truth: Truth {
-    if rates.allow(truth) and above.holds(truth.fraction(truth.above(total))) {
-      chance.low.is_bound(truth.fraction(truth.above(total + distance)), :up)
-    }
-  }
-}
-
-// `above` is the chance of exceeding `total`. Returns how many steps further a total is surely
-// exceeded with at most `chance`, if that can be told without the recursion. The count is Poisson.
-//
-// A year with just one claim above `total`, whose other claims add up to no more than `total`, is
-// within that claim's size of it. Its chance is the claim's rate times 1 - `above`.
-pub fn distance_to_chance(rates: Rates, total: Int, above: Bounds, chance: Bounds) -> Int? {
-  require total >= 0, rates.is_poisson()
-  claim if result is some(distance) { is_far_enough(distance, rates, total, above, chance) }
-
-  within = above.complement()
-  var rate = bounds.zero
-  for at, each in rates.by_size {
-    invariant holds_large_rates(rate, rates, total, at)
-
-    if each.size <= total { continue }
-    rate = rate.plus(each.rate)
-    prove holds_large_rates(rate, rates, total, at + 1) by { next_large_rate(rates, total, at) }
-    later = above.high.excess_over(rate.times(within).low, :up)
-    if later <= chance.low {
-      proof float.order_is_by_value(later, chance.low)
-      proof one_claim_lowers_any_tail(rates, total, at)
-      return each.size
-    }
-  }
-
-  none
-}
-
-// The same for the recursion's total, n, where there's a contagion and that product is too high.
-//
-// Add up the recursion's first equation for the totals from n + 1 to n + d. It shows that their
-// chance, times n + d, is at least the sum of size * rate for the sizes from n + 1 to d, times the
-// sum of Q up to n. By the second, that last sum is (1 - `above` - contagion * recent_claims) /
-// damping.
-pub fn distance_with_contagion(recursion: Recursion, above: Bounds, chance: Bounds) -> Int? {
-  require not recursion.rates.is_poisson()
-  proved require recursion.has_all_claims()
-  spec rates = recursion.rates
-  spec total = recursion.total
-  claim if result is some(distance) { is_far_enough(distance, rates, total, above, chance) }
-
-  carried = recursion.rates.contagion.high.times(sums_within_reach(recursion).recent_claims, :up)
-  within = above.complement().low.excess_over(carried, :down).over(damping(recursion).high, :down)
-  prove every truth: Truth {
-    if rates.allow(truth) and above.holds(truth.fraction(truth.above(total))) {
-      within.is_bound(others_within(truth, total), :down)
-    }
-  } by {
-    others_from_tail(truth, recursion.reach(), total)
-    prove carried.is_bound(carried_of(truth, recursion.reach(), total), :up)
-  }
-
-  var flow = float.zero
-  for at, each in recursion.rates.by_size {
-    invariant bounds_large_flow(flow, rates, total, at)
-
-    if each.size <= recursion.total { continue }
-    flow = flow.plus(each.rate.low.times(Float.of(u64(each.size)), :down), :down)
-    prove bounds_large_flow(flow, rates, total, at + 1) by { next_large_flow(rates, total, at) }
-    end = Float.of(u64(recursion.total) + u64(each.size))
-    later = above.high.excess_over(flow.times(within, :down).over(end, :down), :up)
-    if later <= chance.low {
-      proof float.order_is_by_value(later, chance.low)
-      proof large_claims_lower_any_tail(rates, total, at)
-      prove every truth: Truth {
-        if rates.allow(truth) and above.holds(truth.fraction(truth.above(total))) {
-          later.is_bound(lowered_tail(truth, total, total + each.size, at + 1), :up)
-        }
-      }
-
-      return each.size
-    }
-  }
-
-  none
-}
-
-// With a contagion, each Q is nearly an average of earlier ones. If subnormal weights make the
-// rates wide enough, the upper bounds grow instead, and never show that a tail is small. Says
-// whether that may be so, and the upper bounds so far have no more to tell.
-pub fn has_run_away(recursion: Recursion) -> Bool {
-  if recursion.rates.is_poisson() or recursion.row.at_most.high < float.one { return false }
-  dispersion = count.dispersion(recursion.rates.sum_above(0), recursion.rates.contagion)
-  dispersion.high.excess_over(dispersion.low, :up) >= float.half
-}
-
-// Returns a total that's surely exceeded with at most this chance, or none if it doesn't fit an
-// Int. It needs no recursion, but takes every claim to be of the largest size.
-//
-// Past twice the average count, a bound on the tail halves with every 2 * dispersion claims.
-pub fn distant_total(rates: Rates, chance: Bounds) -> Int? {
-  require not chance.low.is_zero()
-  claim if result is some(total) {
-    total >= 0 and every truth: Truth {
-      if rates.allow(truth) { chance.low.is_bound(truth.fraction(truth.above(total)), :up) }
-    }
-  }
-
-  start = try rates.overall.high.scaled(1).whole_above()
-  per_halving = try count.dispersion(rates.overall, rates.contagion).high.scaled(1).whole_above()
-  halvings = max(-63 - chance.low.exponent, 0)
-  claims = try start.checked_add(try per_halving.checked_mul(halvings))
-  total = try claims.checked_mul(rates.largest_size())
-  prove every truth: Truth {
-    if rates.allow(truth) { chance.low.is_bound(truth.fraction(truth.above(total)), :up) }
-  } by {
-    theory.dispersion_is_exact(truth, 0)
-    tail_halves(truth, start, per_halving, halvings)
-    power_is_below(chance.low, halvings)
-  }
-
-  total
-}
-
 fn chance_above(edit recursion: Recursion, purpose: Purpose) -> Bounds {
   proved require recursion.has_all_claims()
   spec total = old recursion.total
@@ -276,7 +141,7 @@ fn chance_above(edit recursion: Recursion, purpose: Purpose) -> Bounds {
   }
 }
 
-fn chance_of_larger_claim(recursion: Recursion) -> Bounds {
+pub fn chance_of_larger_claim(recursion: Recursion) -> Bounds {
   spec total = recursion.total
   claim every truth: Truth {
     if recursion.rates.allow(truth) {
@@ -300,7 +165,7 @@ fn chance_of_larger_claim(recursion: Recursion) -> Bounds {
 //
 // With m for mean / damping, R <= (crossing + m * contagion * recent_claims) / (n + 1 - m), once
 // that divisor is positive. For a Poisson count, that's crossing / (n + 1 - mean).
-fn bound_on_rest(recursion: Recursion) -> Float {
+pub fn bound_on_rest(recursion: Recursion) -> Float {
   spec reach = recursion.reach()
   spec total = recursion.total
   claim every truth: Truth {
@@ -326,7 +191,7 @@ fn bound_on_rest(recursion: Recursion) -> Float {
 
 // A year with no claim beyond the recursion's reach tends to be a good one. Returns how many times
 // lower its rates are, on average.
-fn damping(recursion: Recursion) -> Bounds {
+pub fn damping(recursion: Recursion) -> Bounds {
   claim result.is_positive()
   claim every truth: Truth {
     if recursion.rates.allow(truth) {
@@ -341,7 +206,7 @@ fn damping(recursion: Recursion) -> Bounds {
 
 // Upper bounds on three sums, over the sizes within the recursion's reach. A size's `recent` is the
 // sum of the last `size` values of Q.
-data Sums {
+pub data Sums {
   // The sum of size * rate.
   mean: Float,
   // The sum of size * rate * recent.
@@ -350,7 +215,7 @@ data Sums {
   recent_claims: Float,
 }
 
-fn sums_within_reach(recursion: Recursion) -> Sums {
+pub fn sums_within_reach(recursion: Recursion) -> Sums {
   spec reach = recursion.reach()
   spec total = recursion.total
   claim result.are_bounds(recursion, recursion.rates.by_size.size)

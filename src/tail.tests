@@ -2,7 +2,7 @@ import /model { Contagion, Small }
 import ./exact { Fraction }
 import ./rates { ClaimSize, Rates }
 
-fn rates_like(small: Small, contagion: Contagion) -> Rates {
+pub fn rates_like(small: Small, contagion: Contagion) -> Rates {
   Rates.new(small.average_claims(), small.sizes()).with_contagion(contagion.double())
 }
 
@@ -106,7 +106,7 @@ test "so does the tail just past the median, which is the slowest" {
 }
 
 // Returns the chance of exceeding the total, and how many steps the recursion took to find it.
-fn timed_tail(rates: Rates, total: Int) -> (Bounds, Int) {
+pub fn timed_tail(rates: Rates, total: Int) -> (Bounds, Int) {
   var recursion = Recursion.new(rates)
   for _ in 0..total { recursion.advance() }
   found = chance_above(edit recursion, :threshold)
@@ -148,53 +148,4 @@ test "a tail ends even if subnormal weights keep its upper bounds from falling" 
   (found, steps) = timed_tail(Rates.new(100.0, sizes).with_contagion(1.0), total)
   expect exact.ratio(100, 101).power(total + 1).is_within(found) and not found.low.is_zero()
   expect steps <= 33 * total + 2100
-}
-
-type Percent = Int where 1 <= it <= 99
-
-test "a total at the distance given is within the chance" (small: Small, percent: Percent) {
-  rates = Rates.new(small.average_claims(), small.sizes())
-  var recursion = Recursion.new(rates)
-  truths = small.chances(2 * small.weights.size)
-  for total in 0..rates.largest_size() {
-    above = rough_chance_above(recursion)
-    chance = above.times(bounds.whole(percent).over(bounds.whole(100)))
-    if distance_to_chance(rates, total, above, chance) is some(distance) {
-      expect truths[(total + distance) * rates.step].above().high.is_bounded_by(chance.low, :up)
-    }
-
-    recursion.advance()
-  }
-}
-
-test "and so it is with a contagion" (small: Small, contagion: Contagion, percent: Percent) {
-  rates = rates_like(small, contagion)
-  if rates.is_poisson() { return }
-  var recursion = Recursion.new(rates)
-  truths = small.chances(2 * small.weights.size, contagion)
-  for total in 0..rates.largest_size() {
-    above = rough_chance_above(recursion)
-    chance = above.times(bounds.whole(percent).over(bounds.whole(100)))
-    if distance_with_contagion(recursion, above, chance) is some(distance) {
-      expect truths[(total + distance) * rates.step].above().high.is_bounded_by(chance.low, :up)
-    }
-
-    recursion.advance()
-  }
-}
-
-// No claim has a chance of 1/2 and one claim of 1/4, where a Poisson count's product would be 1/2.
-test "a contagion makes a lone large claim rarer than its rate suggests" {
-  rates = Rates.new(1.0, [ClaimSize { amount: 1, weight: 1.0 }]).with_contagion(1.0)
-  recursion = Recursion.new(rates)
-  above = rough_chance_above(recursion)
-  expect distance_with_contagion(recursion, above, bounds.exactly(Float.of(65, -8))) == 1
-  expect distance_with_contagion(recursion, above, bounds.exactly(Float.of(63, -8))) is none
-}
-
-test "a distant total is within the chance" (small: Small, contagion: Contagion, percent: Percent) {
-  rates = rates_like(small, contagion)
-  chance = bounds.whole(percent).over(bounds.whole(each(100, 100_000)))
-  total = distant_total(rates, chance) else panic("it's small")
-  expect timed_tail(rates, total).0.high <= chance.low
 }

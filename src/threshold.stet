@@ -1,16 +1,16 @@
 // Finds the smallest total that's exceeded with at most a given chance.
-part proofs/threshold
+part early_exit, proofs/threshold
+part proofs/distance_in_worst_case, proofs/distance_with_contagion
+part proofs/distance_without_contagion
 
 import ./bounds { Bounds, is_reading_of }
+import ./count
 import ./float { Float }
 import ./rates { Rates }
 import ./recursion { Recursion, Row }
 import ./ratio { Ratio }
 import ./tail
-import ./theory { Truth }
-
-// Going through a tie of up to this many steps is quick, and gives the closest range.
-const longest_tie = 1 << 16
+import ./theory { Measure, Truth }
 
 // `between` gives the lowest and the highest candidate, and the true threshold may be either.
 pub type Threshold = exactly(Int) | between(Int, Int)
@@ -81,8 +81,8 @@ fn search(edit recursion: Recursion, chance: Bounds) -> Threshold fails Threshol
     invariant recursion.is_at(rates, recursion.total) and recursion.has_given(rows, first)
     invariant holds_tail(above, rates, recursion.total) and may_skip(rates, chance, first)
 
-    if length_to_skip(recursion, above, chance) is some(length) {
-      highest = recursion.total.checked_add(length) else fail :too_large
+    if distance_to_exit(recursion, above, chance) is some(distance) {
+      highest = recursion.total.checked_add(distance) else fail :too_large
       tails = tail.chances_above(rows, edit recursion, :threshold)
       prove holds_tails(tails, rates, first)
       prove surely_does(rates, chance, highest)
@@ -130,44 +130,6 @@ fn search(edit recursion: Recursion, chance: Bounds) -> Threshold fails Threshol
   found = choose(tails, chance, first, step)
   proof choice_includes_threshold(found, rates, chance, tails, first)
   found
-}
-
-// If going on wouldn't decide anything for a long time, returns how many more steps surely do.
-fn length_to_skip(recursion: Recursion, above: Bounds, chance: Bounds) -> Int?
-    fails ThresholdError {
-  proved require recursion.has_all_claims()
-  claim never fails :bad_chance
-  claim if succeeds
-      and result is some(length)
-      and recursion.total + length <= Int.max_value()
-      and holds_tail(above, recursion.rates, recursion.total) {
-    surely_does(recursion.rates, chance, recursion.total + length)
-  }
-
-  if not tail.has_run_away(recursion) { return length_of_long_tie(recursion, above, chance) }
-  length = tail.distant_total(recursion.rates, chance) else fail :too_large
-  proof later_total_does_too(recursion.rates, chance, length, recursion.total + length)
-  length
-}
-
-// If the chance of a rare, huge claim is too close to `chance` to call, so is every total up to
-// that claim's size. Returns how many steps are enough to get past such a tie.
-fn length_of_long_tie(recursion: Recursion, above: Bounds, chance: Bounds) -> Int? {
-  proved require recursion.has_all_claims()
-  claim if result is some(length)
-      and recursion.total + length <= Int.max_value()
-      and holds_tail(above, recursion.rates, recursion.total) {
-    surely_does(recursion.rates, chance, recursion.total + length)
-  }
-
-  if recursion.rates.largest_size() <= longest_tie or above.low > chance.high { return none }
-  length = if recursion.rates.is_poisson() {
-    try tail.distance_to_chance(recursion.rates, recursion.total, above, chance)
-  } else {
-    try tail.distance_with_contagion(recursion, above, chance)
-  }
-
-  if length > longest_tie and tail.is_level(recursion) { length } else { none }
 }
 
 // Returns the range from the first total that may do to `highest` steps, which surely does.

@@ -2,36 +2,36 @@
 part of tail
 
 // The chance of exceeding `total`, in a year with no claim above `limit`.
-spec fn rest_of(truth: Truth, limit: Int, total: Int) -> Int {
+pub spec fn rest_of(truth: Truth, limit: Int, total: Int) -> Int {
   truth.up_to(limit, truth.horizon) - truth.up_to(limit, total)
 }
 
 // The sum of the last `count` values of Q up to `total`.
-spec fn latest(truth: Truth, limit: Int, total: Int, count: Int) -> Int {
+pub spec fn latest(truth: Truth, limit: Int, total: Int, count: Int) -> Int {
   truth.others_up_to(limit, total) - truth.others_up_to(limit, total - count)
 }
 
 // The sum of Q for every later total.
-spec fn others_after(truth: Truth, limit: Int, total: Int) -> Int {
+pub spec fn others_after(truth: Truth, limit: Int, total: Int) -> Int {
   truth.others_up_to(limit, truth.horizon) - truth.others_up_to(limit, total)
 }
 
 // These three are sums over the first `count` sizes.
-spec fn mean_of(truth: Truth, limit: Int, count: Int, measure: Measure) -> Int {
+pub spec fn mean_of(truth: Truth, limit: Int, count: Int, measure: Measure) -> Int {
   claim result >= 0
 
   if not (0 < count <= truth.rates.size) { return 0 }
   mean_of(truth, limit, count - 1, measure) + truth.rates[count - 1].flow_in(limit, measure)
 }
 
-spec fn crossing_of(truth: Truth, limit: Int, total: Int, count: Int, measure: Measure) -> Int {
+pub spec fn crossing_of(truth: Truth, limit: Int, total: Int, count: Int, measure: Measure) -> Int {
   if not (0 < count <= truth.rates.size) { return 0 }
   each = truth.rates[count - 1]
   crossing_of(truth, limit, total, count - 1, measure)
     + each.flow_in(limit, measure) * latest(truth, limit, total, each.size)
 }
 
-spec fn inflow_of(truth: Truth, limit: Int, total: Int, count: Int, measure: Measure) -> Int {
+pub spec fn inflow_of(truth: Truth, limit: Int, total: Int, count: Int, measure: Measure) -> Int {
   if not (0 < count <= truth.rates.size) { return 0 }
   each = truth.rates[count - 1]
   inflow_of(truth, limit, total, count - 1, measure)
@@ -39,11 +39,11 @@ spec fn inflow_of(truth: Truth, limit: Int, total: Int, count: Int, measure: Mea
 }
 
 // These two are over all of the sizes.
-spec fn whole_mean(truth: Truth, limit: Int, measure: Measure) -> Int {
+pub spec fn whole_mean(truth: Truth, limit: Int, measure: Measure) -> Int {
   mean_of(truth, limit, truth.rates.size, measure)
 }
 
-spec fn whole_crossing(truth: Truth, limit: Int, total: Int, measure: Measure) -> Int {
+pub spec fn whole_crossing(truth: Truth, limit: Int, total: Int, measure: Measure) -> Int {
   crossing_of(truth, limit, total, truth.rates.size, measure)
 }
 
@@ -88,7 +88,7 @@ spec fn bounds_flow(factor: Float, recursion: Recursion, at: Int, measure: Measu
   }
 }
 
-proof fn flow_is_product(rates: Rates, at: Int) {
+pub proof fn flow_is_product(rates: Rates, at: Int) {
   require 0 <= at < rates.by_size.size
   claim every truth: Truth {
     if rates.allow(truth) {
@@ -142,7 +142,13 @@ proof fn next_size_of_any(limit: Int, total: Int, at: Int, measure: Measure) {
   }
 }
 
-proof fn crossing_is_positive(truth: Truth, limit: Int, total: Int, count: Int, measure: Measure) {
+pub proof fn crossing_is_positive(
+  truth: Truth,
+  limit: Int,
+  total: Int,
+  count: Int,
+  measure: Measure,
+) {
   claim crossing_of(truth, limit, total, count, measure) >= 0
   claim total >= 0 or crossing_of(truth, limit, total, count, measure) == 0
 
@@ -210,13 +216,13 @@ proof fn crossing_moves(truth: Truth, limit: Int, total: Int, count: Int, measur
   }
 }
 
-proof fn whole_inflow(truth: Truth, limit: Int, total: Int, measure: Measure) {
+pub proof fn whole_inflow(truth: Truth, limit: Int, total: Int, measure: Measure) {
   claim inflow_of(truth, limit, total, truth.rates.size, measure)
     == truth.inflow_in(limit, total, measure)
 }
 
 // The sum of the inflows of the totals after `total` up to `last`, from the first `count` sizes.
-spec fn inflows(truth: Truth, limit: Int, total: Int, last: Int, count: Int) -> Int {
+pub spec fn inflows(truth: Truth, limit: Int, total: Int, last: Int, count: Int) -> Int {
   mean_of(truth, limit, count, :steps) * (
     truth.others_up_to(limit, last) - truth.others_up_to(limit, total)
   )
@@ -225,7 +231,7 @@ spec fn inflows(truth: Truth, limit: Int, total: Int, last: Int, count: Int) -> 
 }
 
 // The recursion's first equation, added up for the totals after `total` up to `last`.
-proof fn later_totals_add_up(truth: Truth, limit: Int, total: Int, last: Int) {
+pub proof fn later_totals_add_up(truth: Truth, limit: Int, total: Int, last: Int) {
   require truth.is_compound(), 0 <= limit <= truth.largest(), 0 <= total <= last <= truth.horizon
   decreases last
 
@@ -245,7 +251,7 @@ proof fn later_totals_add_up(truth: Truth, limit: Int, total: Int, last: Int) {
   }
 }
 
-proof fn rates_split(truth: Truth, limit: Int, count: Int) {
+pub proof fn rates_split(truth: Truth, limit: Int, count: Int) {
   require 0 <= count <= truth.rates.size
   claim mean_of(truth, limit, count, :claims) + truth.rate_above(limit) + truth.rate_from(count, 0)
     == truth.rate_above(0) + truth.rate_from(count, limit)
@@ -254,7 +260,7 @@ proof fn rates_split(truth: Truth, limit: Int, count: Int) {
 }
 
 // Its second equation, added up for the totals from 0 to `last`.
-proof fn others_add_up(truth: Truth, limit: Int, last: Int) {
+pub proof fn others_add_up(truth: Truth, limit: Int, last: Int) {
   require truth.is_compound(), 0 <= limit <= truth.largest(), -1 <= last <= truth.horizon
   decreases last + 1
 
@@ -276,7 +282,7 @@ proof fn others_add_up(truth: Truth, limit: Int, last: Int) {
 }
 
 // These are the two inequalities in the comment on `bound_on_rest`.
-proof fn rest_adds_up(truth: Truth, limit: Int, total: Int) {
+pub proof fn rest_adds_up(truth: Truth, limit: Int, total: Int) {
   require truth.is_compound(), 0 <= limit <= truth.largest(), 0 <= total <= truth.horizon
 
   spec rest = rest_of(truth, limit, total)
@@ -304,7 +310,7 @@ spec fn damped_mean(truth: Truth, limit: Int) -> Ratio {
   truth.fraction(whole_mean(truth, limit, :steps)).over(truth.product(truth.dispersion(limit)))
 }
 
-spec fn carried_of(truth: Truth, limit: Int, total: Int) -> Ratio {
+pub spec fn carried_of(truth: Truth, limit: Int, total: Int) -> Ratio {
   truth.fraction(truth.contagion).times(truth.product(whole_crossing(truth, limit, total, :claims)))
 }
 

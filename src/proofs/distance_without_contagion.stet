@@ -1,6 +1,6 @@
-// Derives from Panjer's equation what `distance_to_chance` relies on: the chance of a total is at
-// least that of getting there by one large claim on top of a small total.
-part of tail
+// Derives from Panjer's equation what `distance_without_contagion` relies on: the chance of a total
+// is at least that of getting there by one large claim on top of a small total.
+part of threshold
 
 // Totals and claims up to `limit` are small. Each `count` below takes that many of the sizes.
 spec data Split { truth: Truth, limit: Int } where limit >= 0
@@ -91,7 +91,7 @@ proof fn small_totals_need_small_claims(split: Split, total: Int) {
   claim total * truth.scale * split.small_total(total)
     <= split.small_after_small(total, truth.rates.size)
 
-  if 0 < total <= split.limit { whole_inflow(truth, truth.largest(), total, :steps) }
+  if 0 < total <= split.limit { tail.whole_inflow(truth, truth.largest(), total, :steps) }
 }
 
 proof fn parts_cover_one_claim(split: Split, total: Int, count: Int) {
@@ -126,7 +126,7 @@ proof fn parts_are_in_inflow(split: Split, total: Int, large: Int, count: Int) {
 
   claim split.small_after_large(total, large, count)
       + truth.scale * split.large_after_small(total, min(count, large))
-    <= truth.scale * inflow_of(truth, truth.largest(), total, count, :steps)
+    <= truth.scale * tail.inflow_of(truth, truth.largest(), total, count, :steps)
 
   if count > 0 {
     parts_are_in_inflow(split, total, large, count - 1)
@@ -163,7 +163,7 @@ proof fn one_claim_is_a_way(split: Split, total: Int, count: Int) {
 
     parts_are_in_inflow(split, total, count, truth.rates.size)
     parts_cover_one_claim(split, total, count)
-    whole_inflow(truth, truth.largest(), total, :steps)
+    tail.whole_inflow(truth, truth.largest(), total, :steps)
     theory.facts_at(truth, truth.largest(), total)
     prove total * truth.scale * split.by_one(total, count)
       <= total * truth.scale * (truth.scale * truth.probability(total))

@@ -1,0 +1,56 @@
+import /model { Contagion, Small }
+import ./rates { ClaimSize }
+import ./tail { rates_like, timed_tail }
+
+type Percent = Int where 1 <= it <= 99
+
+test "a total at the distance given is within the chance" (small: Small, percent: Percent) {
+  rates = Rates.new(small.average_claims(), small.sizes())
+  var recursion = Recursion.new(rates)
+  truths = small.chances(2 * small.weights.size)
+  for total in 0..rates.largest_size() {
+    above = tail.rough_chance_above(recursion)
+    chance = above.times(bounds.whole(percent).over(bounds.whole(100)))
+    if distance_past_large_claims(recursion, above, chance) is some(distance) {
+      expect truths[(total + distance) * rates.step].above().high.is_bounded_by(chance.low, :up)
+    }
+
+    recursion.advance()
+  }
+}
+
+test "and so it is with a contagion" (small: Small, contagion: Contagion, percent: Percent) {
+  rates = rates_like(small, contagion)
+  if rates.is_poisson() { return }
+  var recursion = Recursion.new(rates)
+  truths = small.chances(2 * small.weights.size, contagion)
+  for total in 0..rates.largest_size() {
+    above = tail.rough_chance_above(recursion)
+    chance = above.times(bounds.whole(percent).over(bounds.whole(100)))
+    if distance_past_large_claims(recursion, above, chance) is some(distance) {
+      expect truths[(total + distance) * rates.step].above().high.is_bounded_by(chance.low, :up)
+    }
+
+    recursion.advance()
+  }
+}
+
+// No claim has a chance of 1/2 and one claim of 1/4, where a Poisson count's product would be 1/2.
+test "a contagion makes a lone large claim rarer than its rate suggests" {
+  rates = Rates.new(1.0, [ClaimSize { amount: 1, weight: 1.0 }]).with_contagion(1.0)
+  recursion = Recursion.new(rates)
+  above = tail.rough_chance_above(recursion)
+  expect distance_past_large_claims(recursion, above, bounds.exactly(Float.of(65, -8))) == 1
+  expect distance_past_large_claims(recursion, above, bounds.exactly(Float.of(63, -8))) is none
+}
+
+test "a total at the worst case's distance is within the chance" (
+  small: Small,
+  contagion: Contagion,
+  percent: Percent,
+) {
+  rates = rates_like(small, contagion)
+  chance = bounds.whole(percent).over(bounds.whole(each(100, 100_000)))
+  distance = distance_in_worst_case(rates, chance) else panic("it's small")
+  expect timed_tail(rates, distance).0.high <= chance.low
+}
