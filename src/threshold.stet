@@ -1,5 +1,5 @@
 // Finds the smallest total that's exceeded with at most a given chance.
-part early_exit, proofs/threshold
+part candidates, early_exit, proofs/threshold
 part proofs/distance_in_worst_case, proofs/distance_with_contagion
 part proofs/distance_without_contagion
 
@@ -53,6 +53,7 @@ pub fn find(rates: Rates, given_chance: F64) -> Threshold fails ThresholdError {
   search(edit recursion, chance)
 }
 
+// This is apart from `find` so that a test can see how far the recursion went.
 fn search(edit recursion: Recursion, chance: Bounds) -> Threshold fails ThresholdError {
   proved require recursion.has_all_claims() and recursion.total == 0
   spec rates = old recursion.rates
@@ -63,72 +64,63 @@ fn search(edit recursion: Recursion, chance: Bounds) -> Threshold fails Threshol
     }
   }
 
+  var candidates = Candidates.new(edit recursion, chance)
+  while candidates.above.high > chance.low {
+    invariant identical(recursion.rates, rates) and candidates.are_at(recursion, chance)
+
+    if distance_to_exit(recursion, candidates.above, chance) is some(distance) {
+      return end_early(candidates, edit recursion, chance, distance)
+    }
+
+    candidates.extend(edit recursion, chance)
+  }
+
+  end_among(candidates, edit recursion, chance)
+}
+
+// Ends a search whose last candidate is surely within the chance.
+fn end_among(candidates: Candidates, edit recursion: Recursion, chance: Bounds) -> Threshold
+    fails ThresholdError {
+  proved require candidates.are_at(recursion, chance)
+  spec rates = old recursion.rates
+  claim never fails :bad_chance
+  claim if succeeds { includes_threshold(result, rates, chance) }
+
   step = recursion.rates.step
 
-  // Totals that are surely exceeded too often aren't kept.
-  needed = chance.complement().low
-  while recursion.row.at_most.high < needed {
-    invariant recursion.is_at(rates, recursion.total) and may_skip(rates, chance, recursion.total)
-
-    proof skips_a_total(recursion, chance, needed)
-    recursion.advance()
-  }
-
-  var first = recursion.total
-  var rows: List<Row> = [recursion.row]
-  var above = tail.rough_chance_above(recursion)
-  while above.high > chance.low {
-    invariant recursion.is_at(rates, recursion.total) and recursion.has_given(rows, first)
-    invariant holds_tail(above, rates, recursion.total) and may_skip(rates, chance, first)
-
-    if distance_to_exit(recursion, above, chance) is some(distance) {
-      highest = recursion.total.checked_add(distance) else fail :too_large
-      tails = tail.chances_above(rows, edit recursion, :threshold)
-      prove holds_tails(tails, rates, first)
-      prove surely_does(rates, chance, highest)
-      found = choose_in_tie(tails, chance, first, highest, step)
-      proof tie_includes_threshold(found, rates, chance, tails, first, highest)
-      return found
-    }
-
-    for _ in 0..tail.stride(recursion) {
-      invariant recursion.is_at(rates, recursion.total) and recursion.has_given(rows, first)
-      invariant may_skip(rates, chance, first)
-
-      recursion.advance()
-
-      // `needed` is too coarse for a tiny chance. But each earlier total is exceeded at least as
-      // often as this one happens.
-      if recursion.row.probability.low > chance.high {
-        proof skips_earlier_totals(recursion, chance)
-        rows.clear()
-        first = recursion.total
-      }
-
-      rows.push(recursion.row)
-    }
-
-    above = tail.rough_chance_above(recursion)
-
-    // The tails that are worked out later can be wider than this one, and bring back candidates
-    // that it has ruled out.
-    if above.low > chance.high {
-      proof skips_a_likely_tail(recursion.rates, chance, above, recursion.total)
-      rows = [recursion.row]
-      first = recursion.total
-    }
-  }
-
   // Unless the chance is tiny or nearly a tie, the first total that may do is sure to.
-  tails = if rows.size == 1 {
-    [above]
+  tails = if candidates.rows.size == 1 {
+    [candidates.above]
   } else {
-    tail.chances_above(rows, edit recursion, :threshold)
+    tail.chances_above(candidates.rows, edit recursion, :threshold)
   }
 
-  prove holds_tails(tails, rates, first)
-  found = choose(tails, chance, first, step)
-  proof choice_includes_threshold(found, rates, chance, tails, first)
+  prove holds_tails(tails, rates, candidates.first)
+  found = choose(tails, chance, candidates.first, step)
+  proof choice_includes_threshold(found, rates, chance, tails, candidates.first)
+  found
+}
+
+// Ends a search with a range that goes on for `distance` steps past its last candidate.
+fn end_early(
+  candidates: Candidates,
+  edit recursion: Recursion,
+  chance: Bounds,
+  distance: Int,
+) -> Threshold fails ThresholdError {
+  proved require candidates.are_at(recursion, chance)
+  proved require recursion.total + distance > Int.max_value()
+    or surely_does(recursion.rates, chance, recursion.total + distance)
+  spec rates = old recursion.rates
+  claim never fails :bad_chance
+  claim if succeeds { includes_threshold(result, rates, chance) }
+
+  step = recursion.rates.step
+  highest = recursion.total.checked_add(distance) else fail :too_large
+  tails = tail.chances_above(candidates.rows, edit recursion, :threshold)
+  prove holds_tails(tails, rates, candidates.first)
+  found = choose_in_tie(tails, chance, candidates.first, highest, step)
+  proof tie_includes_threshold(found, rates, chance, tails, candidates.first, highest)
   found
 }
 
