@@ -12,10 +12,6 @@ import ./src/ratio
 import ./src/theory
 import ./src/threshold
 
-pub type Measure = theory.Measure
-
-pub type Digits = bounds.Digits
-
 pub type ClaimSize = rates.ClaimSize
 pub type InvalidPortfolio = rates.InvalidPortfolio
 pub type InvalidContagion = rates.InvalidContagion
@@ -24,6 +20,7 @@ pub type Distribution = distribution.Distribution
 pub type Threshold = threshold.Threshold
 pub type ThresholdError = threshold.ThresholdError
 pub type Bounds = bounds.Bounds
+pub type Digits = bounds.Digits
 pub type Float = float.Float
 pub type Direction = float.Direction
 
@@ -32,13 +29,14 @@ pub type Ratio = ratio.Ratio
 pub type Reading = rates.Reading
 pub type Truth = theory.Truth
 pub type TrueRate = theory.TrueRate
+pub type Measure = theory.Measure
 
 pub type Portfolio { rates: rates.Rates }
 
-// Says whether those may be this portfolio's true probabilities.
+// Says whether those may be this portfolio's true probabilities, with its rates and its contagion.
 pub spec fn Portfolio.allows(self, truth: Truth) -> Bool { @rates.allow(truth) }
 
-// Says whether they may be, if it's given their contagion.
+// Says whether they fit its rates, whatever their contagion is.
 pub spec fn Portfolio.allows_rates_of(self, truth: Truth) -> Bool { @rates.allow_rates_of(truth) }
 
 // Every amount that can be paid is a multiple of this.
@@ -61,7 +59,8 @@ pub fn Portfolio.new(average_claims: F64, sizes: [ClaimSize]) -> Portfolio fails
     }
   }
 
-  // Its bounds are about the distribution for these numbers, whichever way each is read.
+  // Its bounds are about the Poisson distribution for these numbers, whichever way each is read.
+  // `gives` and `allows` cover a Truth's contagion, which here has to be 0.
   claim every reading: Reading, truth: Truth {
     if succeeds
         and reading.is_of(average_claims, sizes)
@@ -75,7 +74,8 @@ pub fn Portfolio.new(average_claims: F64, sizes: [ClaimSize]) -> Portfolio fails
     }
   }
 
-  // So they are with any contagion that it's given.
+  // The `…_rates_of` forms leave the contagion out, so this covers a Truth with any contagion. It's
+  // what `with_contagion` needs to show that the bounds are about that Truth.
   claim every reading: Reading, truth: Truth {
     if succeeds
         and reading.is_of(average_claims, sizes)

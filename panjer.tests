@@ -521,3 +521,9 @@ test "subnormal weights with a contagion can end a threshold's range far too hig
   expect portfolio(100.0, [(1, 1.0)]).with_contagion(1.0).threshold(0.005) == :exactly(532)
   expect portfolio(100.0, [(1, 5e-324)]).with_contagion(1.0).threshold(0.005) == :between(96, 1920)
 }
+
+// A program's claims may use either form of these, and it has to keep building.
+pub proof fn short_forms_are_in_steps(truth: Truth, rate: TrueRate, limit: Int, total: Int) {
+  claim truth.inflow(limit, total) == truth.inflow_in(limit, total, Measure.steps)
+  claim rate.flow(limit) == rate.flow_in(limit, Measure.steps)
+}

@@ -38,6 +38,7 @@ pub fn compute(rates: Rates, first: Total, last: Total) -> Distribution {
   tabulate(edit recursion, first, last)
 }
 
+// This is apart from `compute` so that a test can see how far the recursion went.
 fn tabulate(edit recursion: Recursion, first: Total, last: Total) -> Distribution {
   require first <= last
   proved require recursion.has_all_claims() and recursion.total == 0

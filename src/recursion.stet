@@ -196,7 +196,7 @@ fn Feedback.others(
     if is_step(truth, limit, total, reach)
         and @is_true(truth, direction)
         and is_history(history, truth, limit, total - 1, direction) {
-      sum.is_faithful(inflow_of(truth, limit, total, :claims), direction)
+      sum.is_faithful(inflow_as_ratio(truth, limit, total, :claims), direction)
     }
   } by {
     sum_is_inflow(@factors, history, direction, sum, truth, limit, total, :claims)

@@ -5,6 +5,8 @@
 // recursion exactly, from the start that makes the table add up to 1. As the horizon grows, such
 // tables close in on the true probabilities, and meet `is_compound` from some point on. So
 // bounds that hold every Truth hold the true probabilities too.
+part old_names
+
 import ./count { is_chance_of_none }
 import ./exponential
 import ./ratio { Ratio }
@@ -40,7 +42,7 @@ pub spec fn Truth.is_right_within(self, limit: Int) -> Bool {
   @is_chance_of_none_above(0, @chance(limit, 0))
     // Panjer's equation gives each later total.
     and (every total in 1..=@horizon {
-      total * @scale * @chance(limit, total) == @inflow(limit, total)
+      total * @scale * @chance(limit, total) == @inflow_in(limit, total, :steps)
     })
     // A claim is a sign of a bad year, unless there's no contagion.
     and (every total in 0..=@horizon { @others_follow(limit, total) })
@@ -111,14 +113,13 @@ pub spec fn Truth.others_up_to(self, limit: Int, total: Int) -> Int {
   if total < 0 { 0 } else { @others_up_to(limit, total - 1) + @others(limit, total) }
 }
 
-pub spec fn Truth.inflow(self, limit: Int, total: Int) -> Int { @inflow_in(limit, total, :steps) }
-
+// The sum over the sizes in an equation of src/recursion.stet. In steps it's that of the first, and
+// in claims that of the second.
 pub spec fn Truth.inflow_in(self, limit: Int, total: Int, measure: Measure) -> Int {
   @rates.sum(each => each.flow_in(limit, measure) * @others(limit, total - each.size))
 }
 
-pub spec fn TrueRate.flow(self, limit: Int) -> Int { @flow_in(limit, :steps) }
-
+// How many steps or claims this size brings in a year, on average, or 0 if it's above `limit`.
 pub spec fn TrueRate.flow_in(self, limit: Int, measure: Measure) -> Int {
   if @size <= limit { @weight(measure) } else { 0 }
 }
@@ -155,7 +156,8 @@ pub spec fn Truth.at_most(self, total: Int) -> Int { @up_to(@largest(), total) }
 
 pub spec fn Truth.above(self, total: Int) -> Int { @scale - @at_most(total) }
 
-// These five take amounts of money, and not numbers of steps.
+// The chances that a user asks about. Each `chance_of_…` takes amounts of money, where the
+// functions above take numbers of steps.
 pub spec fn Truth.chance_of_exactly(self, amount: Int) -> Ratio {
   @fraction(if amount % @step == 0 { @probability(amount / @step) } else { 0 })
 }
@@ -172,7 +174,7 @@ pub spec fn Truth.chance_of_between(self, lowest: Int, highest: Int) -> Ratio {
   @fraction(@in_band(lowest, highest))
 }
 
-// Adds up the chance of every amount from `lowest` to `highest`, whether or not it can happen.
+// Adds up the chance of every amount of money from `lowest` to `highest`, even if it can't happen.
 pub spec fn Truth.in_band(self, lowest: Int, highest: Int) -> Int {
   decreases max(highest - lowest + 1, 0)
 
@@ -202,7 +204,8 @@ pub proof fn others_up_to_grows(truth: Truth, limit: Int, first: Int, last: Int)
 // What `is_compound` says of one limit and one total.
 pub proof fn facts_at(truth: Truth, limit: Int, total: Int) {
   require truth.is_compound(), 0 <= limit <= truth.largest(), 0 <= total <= truth.horizon
-  claim total == 0 or total * truth.scale * truth.chance(limit, total) == truth.inflow(limit, total)
+  claim total == 0
+    or total * truth.scale * truth.chance(limit, total) == truth.inflow_in(limit, total, :steps)
   claim truth.others_follow(limit, total)
   claim truth.up_to(limit, total) <= truth.up_to(limit, truth.horizon) <= truth.scale
   claim if total <= limit {

@@ -41,7 +41,7 @@ proof fn inflows_of_one_size(truth: Truth, limit: Int, total: Int, last: Int, at
 
   spec each = truth.rates[at]
   claim tail.inflows(truth, limit, total, last, at + 1)
-    == tail.inflows(truth, limit, total, last, at) + each.flow(limit) * (
+    == tail.inflows(truth, limit, total, last, at) + each.flow_in(limit, :steps) * (
       truth.others_up_to(limit, last - each.size) - truth.others_up_to(limit, total - each.size)
     )
 }

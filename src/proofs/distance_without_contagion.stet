@@ -22,7 +22,7 @@ spec fn Split.small_flow(self, at: Int) -> Int {
   claim result >= 0
 
   each = @truth.rates.get(at) else return 0
-  each.flow(@limit)
+  each.flow_in(@limit, :steps)
 }
 
 spec fn Split.size(self, at: Int) -> Int {
@@ -51,14 +51,14 @@ spec fn Split.up_to_by_one(self, total: Int, count: Int) -> Int {
   @up_to_by_one(total, at) + @large_rate(at) * @truth.at_most(min(total - @size(at), @limit))
 }
 
-// These three are parts of Panjer's sum: a large claim after a small total, a small claim after a
-// small total, and a small claim after one of the first `large` large ones.
+// The part of Panjer's sum that's a large claim after a small total.
 spec fn Split.large_after_small(self, total: Int, count: Int) -> Int {
   if count <= 0 { return 0 }
   at = count - 1
   @large_after_small(total, at) + @size(at) * @large_rate(at) * @small_total(total - @size(at))
 }
 
+// The part that's a small claim after a small total.
 spec fn Split.small_after_small(self, total: Int, count: Int) -> Int {
   claim result >= 0
 
@@ -67,6 +67,7 @@ spec fn Split.small_after_small(self, total: Int, count: Int) -> Int {
   @small_after_small(total, at) + @small_flow(at) * @small_total(total - @size(at))
 }
 
+// The part that's a small claim after one of the first `large` large ones.
 spec fn Split.small_after_large(self, total: Int, large: Int, count: Int) -> Int {
   if count <= 0 { return 0 }
   at = count - 1

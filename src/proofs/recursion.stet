@@ -67,7 +67,7 @@ spec fn is_faithful_sum(sum: Int, truth: Truth, inflow: Int, direction: Directio
     and if direction is :down { left <= right } else { left >= right }
 }
 
-spec fn inflow_of(truth: Truth, limit: Int, total: Int, measure: Measure) -> Ratio {
+spec fn inflow_as_ratio(truth: Truth, limit: Int, total: Int, measure: Measure) -> Ratio {
   truth.product(truth.inflow_in(limit, total, measure))
 }
 
@@ -133,7 +133,7 @@ proof fn sum_is_inflow(
     past.reach <= past.floats.size
   require sum.is_bound(convolution.in_products(exact), direction), sum.is_zero() == (exact == 0)
 
-  claim sum.is_faithful(inflow_of(truth, limit, total, measure), direction)
+  claim sum.is_faithful(inflow_as_ratio(truth, limit, total, measure), direction)
 
   prove every n in 0..truth.rates.size + 1 {
     is_faithful_sum(
@@ -151,15 +151,18 @@ proof fn sum_is_inflow(
   }
 
   prove is_faithful_sum(exact, truth, truth.inflow_in(limit, total, measure), direction)
-  prove direction.is_beyond(convolution.in_products(exact), inflow_of(truth, limit, total, measure))
+  prove direction.is_beyond(
+    convolution.in_products(exact),
+    inflow_as_ratio(truth, limit, total, measure),
+  )
 }
 
 proof fn inflow_over_total(truth: Truth, limit: Int, total: Int) {
   require truth.is_compound(), 0 <= limit <= truth.largest(), 1 <= total <= truth.horizon
 
   spec chance = truth.fraction(truth.chance(limit, total))
-  claim inflow_of(truth, limit, total, :steps).over(ratio.binary(total, 0)).equals(chance)
-  claim inflow_of(truth, limit, total, :steps).is_zero() == chance.is_zero()
+  claim inflow_as_ratio(truth, limit, total, :steps).over(ratio.binary(total, 0)).equals(chance)
+  claim inflow_as_ratio(truth, limit, total, :steps).is_zero() == chance.is_zero()
   claim not ratio.binary(total, 0).is_zero()
 
   theory.facts_at(truth, limit, total)
@@ -171,7 +174,7 @@ proof fn others_from_inflow(truth: Truth, limit: Int, total: Int) {
 
   spec others = truth.fraction(truth.others(limit, total))
   spec chance = truth.fraction(truth.chance(limit, total))
-  spec inflow = inflow_of(truth, limit, total, :claims)
+  spec inflow = inflow_as_ratio(truth, limit, total, :claims)
   spec contagion = truth.fraction(truth.contagion)
   spec dispersion = truth.product(truth.dispersion(0))
   claim chance.plus(contagion.times(inflow)).over(dispersion).equals(others)

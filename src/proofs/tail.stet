@@ -16,7 +16,7 @@ pub spec fn others_after(truth: Truth, limit: Int, total: Int) -> Int {
   truth.others_up_to(limit, truth.horizon) - truth.others_up_to(limit, total)
 }
 
-// These three are sums over the first `count` sizes.
+// `mean_of`, `crossing_of` and `inflow_of` are sums over the first `count` sizes.
 pub spec fn mean_of(truth: Truth, limit: Int, count: Int, measure: Measure) -> Int {
   claim result >= 0
 
@@ -38,7 +38,7 @@ pub spec fn inflow_of(truth: Truth, limit: Int, total: Int, count: Int, measure:
     + each.flow_in(limit, measure) * truth.others(limit, total - each.size)
 }
 
-// These two are over all of the sizes.
+// Each `whole_…` is such a sum over all of the sizes.
 pub spec fn whole_mean(truth: Truth, limit: Int, measure: Measure) -> Int {
   mean_of(truth, limit, truth.rates.size, measure)
 }
@@ -47,7 +47,7 @@ pub spec fn whole_crossing(truth: Truth, limit: Int, total: Int, measure: Measur
   crossing_of(truth, limit, total, truth.rates.size, measure)
 }
 
-// These three say what the variables of `sums_within_reach` are upper bounds on.
+// Each `bounds_…` says what a variable of `sums_within_reach` is an upper bound on.
 spec fn bounds_latest(recent: Float, recursion: Recursion, count: Int) -> Bool {
   (reach, total) = (recursion.reach(), recursion.total)
   every truth: Truth {
@@ -305,7 +305,7 @@ pub proof fn rest_adds_up(truth: Truth, limit: Int, total: Int) {
   crossing_is_positive(truth, limit, truth.horizon, truth.rates.size, :claims)
 }
 
-// These three are what the variables of `bound_on_rest` are upper bounds on.
+// `bound_on_rest` works out upper bounds on `damped_mean`, `carried_of` and `damped_crossing`.
 spec fn damped_mean(truth: Truth, limit: Int) -> Ratio {
   truth.fraction(whole_mean(truth, limit, :steps)).over(truth.product(truth.dispersion(limit)))
 }
