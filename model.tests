@@ -35,17 +35,17 @@ pub table Contagion | top: Int | bottom: Int {
 pub fn Contagion.double(self) -> F64 { F64(@top) / F64(@bottom) }
 
 // Two fractions on either side of a true value, far closer together than any Bounds can be.
-pub data Truth { low: Fraction, high: Fraction }
+pub data Bracket { low: Fraction, high: Fraction }
 
-pub fn Truth.is_within(self, bounds: Bounds) -> Bool {
+pub fn Bracket.is_within(self, bounds: Bounds) -> Bool {
   @low.is_within(bounds) and @high.is_within(bounds)
 }
 
-pub data Chances { probability: Truth, at_most: Truth }
+pub data Chances { probability: Bracket, at_most: Bracket }
 
-pub fn Chances.above(self) -> Truth {
+pub fn Chances.above(self) -> Bracket {
   one = exact.whole(1)
-  Truth { low: one.excess_over(@at_most.high), high: one.excess_over(@at_most.low) }
+  Bracket { low: one.excess_over(@at_most.high), high: one.excess_over(@at_most.low) }
 }
 
 // Returns the chances of each total from 0 to `last`.
@@ -57,21 +57,21 @@ pub fn Small.chances(self, last: Int, contagion: Contagion = :zero) -> List<Chan
     so_far = so_far.add(top)
     (one, sum) = (Fraction { top, bottom }, Fraction { top: so_far, bottom })
     Chances {
-      probability: Truth { low: one.times(low), high: one.times(high) },
-      at_most: Truth { low: sum.times(low), high: sum.times(high) },
+      probability: Bracket { low: one.times(low), high: one.times(high) },
+      at_most: Bracket { low: sum.times(low), high: sum.times(high) },
     }
   })
 }
 
 // Returns the chance of a total from `lowest` to `highest`, including both.
-pub fn Small.chance_between(self, lowest: Int, highest: Int, contagion: Contagion) -> Truth {
+pub fn Small.chance_between(self, lowest: Int, highest: Int, contagion: Contagion) -> Bracket {
   (low, high) = @chance_of_no_claims(contagion)
   (numerators, bottom) = @sums_over_counts(highest, contagion)
   var top = Nat.zero()
   for total in lowest..=highest { top = top.add(numerators[total]) }
 
   sum = Fraction { top, bottom }
-  Truth { low: sum.times(low), high: sum.times(high) }
+  Bracket { low: sum.times(low), high: sum.times(high) }
 }
 
 // Claims for nothing are left out, so that only counts up to a total matter to it. The count of the

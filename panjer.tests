@@ -3,6 +3,7 @@ import sim
 import tasks
 import ./model { Contagion, Small }
 import ./src/exact
+import ./src/samples { HugeAveragePower, Percent, TotalTo24, ZerosTo24 }
 
 fn portfolio(average: F64, sizes: [(Int, F64)]) -> Portfolio {
   Portfolio(average, sizes.map(((amount, weight)) => ClaimSize { amount, weight }))
@@ -10,14 +11,12 @@ fn portfolio(average: F64, sizes: [(Int, F64)]) -> Portfolio {
 
 fn portfolio_like(small: Small) -> Portfolio { Portfolio(small.average_claims(), small.sizes()) }
 
-type Early = Int where 0 <= it <= 24
-
 // A tail of 1 in 1,000 or more may be one minus the rest, which loses up to ten bits.
 fn bits_in_tails(totals: Distribution) -> Int {
   if exact.ratio(1, 1000).is_bounded_by(totals.above(totals.last).high, :up) { 34 } else { 44 }
 }
 
-test "the true chances lie between close bounds" (small: Small, a: Early, b: Early) {
+test "the true chances lie between close bounds" (small: Small, a: TotalTo24, b: TotalTo24) {
   (first, last) = (min(a, b), max(a, b))
   totals = portfolio_like(small).distribution(first, last)
   truths = small.chances(last)
@@ -70,10 +69,11 @@ test "huge claims don't make the recursion go as far as their amounts" {
   expect totals.above(100).to_decimal(12) == "[5.29999999999e-39, 5.30000000001e-39]"
 }
 
-type Percent = Int where 1 <= it <= 100
-type Zeros = Int where 0 <= it <= 24
-
-test "the true threshold is given as one number" (small: Small, percent: Percent, zeros: Zeros) {
+test "the true threshold is given as one number" (
+  small: Small,
+  percent: Percent,
+  zeros: ZerosTo24,
+) {
   found = portfolio_like(small).threshold(F64.from_decimal(percent, -2 - zeros))
   chance = exact.decimal(percent, -2 - zeros)
   :exactly(total) = found else panic("{found} is a range, though there's no tie")
@@ -82,7 +82,7 @@ test "the true threshold is given as one number" (small: Small, percent: Percent
   if total > 0 { expect not truths[total - 1].above().low.is_at_most(chance) }
 }
 
-test "a chance that's too close to call gives both candidates" (small: Small, at: Early) {
+test "a chance that's too close to call gives both candidates" (small: Small, at: TotalTo24) {
   book = portfolio_like(small)
 
   // A range that ends far out in the tail has the closest bounds.
@@ -156,8 +156,8 @@ test "a threshold that doesn't fit an Int is refused" {
 test "with a contagion, the true chances lie between close bounds" (
   small: Small,
   contagion: Contagion,
-  a: Early,
-  b: Early,
+  a: TotalTo24,
+  b: TotalTo24,
 ) {
   (first, last) = (min(a, b), max(a, b))
   totals = portfolio_like(small).with_contagion(contagion.double()).distribution(first, last)
@@ -173,7 +173,7 @@ test "with a contagion, the true chances lie between close bounds" (
 }
 
 // The model is too slow for a long tail, so each chance is a little above that of an early total.
-test "and the true threshold is one number" (small: Small, contagion: Contagion, at: Early) {
+test "and the true threshold is one number" (small: Small, contagion: Contagion, at: TotalTo24) {
   book = portfolio_like(small).with_contagion(contagion.double())
   (_, high) = book.distribution(at, at).above(at).to_doubles() else panic("it's in range")
   if high == 0.0 { return }
@@ -185,7 +185,7 @@ test "and the true threshold is one number" (small: Small, contagion: Contagion,
   expect book.threshold(double) == :exactly(truth else panic("the early total does"))
 }
 
-test "a contagion of 0 changes no answer" (small: Small, last: Early, zeros: Zeros) {
+test "a contagion of 0 changes no answer" (small: Small, last: TotalTo24, zeros: ZerosTo24) {
   plain = portfolio_like(small)
   book = each(plain, plain.with_contagion(3.0)).with_contagion(0.0)
   (totals, expected) = (book.distribution(0, last), plain.distribution(0, last))
@@ -199,7 +199,11 @@ test "a contagion of 0 changes no answer" (small: Small, last: Early, zeros: Zer
   expect book.threshold(chance) == plain.threshold(chance)
 }
 
-test "a tiny contagion's bounds are as close as Poisson's" (small: Small, last: u8, zeros: Zeros) {
+test "a tiny contagion's bounds are as close as Poisson's" (
+  small: Small,
+  last: u8,
+  zeros: ZerosTo24,
+) {
   plain = portfolio_like(small)
   book = plain.with_contagion(each(1e-300, 5e-324))
   (totals, expected) = (book.distribution(last, last), plain.distribution(last, last))
@@ -235,10 +239,12 @@ fn log_of_width(found: Bounds) -> F64 {
 // This is the limit that README.md gives, in the same terms.
 fn log_of_widest(average: F64, rows: Int) -> F64 { average * (3e-16 + 1e-19 * F64(rows)) }
 
-type Huge = Int where 12 <= it <= 16
-
 // The widest bounds come with claims for nothing, and a contagion of about 1 / average.
-test "a huge average's bounds are within README.md's limit" (seed: u64, power: Huge, last: Early) {
+test "a huge average's bounds are within README.md's limit" (
+  seed: u64,
+  power: HugeAveragePower,
+  last: TotalTo24,
+) {
   var rng = random.new(seed)
   average = F64.from_decimal(1, power) * (1.0 + 9.0 * rng.float())
   rows = each(2, 5, 300)
@@ -381,7 +387,7 @@ test "a band that's out of range or backward panics" {
 test "a band's true chance lies between close bounds" (
   small: Small,
   contagion: Contagion,
-  ends: [Early; 4],
+  ends: [TotalTo24; 4],
 ) {
   [first, lowest, highest, last] = ends.sorted() else panic("there are four")
   totals = portfolio_like(small).with_contagion(contagion.double()).distribution(first, last)
@@ -403,7 +409,7 @@ test "a band has no chance just if no total in it can happen" {
   }
 }
 
-test "a band agrees with the other chances" (small: Small, contagion: Contagion, total: Early) {
+test "a band agrees with the other chances" (small: Small, contagion: Contagion, total: TotalTo24) {
   totals = portfolio_like(small).with_contagion(contagion.double()).distribution(0, 24)
   expect totals.between(total, total) == totals.probability(total)
   expect totals.between(0, total) == totals.at_most(total)

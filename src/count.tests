@@ -1,7 +1,7 @@
 import ./exact
 import ./float { Float }
+import ./samples { Halvings }
 
-type Halvings = Int where 60 <= it <= 140
 type Part = Int where 1 <= it <= 12
 
 test "both chances are closely bounded" (n: u64, halvings: Halvings, top: Part, bottom: Part) {

@@ -1,6 +1,8 @@
 import /model { Contagion, Small }
 import ./exact
 import ./rates { ClaimSize }
+import ./samples { FewClaims, LargeAmountPower, RarityTo30, TotalTo400, rare_claim }
+import ./step_limits
 import ./threshold
 
 test "a portfolio that never pays keeps no more rows than one that does" {
@@ -17,27 +19,21 @@ fn timed_above(rates: Rates, last: Total) -> (Bounds, Int) {
   (totals.above(last), recursion.total - last / rates.step)
 }
 
-type Claims = Int where 1 <= it <= 100
-type Magnitude = Int where 1 <= it <= 18
-type Rarity = Int where -1 <= it <= 30
-type Early = Int where 0 <= it <= 400
-
 // A step past the last total can cost far more than those before it did, so none is allowed.
 test "with few claims, only an unlikely tail takes the recursion past the last total" (
   small: Small,
-  claims: Claims,
+  claims: FewClaims,
   contagion: Contagion,
-  magnitude: Magnitude,
-  rarity: Rarity,
-  last: Early,
+  power: LargeAmountPower,
+  rarity: RarityTo30,
+  last: TotalTo400,
 ) {
-  large = ClaimSize { amount: Int(10).pow(magnitude), weight: F64.from_decimal(1, -rarity) }
+  large = rare_claim(Int(10).pow(power), rarity)
   plain = Rates.new(F64(claims) / each(1.0, 30.0), small.sizes() + [large])
   rates = plain.with_contagion(contagion.double())
   (above, extra_steps) = timed_above(rates, last)
   total = last / rates.step
-  most = if rates.is_poisson() { 23 * total + 4 } else { 32 * total + 2100 }
-  expect extra_steps <= most and exact.is_narrow(above, 24)
+  expect total + extra_steps <= step_limits.of(rates).for_tail(total) and exact.is_narrow(above, 24)
   if exact.ratio(1, 1000).is_bounded_by(above.high, :up) { expect extra_steps == 0 }
 }
 

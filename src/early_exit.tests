@@ -1,11 +1,10 @@
 import /model { Contagion, Small }
 import ./rates { ClaimSize }
-import ./tail { rates_like, timed_tail }
+import ./samples { PercentBelow100, rates_like }
+import ./tail { timed_tail }
 
-type Percent = Int where 1 <= it <= 99
-
-test "a total at the distance given is within the chance" (small: Small, percent: Percent) {
-  rates = Rates.new(small.average_claims(), small.sizes())
+test "a total at the distance given is within the chance" (small: Small, percent: PercentBelow100) {
+  rates = rates_like(small)
   var recursion = Recursion.new(rates)
   truths = small.chances(2 * small.weights.size)
   for total in 0..rates.largest_size() {
@@ -19,7 +18,11 @@ test "a total at the distance given is within the chance" (small: Small, percent
   }
 }
 
-test "and so it is with a contagion" (small: Small, contagion: Contagion, percent: Percent) {
+test "and so it is with a contagion" (
+  small: Small,
+  contagion: Contagion,
+  percent: PercentBelow100,
+) {
   rates = rates_like(small, contagion)
   if rates.is_poisson() { return }
   var recursion = Recursion.new(rates)
@@ -47,7 +50,7 @@ test "a contagion makes a lone large claim rarer than its rate suggests" {
 test "a total at the worst case's distance is within the chance" (
   small: Small,
   contagion: Contagion,
-  percent: Percent,
+  percent: PercentBelow100,
 ) {
   rates = rates_like(small, contagion)
   chance = bounds.whole(percent).over(bounds.whole(each(100, 100_000)))

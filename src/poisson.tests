@@ -1,6 +1,5 @@
 import ./exact
-
-type Halvings = Int where 60 <= it <= 140
+import ./samples { Halvings }
 
 test "both chances are closely bounded" (n: u64, halvings: Halvings) {
   average = Float.of(n, -halvings)

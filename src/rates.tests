@@ -32,7 +32,7 @@ expect "{InvalidPortfolio.negative_amount(3)}" == "the claim size at index 3 has
 
 test "a contagion is any number from 0 to 100" {
   rates = Rates.new(1.0, [size(1, 1.0)])
-  expect rates.is_poisson() and rates.with_contagion(each(0.0, -0.0)).is_poisson()
+  expect rates.is_poisson() and rates.with_contagion(each(0.0, -0.0)) == rates
   expect not rates.with_contagion(each(5e-324, 1.5, 100.0)).is_poisson()
 }
 

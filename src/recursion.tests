@@ -2,6 +2,7 @@ import /model { Contagion, Small }
 import ./exact
 import ./poisson
 import ./rates { ClaimSize }
+import ./samples { rates_like }
 
 // The plain version rounds term by term, and keeps every probability.
 fn plain_probabilities(rates: Rates, last: Int) -> List<Bounds> {
@@ -63,7 +64,7 @@ test "the earlier upper bounds are the ones that were given at the time" {
 }
 
 test "with a contagion, each row holds the true chances" (small: Small, contagion: Contagion) {
-  rates = Rates.new(small.average_claims(), small.sizes()).with_contagion(contagion.double())
+  rates = rates_like(small, contagion)
   var recursion = Recursion.new(rates)
   truths = small.chances(24, contagion)
   for total in 0..=24 by rates.step {

@@ -1,14 +1,12 @@
 import /model { Contagion, Small }
 import ./exact { Fraction }
 import ./rates { ClaimSize, Rates }
-
-pub fn rates_like(small: Small, contagion: Contagion) -> Rates {
-  Rates.new(small.average_claims(), small.sizes()).with_contagion(contagion.double())
-}
+import ./samples { AmountPower, AveragePower, TotalTo200, ZerosTo323, rare_claim, rates_like }
+import ./step_limits
 
 // The refined bounds leave so little to the rough one that a slip in it wouldn't show there.
 test "the rough bounds hold the true tail at every total" (small: Small) {
-  rates = Rates.new(small.average_claims(), small.sizes())
+  rates = rates_like(small)
   var recursion = Recursion.new(rates)
   truths = small.chances(24)
   for total in 0..=24 by rates.step {
@@ -68,7 +66,7 @@ fn expect_rest_is_rounded_up(rates: Rates) {
 
 // The formula is well above the true tail, so only this comparison shows how it's rounded.
 test "the bound on the rest is never below its formula" (small: Small) {
-  expect_rest_is_rounded_up(Rates.new(small.average_claims(), small.sizes()))
+  expect_rest_is_rounded_up(rates_like(small))
 }
 
 test "nor is it where only the division rounds, or where the rates are wide" {
@@ -77,33 +75,10 @@ test "nor is it where only the division rounds, or where the rates are wide" {
   expect_rest_is_rounded_up(Rates.new(1.0, subnormal))
 }
 
-type Magnitude = Int where 0 <= it <= 18
-type Rarity = Int where 0 <= it <= 323
-type Early = Int where 0 <= it <= 200
-
 // A row whose amount and weight may be of any order of magnitude.
-data WildRow { digit: u8, magnitude: Magnitude, rarity: Rarity }
+data WildRow { digit: u8, power: AmountPower, zeros: ZerosTo323 }
 
-fn WildRow.size(self) -> ClaimSize {
-  ClaimSize { amount: @digit + Int(10).pow(@magnitude), weight: F64.from_decimal(1, -@rarity) }
-}
-
-// 56 bits of a Poisson tail take up to 24 more claims, and the last stride may go 4 steps too far.
-fn expect_quick_tail(rates: Rates, total: Int) {
-  var recursion = Recursion.new(rates)
-  for _ in 0..total { recursion.advance() }
-  _ = chance_above(edit recursion, :threshold)
-  expect recursion.total <= 24 * total + 4
-}
-
-test "a tail takes time in proportion to its total" (rows: [WildRow; 4], count: u8, total: Early) {
-  rates = Rates.new(F64(count) / each(1.0, 100.0, 1e200), rows.map(row => row.size()))
-  expect_quick_tail(rates, total)
-}
-
-test "so does the tail just past the median, which is the slowest" {
-  expect_quick_tail(Rates.new(1.61, [ClaimSize { amount: 1, weight: 1.0 }]), 1)
-}
+fn WildRow.size(self) -> ClaimSize { rare_claim(@digit + Int(10).pow(@power), @zeros) }
 
 // Returns the chance of exceeding the total, and how many steps the recursion took to find it.
 pub fn timed_tail(rates: Rates, total: Int) -> (Bounds, Int) {
@@ -113,18 +88,31 @@ pub fn timed_tail(rates: Rates, total: Int) -> (Bounds, Int) {
   (found, recursion.total)
 }
 
-type Claims = Int where -3 <= it <= 17
+test "a tail takes time in proportion to its total" (
+  rows: [WildRow; 4],
+  count: u8,
+  total: TotalTo200,
+) {
+  rates = Rates.new(F64(count) / each(1.0, 100.0, 1e200), rows.map(row => row.size()))
+  expect timed_tail(rates, total).1 <= step_limits.of(rates).for_tail(total)
+}
+
+test "so does the tail just past the median, which is the slowest" {
+  rates = Rates.new(1.61, [ClaimSize { amount: 1, weight: 1.0 }])
+  expect timed_tail(rates, 1).1 <= step_limits.of(rates).for_tail(1)
+}
 
 test "with a contagion, a tail takes time in proportion to its total" (
   rows: [WildRow; 4],
-  claims: Claims,
+  claims: AveragePower,
   contagion: Contagion,
-  total: Early,
+  total: TotalTo200,
 ) {
-  rates = Rates.new(F64.from_decimal(1, claims), rows.map(row => row.size()))
-  (found, steps) = timed_tail(rates.with_contagion(contagion.double()), total)
-  expect steps <= 33 * total + 2100 and not found.low.is_zero()
-  if claims <= 6 and rows.all(row => row.rarity < 308) { expect exact.is_narrow(found, 24) }
+  plain = Rates.new(F64.from_decimal(1, claims), rows.map(row => row.size()))
+  rates = plain.with_contagion(contagion.double())
+  (found, steps) = timed_tail(rates, total)
+  expect steps <= step_limits.of(rates).for_tail(total) and not found.low.is_zero()
+  if claims <= 6 and rows.all(row => row.zeros < 308) { expect exact.is_narrow(found, 24) }
 }
 
 test "a long tail is close, and soon over, wherever it's cut" {
@@ -145,7 +133,8 @@ test "a long geometric tail lies between its bounds" {
 test "a tail ends even if subnormal weights keep its upper bounds from falling" {
   sizes = [ClaimSize { amount: 1, weight: 5e-324 }]
   total = each(10, 300, 5000)
-  (found, steps) = timed_tail(Rates.new(100.0, sizes).with_contagion(1.0), total)
+  rates = Rates.new(100.0, sizes).with_contagion(1.0)
+  (found, steps) = timed_tail(rates, total)
   expect exact.ratio(100, 101).power(total + 1).is_within(found) and not found.low.is_zero()
-  expect steps <= 33 * total + 2100
+  expect steps <= step_limits.of(rates).for_tail(total)
 }

@@ -1,8 +1,12 @@
 import sim
 import /model { Contagion, Small }
 import ./count
-import ./poisson
 import ./rates { ClaimSize }
+import ./samples {
+  AmountInHundreds, HugeAmountPower, MantissaBits, RarityTo30, RarityTo323, ZerosTo40, ZerosTo323,
+  rare_claim, rates_like,
+}
+import ./step_limits { Limits }
 
 fn span(low: u64, high: u64) -> Bounds {
   Bounds { low: Float.of(low, -8), high: Float.of(high, -8) }
@@ -17,63 +21,68 @@ test "a threshold is one number only if both bounds agree on it" {
   expect choose(tails, span(25, 29), 7, 10) == :between(90, 100)
 }
 
-// Returns the threshold, and how many steps the recursion took to find it.
-fn timed_search(rates: Rates, chance: F64) -> (Threshold, Int) {
+// A threshold's lowest and highest candidates, and how many steps the recursion took to find them.
+data Found { lowest: Int, highest: Int, steps: Int }
+
+fn timed_search(rates: Rates, chance: Bounds) -> Found {
   var recursion = Recursion.new(rates)
-  found = search(edit recursion, Bounds.of_double(chance) else panic("it's a chance"))
-  (found, recursion.total)
+  (lowest, highest) = match search(edit recursion, chance) {
+    :exactly(total) => (total, total)
+    :between(low, high) => (low, high)
+  }
+
+  Found { lowest, highest, steps: recursion.total }
 }
 
-type Zeros = Int where 0 <= it <= 323
-
-test "a search takes time in proportion to its answer" (small: Small, zeros: Zeros) {
-  rates = Rates.new(small.average_claims(), small.sizes())
-  (found, steps) = timed_search(rates, F64.from_decimal(1, -zeros))
-  (:exactly(total) | :between(total, _)) = found
-  expect steps <= 24 * (total / rates.step + 5)
+// Checks that the search's time follows its lowest candidate, and returns that.
+fn quick_search(rates: Rates, chance: Bounds, limits: Limits) -> Int {
+  found = timed_search(rates, chance)
+  expect found.steps <= limits.for_search(found.lowest / rates.step)
+  found.lowest
 }
 
-type FewZeros = Int where 0 <= it <= 40
+fn chance_of(double: F64) -> Bounds { Bounds.of_double(double) else panic("it's a chance") }
 
-test "and so it does with a contagion" (small: Small, contagion: Contagion, zeros: FewZeros) {
-  rates = Rates.new(small.average_claims(), small.sizes()).with_contagion(contagion.double())
-  (found, steps) = timed_search(rates, F64.from_decimal(1, -zeros))
-  (:exactly(total) | :between(total, _)) = found
-  expect steps <= 33 * (total / rates.step + 70)
-}
-
-type Magnitude = Int where 6 <= it <= 18
-type Rarity = Int where -1 <= it <= 323
-
-test "a tie with a huge claim is left early" (small: Small, magnitude: Magnitude, rarity: Rarity) {
-  huge = Int(10).pow(magnitude) + 1
-  rare = ClaimSize { amount: huge, weight: F64.from_decimal(1, -rarity) }
-  rates = Rates.new(small.average_claims() + 0.1, small.sizes() + [rare])
+fn chance_of_largest_claim(rates: Rates) -> Bounds {
   largest = rates.by_size.last() else panic("it pays")
-  if largest.size <= longest_tie { return }
-  var recursion = Recursion.new(rates)
-  found = search(edit recursion, poisson.chance_of_some(largest.rate))
-  :between(lowest, highest) = found else panic("{found} is one number, though it's a tie")
+  count.chance_of_some(largest.rate, rates.contagion)
+}
+
+test "a search takes time in proportion to its answer" (small: Small, zeros: ZerosTo323) {
+  _ = quick_search(rates_like(small), chance_of(F64.from_decimal(1, -zeros)), step_limits.poisson)
+}
+
+test "and so it does with a contagion" (small: Small, contagion: Contagion, zeros: ZerosTo40) {
+  chance = chance_of(F64.from_decimal(1, -zeros))
+  _ = quick_search(rates_like(small, contagion), chance, step_limits.any_count)
+}
+
+test "a tie with a huge claim is left early" (
+  small: Small,
+  power: HugeAmountPower,
+  rarity: RarityTo323,
+) {
+  huge = Int(10).pow(power) + 1
+  rare = rare_claim(huge, rarity)
+  rates = Rates.new(small.average_claims() + 0.1, small.sizes() + [rare])
+  if rates.largest_size() <= longest_tie { return }
+  found = timed_search(rates, chance_of_largest_claim(rates))
 
   // The chance that the small claims add up to this much is below any double.
   most = 2500
-  expect lowest <= most and huge <= highest <= huge + most and recursion.total <= 2 * most
+  expect found.lowest <= most and huge <= found.highest <= huge + most and found.steps <= 2 * most
 }
 
 // The small claims' tail is long, so how far the search goes depends on the lowest candidate.
 fn expect_tie_is_left_early(rates: Rates) {
-  largest = rates.by_size.last() else panic("it pays")
-  var recursion = Recursion.new(rates)
-  found = search(edit recursion, count.chance_of_some(largest.rate, rates.contagion))
-  :between(lowest, highest) = found else panic("{found} is one number, though it's a tie")
-  most = 3 * lowest + 100
-  expect recursion.total <= most and largest.size <= highest <= largest.size + most
+  found = timed_search(rates, chance_of_largest_claim(rates))
+  (huge, most) = (rates.largest_size(), 3 * found.lowest + 100)
+  expect found.lowest < found.highest and huge <= found.highest <= huge + most
+  expect found.steps <= most
 }
 
-type Uncommon = Int where -1 <= it <= 30
-
-test "so is one with a contagion" (small: Small, contagion: Contagion, rarity: Uncommon) {
-  rare = ClaimSize { amount: 1_000_000_000_001, weight: F64.from_decimal(1, -rarity) }
+test "so is one with a contagion" (small: Small, contagion: Contagion, rarity: RarityTo30) {
+  rare = rare_claim(1_000_000_000_001, rarity)
   sizes = small.sizes() + [rare, ClaimSize { amount: 1, weight: 0.1 }]
   rates = Rates.new(small.average_claims() / 10.0 + 0.1, sizes)
   expect_tie_is_left_early(rates.with_contagion(contagion.double()))
@@ -93,40 +102,33 @@ test "a search that has to go as far as a huge claim doesn't give an early candi
   ]
 
   rates = Rates.new(0.0034507520314593187, sizes).with_contagion(22.234382699193876)
-  (found, steps) = timed_search(rates, 5.933170280989169e-6)
-  (:exactly(lowest) | :between(lowest, _)) = found
-  expect steps <= 33 * (lowest + 70)
+  _ = quick_search(rates, chance_of(5.933170280989169e-6), step_limits.any_count)
 }
-
-type Bits = Int where 1 <= it <= 64
 
 // No total below that claim's amount can be the threshold, however close the chances are.
 test "a chance below a huge claim's gives no candidate below half its amount" (
   small: Small,
   contagion: Contagion,
-  rarity: Uncommon,
-  bits: Bits,
+  rarity: RarityTo30,
+  bits: MantissaBits,
 ) {
   huge = 1009
-  rare = ClaimSize { amount: huge, weight: F64.from_decimal(1, -rarity) }
+  rare = rare_claim(huge, rarity)
   plain = Rates.new(small.average_claims() + 0.1, small.sizes() + [rare])
   rates = plain.with_contagion(each(0.0, contagion.double()))
-  largest = rates.by_size.last() else panic("it pays")
-  its_chance = count.chance_of_some(largest.rate, rates.contagion).low
+  its_chance = chance_of_largest_claim(rates).low
   chance = bounds.exactly(its_chance.excess_over(its_chance.scaled(-bits), :down))
-  var recursion = Recursion.new(rates)
-  (:exactly(lowest) | :between(lowest, _)) = search(edit recursion, chance)
-  expect 2 * lowest >= huge and recursion.total <= 33 * (lowest / rates.step + 70)
+
+  // The lowest candidate may be well short of that claim, so Poisson's limit would ask too much.
+  expect 2 * quick_search(rates, chance, step_limits.any_count) >= huge
 }
 
 test "on each side of a long tie, and in it, a search's time follows its lowest candidate" {
   sizes = [ClaimSize { amount: 1, weight: 0.7 }, ClaimSize { amount: 70_001, weight: 3.3e-7 }]
   rates = Rates.new(32.6, sizes).with_contagion(each(0.0, 1e-300, 0.3))
-  its_chance = count.chance_of_some(rates.by_size[1].rate, rates.contagion)
-  (low, _) = its_chance.to_doubles() else panic("it's in range")
-  (found, steps) = timed_search(rates, F64.from_bits(low.bits() - 2 + u64(each(0..7))))
-  (:exactly(lowest) | :between(lowest, _)) = found
-  expect steps <= 33 * (lowest + 70)
+  (low, _) = chance_of_largest_claim(rates).to_doubles() else panic("it's in range")
+  chance = chance_of(F64.from_bits(low.bits() - 2 + u64(each(0..7))))
+  _ = quick_search(rates, chance, step_limits.any_count)
 }
 
 // Every reading of one weight gives the same portfolio as a weight of 1 does.
@@ -137,13 +139,11 @@ test "a search ends even if subnormal weights keep its upper bounds from falling
   wide = Rates.new(average, [ClaimSize { amount: 1, weight }]).with_contagion(contagion)
   narrow = Rates.new(average, [ClaimSize { amount: 1, weight: 1.0 }]).with_contagion(contagion)
   :exactly(truth) = find(narrow, chance) else panic("it's no tie")
-  (found, steps) = timed_search(wide, chance)
-  (lowest, highest) = match found {
-    :exactly(total) => (total, total)
-    :between(low, high) => (low, high)
-  }
+  found = timed_search(wide, chance_of(chance))
+  expect found.lowest <= truth <= found.highest
 
-  expect lowest <= truth <= highest and steps <= 100 * (lowest + 70)
+  // Wide bounds put the lowest candidate far too low, so `step_limits` would ask too much.
+  expect found.steps <= 100 * (found.lowest + 70)
 }
 
 // A step of the history or a row takes under 100 bytes, and a list asks for more as it grows.
@@ -157,11 +157,13 @@ test "a tiny chance takes no more memory than a few of the largest claim" {
   expect_little_memory(Rates.new(1.0, sizes), each(0.005, 1e-300))
 }
 
-type Large = Int where 100 <= it <= 300
-type Few = Int where -1 <= it <= 30
-
-test "nor does any chance or table" (small: Small, amount: Large, rarity: Few, zeros: Zeros) {
-  large = ClaimSize { amount, weight: F64.from_decimal(1, -rarity) }
+test "nor does any chance or table" (
+  small: Small,
+  amount: AmountInHundreds,
+  rarity: RarityTo30,
+  zeros: ZerosTo323,
+) {
+  large = rare_claim(amount, rarity)
   rates = Rates.new(small.average_claims(), small.sizes() + [large])
   expect_little_memory(rates, F64.from_decimal(1, -zeros))
 }
