@@ -1,6 +1,10 @@
 // The true distribution of a small portfolio, from its definition and without Panjer's recursion:
 // P(total) is the sum, over each count of claims, of that count's chance times the chance that so
 // many claims add up to the total.
+//
+// It's several times slower with a contagion, and Stet gives a slow test fewer inputs. So a rule
+// that's checked against it may have a test of its own for Poisson counts, which shares its check
+// with the test for any contagion. One test for both would try far fewer Poisson counts.
 import big { Nat }
 import ./src/bounds { Bounds }
 import ./src/exact { Fraction }

@@ -37,7 +37,12 @@ fn random_float(edit rng: random.Rng, spread: Spread) -> Float {
   Float.of(mantissa, -rng.below(spread))
 }
 
-test "the exact sum is closely bounded" (seed: u32, count: Count, gap: Gap, spread: Spread) {
+test "a convolution's exact sum is closely bounded" (
+  seed: u32,
+  count: Count,
+  gap: Gap,
+  spread: Spread,
+) {
   var rng = random.new(seed), factors = List<Factor>(), size = 0
   for _ in 0..count {
     size += 1 + rng.below(gap)

@@ -4,7 +4,12 @@ import ./samples { Halvings }
 
 type Part = Int where 1 <= it <= 12
 
-test "both chances are closely bounded" (n: u64, halvings: Halvings, top: Part, bottom: Part) {
+test "with a contagion, the chances of no claim and of some are closely bounded" (
+  n: u64,
+  halvings: Halvings,
+  top: Part,
+  bottom: Part,
+) {
   average = Float.of(n, -halvings)
   contagion = bounds.whole(top).over(bounds.whole(bottom))
   none_at_all = chance_of_none(bounds.exactly(average), contagion)
@@ -19,7 +24,7 @@ test "both chances are closely bounded" (n: u64, halvings: Halvings, top: Part, 
   expect exact.is_narrow(none_at_all, 53) and exact.is_narrow(at_least_one, 53)
 }
 
-test "so is the chance of none for any average" (average: u64) {
+test "a geometric count's chance of no claim is closely bounded for any average" (average: u64) {
   found = chance_of_none(bounds.exactly(Float.of(average)), bounds.one)
   one = exact.whole(1)
   expect one.over(one.plus(exact.of(Float.of(average)))).is_within(found)
@@ -42,7 +47,7 @@ expect chance_of_none(bounds.zero, bounds.whole(5)) == bounds.one
 expect chance_of_some(bounds.zero, bounds.whole(5)) == bounds.zero
 
 // With all of the terms, the rest of the series is smaller than the rounding and can't be seen.
-test "a series that's cut short still holds the rest of its terms" {
+test "a logarithm's series that's cut short still holds the rest of its terms" {
   u = bounds.exactly(float.half)
   found = u.times(log_bracket(u, bounds.whole(2), each(1..50)))
   ln_2 = 693_147_180_559_945_309

@@ -37,7 +37,7 @@ test "with few claims, only an unlikely tail takes the recursion past the last t
   if exact.ratio(1, 1000).is_bounded_by(above.high, :up) { expect extra_steps == 0 }
 }
 
-test "that holds right up to 100 claims and a chance of 1 in 1,000" {
+test "a distribution stops at its last total right up to 100 claims and a tail of 1 in 1,000" {
   sizes = [ClaimSize { amount: 1, weight: 0.7 }, ClaimSize { amount: 3, weight: 0.3 }]
   rates = Rates.new(each(1.61, 99.9, 100.0), sizes).with_contagion(each(Contagion.all).double())
   :exactly(too_far) = threshold.find(rates, 0.001) else panic("it's no tie")
@@ -45,7 +45,7 @@ test "that holds right up to 100 claims and a chance of 1 in 1,000" {
   expect extra_steps == 0 and exact.is_narrow(above, 24)
 }
 
-test "claims for nothing don't count toward the 100" {
+test "a distribution stops at its last total if few of its many claims are paid" {
   paid = List.filled_by(20_000, i => ClaimSize { amount: i + 1, weight: 1.0 })
   rates = Rates.new(1000.0, [ClaimSize { amount: 0, weight: 9_980_000.0 }] + paid)
   (above, extra_steps) = timed_above(rates, 20_000)

@@ -1,7 +1,10 @@
 import ./exact
 import ./samples { Halvings }
 
-test "both chances are closely bounded" (n: u64, halvings: Halvings) {
+test "a Poisson count's chances of no claim and of some are closely bounded" (
+  n: u64,
+  halvings: Halvings,
+) {
   average = Float.of(n, -halvings)
   none_at_all = chance_of_none(bounds.exactly(average))
   at_least_one = chance_of_some(bounds.exactly(average))
@@ -15,7 +18,7 @@ test "both chances are closely bounded" (n: u64, halvings: Halvings) {
 }
 
 // With all of the terms, the rest of the series is smaller than the rounding and can't be seen.
-test "a series that's cut short still holds the rest of its terms" {
+test "an exponential's series that's cut short still holds the rest of its terms" {
   x = Float.of(each(1, 11, 16), -5)
   found = exp_minus_one(bounds.exactly(x), each(1..series_terms))
   (low, high) = exact.exp_of_negative(exact.of(x))

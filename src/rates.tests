@@ -36,7 +36,7 @@ test "a contagion is any number from 0 to 100" {
   expect not rates.with_contagion(each(5e-324, 1.5, 100.0)).is_poisson()
 }
 
-test "any other contagion is refused" {
+test "a contagion that isn't from 0 to 100 is refused" {
   above_100 = 100.0.nextafter(F64.infinity())
   bad = each(-0.01, -5e-324, above_100, 100.5, F64.infinity(), -F64.infinity(), F64.nan())
   expect Rates.new(each(0.0, 1.0), [size(1, 1.0)]).with_contagion(bad) fails :bad_contagion

@@ -1,32 +1,47 @@
 import /model { Contagion, Small }
 import ./exact
-import ./poisson
 import ./rates { ClaimSize }
 import ./samples { rates_like }
 
-// The plain version rounds term by term, and keeps every probability.
-fn plain_probabilities(rates: Rates, last: Int) -> List<Bounds> {
-  var all: List<Bounds> = [poisson.chance_of_none(rates.overall)]
+test "each row holds the true chances" (small: Small, contagion: Contagion) {
+  rates = rates_like(small, contagion)
+  var recursion = Recursion.new(rates)
+  truths = small.chances(24, contagion)
+  for total in 0..=24 by rates.step {
+    row = recursion.row
+    expect truths[total].probability.is_within(row.probability)
+    expect truths[total].at_most.is_within(row.at_most)
+    expect exact.is_narrow(row.probability, 44) and exact.is_narrow(row.at_most, 44)
+    recursion.advance()
+  }
+}
+
+// This is Panjer's recursion as the textbooks give it, with no Q. It rounds term by term, and keeps
+// every probability. With no contagion, its factor is just the size and its dispersion is 1.
+fn textbook_probabilities(rates: Rates, last: Int) -> List<Bounds> {
+  dispersion = bounds.one.plus(rates.contagion.times(rates.overall))
+  var all: List<Bounds> = [count.chance_of_none(rates.overall, rates.contagion)]
   for total in 1..=last {
     var sum = bounds.zero
     for each in rates.by_size {
       if each.size > total { break }
-      sum = sum.plus(each.rate.times(bounds.whole(each.size)).times(all[total - each.size]))
+      factor = bounds.whole(each.size).plus(rates.contagion.times(bounds.whole(total - each.size)))
+      sum = sum.plus(each.rate.times(factor).times(all[total - each.size]))
     }
 
-    all.push(sum.over(bounds.whole(total)))
+    all.push(sum.over(dispersion.times(bounds.whole(total))))
   }
 
   all
 }
 
-test "the recursion agrees with the plain version after old totals are dropped" {
+test "the recursion agrees with the textbook's after old totals are dropped" {
   // This has two runs, one of them with gaps, and loose sizes before, between and after them.
   amounts = [3, 45, 200] + List.filled_by(20, i => 10 + i) + List.filled_by(14, i => 60 + 3 * i)
   sizes = amounts.map(amount => ClaimSize { amount, weight: 1.0 / F64(amount) })
-  rates = Rates.new(each(1e-200, 30.0, 5000.0), sizes)
+  rates = Rates.new(each(1e-200, 30.0, 5000.0), sizes).with_contagion(each(0.0, 0.01, 7.3))
   var recursion = Recursion.new(rates)
-  for plain in plain_probabilities(rates, 3 * drop_batch) {
+  for plain in textbook_probabilities(rates, 3 * drop_batch) {
     fast = recursion.row.probability
     expect fast.low <= plain.high and plain.low <= fast.high
     expect exact.is_narrow(fast, 40) and exact.is_narrow(plain, 40)
@@ -37,7 +52,7 @@ test "the recursion agrees with the plain version after old totals are dropped" 
 }
 
 // The start is exact here, since the width of e^-x would hide a step that rounds the wrong way.
-test "each step rounds its own way" {
+test "each step of the recursion rounds its own way" {
   direction = each(Direction.all)
   rates = Rates.new(each(1.0, 3.0, 7.0), [ClaimSize { amount: 1, weight: 1.0 }])
   var side = Side.new(rates, bounds.one, direction), truth = exact.whole(1)
@@ -61,50 +76,4 @@ test "the earlier upper bounds are the ones that were given at the time" {
     for back in 0..recursion.reach() { expect recursion.earlier_high(back) == highs[total - back] }
     recursion.advance()
   }
-}
-
-test "with a contagion, each row holds the true chances" (small: Small, contagion: Contagion) {
-  rates = rates_like(small, contagion)
-  var recursion = Recursion.new(rates)
-  truths = small.chances(24, contagion)
-  for total in 0..=24 by rates.step {
-    row = recursion.row
-    expect truths[total].probability.is_within(row.probability)
-    expect truths[total].at_most.is_within(row.at_most)
-    expect exact.is_narrow(row.probability, 44) and exact.is_narrow(row.at_most, 44)
-    recursion.advance()
-  }
-}
-
-// This is Panjer's recursion for a negative binomial count as the textbooks give it, with no Q.
-fn textbook_probabilities(rates: Rates, last: Int) -> List<Bounds> {
-  dispersion = bounds.one.plus(rates.contagion.times(rates.overall))
-  var all: List<Bounds> = [count.chance_of_none(rates.overall, rates.contagion)]
-  for total in 1..=last {
-    var sum = bounds.zero
-    for each in rates.by_size {
-      if each.size > total { break }
-      factor = bounds.whole(each.size).plus(rates.contagion.times(bounds.whole(total - each.size)))
-      sum = sum.plus(each.rate.times(factor).times(all[total - each.size]))
-    }
-
-    all.push(sum.over(dispersion.times(bounds.whole(total))))
-  }
-
-  all
-}
-
-test "with a contagion, it agrees with the textbook after old totals are dropped" {
-  amounts = [3, 45, 200] + List.filled_by(20, i => 10 + i) + List.filled_by(14, i => 60 + 3 * i)
-  sizes = amounts.map(amount => ClaimSize { amount, weight: 1.0 / F64(amount) })
-  rates = Rates.new(each(1e-200, 30.0, 5000.0), sizes).with_contagion(each(0.01, 7.3))
-  var recursion = Recursion.new(rates)
-  for plain in textbook_probabilities(rates, 3 * drop_batch) {
-    fast = recursion.row.probability
-    expect fast.low <= plain.high and plain.low <= fast.high
-    expect exact.is_narrow(fast, 40) and exact.is_narrow(plain, 40)
-    recursion.advance()
-  }
-
-  expect recursion.lower.history.size() <= 2 * 200 + drop_batch
 }

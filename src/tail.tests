@@ -4,18 +4,10 @@ import ./rates { ClaimSize, Rates }
 import ./samples { AmountPower, AveragePower, TotalTo200, ZerosTo323, rare_claim, rates_like }
 import ./step_limits
 
-// The refined bounds leave so little to the rough one that a slip in it wouldn't show there.
-test "the rough bounds hold the true tail at every total" (small: Small) {
-  rates = rates_like(small)
-  var recursion = Recursion.new(rates)
-  truths = small.chances(24)
-  for total in 0..=24 by rates.step {
-    expect truths[total].above().is_within(rough_chance_above(recursion))
-    recursion.advance()
-  }
-}
+// The rough bounds hold the true tail.
 
-test "and so they do with a contagion" (small: Small, contagion: Contagion) {
+// The refined bounds leave so little to the rough one that a slip in it wouldn't show there.
+fn expect_rough_bounds_hold(small: Small, contagion: Contagion) {
   rates = rates_like(small, contagion)
   var recursion = Recursion.new(rates)
   truths = small.chances(24, contagion)
@@ -23,6 +15,14 @@ test "and so they do with a contagion" (small: Small, contagion: Contagion) {
     expect truths[total].above().is_within(rough_chance_above(recursion))
     recursion.advance()
   }
+}
+
+test "the rough bounds hold every Poisson tail" (small: Small) {
+  expect_rough_bounds_hold(small, :zero)
+}
+
+test "the rough bounds hold every tail with any contagion" (small: Small, contagion: Contagion) {
+  expect_rough_bounds_hold(small, contagion)
 }
 
 // With a contagion of 1 and one size, more than n claims have a chance of (m / (1 + m))^(n + 1).
@@ -69,11 +69,13 @@ test "the bound on the rest is never below its formula" (small: Small) {
   expect_rest_is_rounded_up(rates_like(small))
 }
 
-test "nor is it where only the division rounds, or where the rates are wide" {
+test "the bound on the rest is rounded up where only the division rounds, or the rates are wide" {
   expect_rest_is_rounded_up(Rates.new(1.0, [ClaimSize { amount: 1, weight: 1.0 }]))
   subnormal = [ClaimSize { amount: 1, weight: 5e-324 }, ClaimSize { amount: 3, weight: 5e-324 }]
   expect_rest_is_rounded_up(Rates.new(1.0, subnormal))
 }
+
+// A tail that's added up is close, and doesn't take long.
 
 // A row whose amount and weight may be of any order of magnitude.
 data WildRow { digit: u8, power: AmountPower, zeros: ZerosTo323 }
@@ -88,31 +90,28 @@ pub fn timed_tail(rates: Rates, total: Int) -> (Bounds, Int) {
   (found, recursion.total)
 }
 
-test "a tail takes time in proportion to its total" (
+test "a tail is close, and takes time in proportion to its total" (
   rows: [WildRow; 4],
-  count: u8,
-  total: TotalTo200,
-) {
-  rates = Rates.new(F64(count) / each(1.0, 100.0, 1e200), rows.map(row => row.size()))
-  expect timed_tail(rates, total).1 <= step_limits.of(rates).for_tail(total)
-}
-
-test "so does the tail just past the median, which is the slowest" {
-  rates = Rates.new(1.61, [ClaimSize { amount: 1, weight: 1.0 }])
-  expect timed_tail(rates, 1).1 <= step_limits.of(rates).for_tail(1)
-}
-
-test "with a contagion, a tail takes time in proportion to its total" (
-  rows: [WildRow; 4],
-  claims: AveragePower,
+  claims: u8,
+  power: AveragePower,
   contagion: Contagion,
   total: TotalTo200,
 ) {
-  plain = Rates.new(F64.from_decimal(1, claims), rows.map(row => row.size()))
-  rates = plain.with_contagion(contagion.double())
+  (average, its_contagion) = each(
+    (F64(claims) / each(1.0, 100.0, 1e200), 0.0),
+    (F64.from_decimal(1, power), contagion.double()),
+  )
+
+  rates = Rates.new(average, rows.map(row => row.size())).with_contagion(its_contagion)
   (found, steps) = timed_tail(rates, total)
-  expect steps <= step_limits.of(rates).for_tail(total) and not found.low.is_zero()
-  if claims <= 6 and rows.all(row => row.zeros < 308) { expect exact.is_narrow(found, 24) }
+  expect steps <= step_limits.of(rates).for_tail(total)
+  expect found.low.is_zero() == (average == 0.0)
+  if average <= 1e6 and rows.all(row => row.zeros < 308) { expect exact.is_narrow(found, 24) }
+}
+
+test "the slowest Poisson tail, just past the median, is within the limit on steps" {
+  rates = Rates.new(1.61, [ClaimSize { amount: 1, weight: 1.0 }])
+  expect timed_tail(rates, 1).1 <= step_limits.of(rates).for_tail(1)
 }
 
 test "a long tail is close, and soon over, wherever it's cut" {

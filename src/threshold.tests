@@ -8,19 +8,6 @@ import ./samples {
 }
 import ./step_limits { Limits }
 
-fn span(low: u64, high: u64) -> Bounds {
-  Bounds { low: Float.of(low, -8), high: Float.of(high, -8) }
-}
-
-test "a threshold is one number only if both bounds agree on it" {
-  tails = [span(50, 60), span(30, 40), span(28, 35), span(10, 20)]
-  expect choose(tails, span(60, 60), 7, 10) == :exactly(70)
-  expect choose(tails, span(45, 45), 7, 10) == :exactly(80)
-  expect choose(tails, span(50, 50), 7, 10) == :between(70, 80)
-  expect choose(tails, span(33, 33), 7, 10) == :between(80, 100)
-  expect choose(tails, span(25, 29), 7, 10) == :between(90, 100)
-}
-
 // A threshold's lowest and highest candidates, and how many steps the recursion took to find them.
 data Found { lowest: Int, highest: Int, steps: Int }
 
@@ -48,16 +35,55 @@ fn chance_of_largest_claim(rates: Rates) -> Bounds {
   count.chance_of_some(largest.rate, rates.contagion)
 }
 
-test "a search takes time in proportion to its answer" (small: Small, zeros: ZerosTo323) {
+// A threshold is one number only if both bounds agree on it.
+
+fn span(low: u64, high: u64) -> Bounds {
+  Bounds { low: Float.of(low, -8), high: Float.of(high, -8) }
+}
+
+test "a threshold is one number only if both bounds agree on it" {
+  tails = [span(50, 60), span(30, 40), span(28, 35), span(10, 20)]
+  expect choose(tails, span(60, 60), 7, 10) == :exactly(70)
+  expect choose(tails, span(45, 45), 7, 10) == :exactly(80)
+  expect choose(tails, span(50, 50), 7, 10) == :between(70, 80)
+  expect choose(tails, span(33, 33), 7, 10) == :between(80, 100)
+  expect choose(tails, span(25, 29), 7, 10) == :between(90, 100)
+}
+
+// A search's time follows its lowest candidate.
+
+test "a Poisson search takes time in proportion to its answer" (small: Small, zeros: ZerosTo323) {
   _ = quick_search(rates_like(small), chance_of(F64.from_decimal(1, -zeros)), step_limits.poisson)
 }
 
-test "and so it does with a contagion" (small: Small, contagion: Contagion, zeros: ZerosTo40) {
+// A long tail makes this slow, so it gets fewer inputs, and only chances down to 1e-40.
+test "a search with any contagion takes time in proportion to its answer" (
+  small: Small,
+  contagion: Contagion,
+  zeros: ZerosTo40,
+) {
   chance = chance_of(F64.from_decimal(1, -zeros))
   _ = quick_search(rates_like(small, contagion), chance, step_limits.any_count)
 }
 
-test "a tie with a huge claim is left early" (
+// Every reading of one weight gives the same portfolio as a weight of 1 does.
+test "a search ends even if subnormal weights keep its upper bounds from falling" {
+  (average, contagion) = each((100.0, 1.0), (21.0, 1.0), (3000.0, 0.01), (5.0, 100.0))
+  chance = each(0.3, 0.005, 1e-30)
+  weight = each(5e-324, 1e-322)
+  wide = Rates.new(average, [ClaimSize { amount: 1, weight }]).with_contagion(contagion)
+  narrow = Rates.new(average, [ClaimSize { amount: 1, weight: 1.0 }]).with_contagion(contagion)
+  :exactly(truth) = find(narrow, chance) else panic("it's no tie")
+  found = timed_search(wide, chance_of(chance))
+  expect found.lowest <= truth <= found.highest
+
+  // Wide bounds put the lowest candidate far too low, so `step_limits` would ask too much.
+  expect found.steps <= 100 * (found.lowest + 70)
+}
+
+// A tie with a huge claim is left early.
+
+test "a Poisson tie with a huge claim is left within a fixed number of steps" (
   small: Small,
   power: HugeAmountPower,
   rarity: RarityTo323,
@@ -81,18 +107,32 @@ fn expect_tie_is_left_early(rates: Rates) {
   expect found.steps <= most
 }
 
-test "so is one with a contagion" (small: Small, contagion: Contagion, rarity: RarityTo30) {
+test "a tie with a huge claim is left early with any contagion" (
+  small: Small,
+  contagion: Contagion,
+  rarity: RarityTo30,
+) {
   rare = rare_claim(1_000_000_000_001, rarity)
   sizes = small.sizes() + [rare, ClaimSize { amount: 1, weight: 0.1 }]
   rates = Rates.new(small.average_claims() / 10.0 + 0.1, sizes)
   expect_tie_is_left_early(rates.with_contagion(contagion.double()))
 }
 
-test "even if the huge claim's chance is subnormal, or it isn't rare at all" {
+test "a tie is left early even if the huge claim's chance is subnormal, or it isn't rare" {
   (average, weight) = each((2.0, 5e-324), (1e17, 1e17))
   sizes = [ClaimSize { amount: 1, weight: 1.0 }, ClaimSize { amount: 1_000_000_000_000, weight }]
   expect_tie_is_left_early(Rates.new(average, sizes).with_contagion(100.0))
 }
+
+test "on each side of a long tie, and in it, a search's time follows its lowest candidate" {
+  sizes = [ClaimSize { amount: 1, weight: 0.7 }, ClaimSize { amount: 70_001, weight: 3.3e-7 }]
+  rates = Rates.new(32.6, sizes).with_contagion(each(0.0, 1e-300, 0.3))
+  (low, _) = chance_of_largest_claim(rates).to_doubles() else panic("it's in range")
+  chance = chance_of(F64.from_bits(low.bits() - 2 + u64(each(0..7))))
+  _ = quick_search(rates, chance, step_limits.any_count)
+}
+
+// A search that goes as far as a huge claim gives no candidate far below it.
 
 // The huge claim's chance is above this one by less than the rounding of a long run of totals.
 test "a search that has to go as far as a huge claim doesn't give an early candidate" {
@@ -123,28 +163,7 @@ test "a chance below a huge claim's gives no candidate below half its amount" (
   expect 2 * quick_search(rates, chance, step_limits.any_count) >= huge
 }
 
-test "on each side of a long tie, and in it, a search's time follows its lowest candidate" {
-  sizes = [ClaimSize { amount: 1, weight: 0.7 }, ClaimSize { amount: 70_001, weight: 3.3e-7 }]
-  rates = Rates.new(32.6, sizes).with_contagion(each(0.0, 1e-300, 0.3))
-  (low, _) = chance_of_largest_claim(rates).to_doubles() else panic("it's in range")
-  chance = chance_of(F64.from_bits(low.bits() - 2 + u64(each(0..7))))
-  _ = quick_search(rates, chance, step_limits.any_count)
-}
-
-// Every reading of one weight gives the same portfolio as a weight of 1 does.
-test "a search ends even if subnormal weights keep its upper bounds from falling" {
-  (average, contagion) = each((100.0, 1.0), (21.0, 1.0), (3000.0, 0.01), (5.0, 100.0))
-  chance = each(0.3, 0.005, 1e-30)
-  weight = each(5e-324, 1e-322)
-  wide = Rates.new(average, [ClaimSize { amount: 1, weight }]).with_contagion(contagion)
-  narrow = Rates.new(average, [ClaimSize { amount: 1, weight: 1.0 }]).with_contagion(contagion)
-  :exactly(truth) = find(narrow, chance) else panic("it's no tie")
-  found = timed_search(wide, chance_of(chance))
-  expect found.lowest <= truth <= found.highest
-
-  // Wide bounds put the lowest candidate far too low, so `step_limits` would ask too much.
-  expect found.steps <= 100 * (found.lowest + 70)
-}
+// A search takes memory in proportion to the largest claim.
 
 // A step of the history or a row takes under 100 bytes, and a list asks for more as it grows.
 fn expect_little_memory(rates: Rates, chance: F64) {
@@ -152,12 +171,19 @@ fn expect_little_memory(rates: Rates, chance: F64) {
   expect bytes <= 1500 * rates.largest_size() + 200_000
 }
 
-test "a tiny chance takes no more memory than a few of the largest claim" {
-  sizes = [ClaimSize { amount: 1, weight: 1.0 }, ClaimSize { amount: 1000, weight: 1.0 }]
-  expect_little_memory(Rates.new(1.0, sizes), each(0.005, 1e-300))
+test "a search only keeps the totals near its answer, even for a tiny chance" {
+  (average, amounts, contagion, chance) = each<(F64, List<Int>, F64, F64)>(
+    (1.0, [1, 1000], 0.0, each(0.005, 1e-300)),
+    (1.0, [1, 500], 1.0, each(0.005, 1e-300)),
+    (60_000.0, [1], 1.0, 0.005),
+    (100.0, [1], 1.0, 1e-300),
+  )
+
+  sizes = amounts.map(amount => ClaimSize { amount, weight: 1.0 })
+  expect_little_memory(Rates.new(average, sizes).with_contagion(contagion), chance)
 }
 
-test "nor does any chance or table" (
+test "a Poisson search takes little memory for any chance or small table" (
   small: Small,
   amount: AmountInHundreds,
   rarity: RarityTo30,
@@ -166,11 +192,4 @@ test "nor does any chance or table" (
   large = rare_claim(amount, rarity)
   rates = Rates.new(small.average_claims(), small.sizes() + [large])
   expect_little_memory(rates, F64.from_decimal(1, -zeros))
-}
-
-test "with a contagion, a search only keeps the totals near its answer" {
-  sizes = [ClaimSize { amount: 1, weight: 1.0 }, ClaimSize { amount: 500, weight: 1.0 }]
-  expect_little_memory(Rates.new(1.0, sizes).with_contagion(1.0), each(0.005, 1e-300))
-  (average, chance) = each((60_000.0, 0.005), (100.0, 1e-300))
-  expect_little_memory(Rates.new(average, sizes[..1]).with_contagion(1.0), chance)
 }
