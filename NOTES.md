@@ -19,5 +19,3 @@ These are the ones that neither SPEC.md nor README.md gives.
 - Where a distribution can't have both speed and seven digits, it keeps the closer bounds. A threshold doesn't give up a likely tail's last digits for speed as a distribution does, so it can be one number where a distribution's bounds couldn't tell.
 - A step with a contagion takes at most about three times as long as one without.
 - No call is refused for being slow. A threshold that really is a trillion steps out takes a trillion steps, even if it's then refused as too large for an Int.
-- A subnormal double, such as 5e-324, is far from the decimal that it prints as, so it gives wide bounds. It isn't refused for that.
-- When a threshold's search ends early, the top of its range is surely exceeded with at most the chance that I asked about, but may not be the first such total. With subnormal weights and a contagion, it may take every claim to be of the largest amount, which can be far too high.
