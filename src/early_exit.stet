@@ -67,7 +67,7 @@ fn is_level(recursion: Recursion) -> Bool {
 }
 
 // Returns the smallest claim size above the recursion's total that's surely far enough, going only
-// by the years with one such claim. Returns none if that shows it of no size.
+// by the years with one such claim. Returns none if there's no such size.
 fn distance_past_large_claims(recursion: Recursion, above: Bounds, chance: Bounds) -> Int? {
   proved require recursion.has_all_claims()
   claim if result is some(distance) {

@@ -66,6 +66,7 @@ fn search(edit recursion: Recursion, chance: Bounds) -> Threshold fails Threshol
 
   var candidates = Candidates.new(edit recursion, chance)
   while candidates.above.high > chance.low {
+    // No total that has been dropped is the threshold.
     invariant identical(recursion.rates, rates) and candidates.are_at(recursion, chance)
 
     if distance_to_exit(recursion, candidates.above, chance) is some(distance) {
